@@ -1,0 +1,32 @@
+// The Song Lifecycle Ledger. Any number of copies can share the database. NOTES.md lists the rules
+// that must always hold.
+
+import settings
+import server/account
+import server/db { Db }
+import server/http
+import server/session
+import server/session_sql
+import ./accounts
+import ./database
+
+fn add_routes(edit router: http.Router<Text>) { accounts.add_routes(edit router) }
+
+fn main() {
+  host = settings.host("HOST") else "127.0.0.1"
+  port = settings.port("PORT") else 8080
+  http_config = http.Config { max_body: 65_536, staff_role: accounts.admin_role }
+
+  // Check the settings first, since a migration can't be undone.
+  http_config.validate(host)
+
+  var opened = db.open_from_settings(db.all_serializable())
+  opened.migrate<database.Migrations>()
+
+  account.reserve_hash_memory()
+  session.bearer_only()
+  with Db = opened, session.Sessions = session_sql.in_db() {
+    accounts.add_first_admin()
+    http.serve(host, port, http_config, accounts.identify, http.json_errors, add_routes)
+  }
+}
