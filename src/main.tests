@@ -1,9 +1,9 @@
 // These tests run the real server beside an empty database, on a simulated network and clock.
-import json
 import keys { FakeKeys }
 import server/db { Schema }
-import server/scenarios { Reply, anonymous }
+import server/scenarios { anonymous, as_user }
 import server/test_db
+import ./station { hire, invite, join, log_in, password_of, try_login }
 
 with scenarios
 
@@ -15,14 +15,69 @@ fn with_server(scene: fn()) {
   test_db.run(main, database.Migrations.steps, settings: first_admin, scene)
 }
 
-fn try_login(name: Str, password: Str) -> Reply {
-  anonymous().post("/login", json.object().put("name", name).put("password", password).finish())
-}
+// ## Accounts
 
 test "the first admin signs in with their password, and no other" {
   with_server(() => {
     expect try_login("admin", "secret of admin").text_at("name") == "admin"
     expect try_login("admin", "a wrong guess").status() == 401
     expect try_login("nobody", "secret of admin").status() == 401
+  })
+}
+
+test "only an admin invites, and a code works once" {
+  with_server(() => {
+    code = invite(log_in("admin"), "ann").text_at("code")
+    expect join("not the code", password_of("ann")).status() == 403
+    expect join(code, password_of("ann")).status() == 204
+    expect join(code, "a stranger's password").status() == 403
+    expect invite(log_in("admin"), "Ann").status() == 409
+
+    expect invite(log_in("ann"), "bo").status() == 403
+    expect invite(anonymous(), "bo").status() == 401
+    expect log_in("admin").get("/members").int_at("items.size") == 2
+  })
+}
+
+test "signing out or changing a password ends a session" {
+  with_server(() => {
+    ann = hire("ann")
+    expect ann.post("/logout", "").status() == 204
+    expect ann.post("/logout", "").status() == 401
+
+    (desk, laptop) = (log_in("ann"), log_in("ann"))
+    changed =
+      desk.post("/password", `{"old_password":"secret of ann","new_password":"a newer secret"}`)
+    expect laptop.post("/logout", "").status() == 401
+    expect as_user("ann").with_login(changed).post("/logout", "").status() == 204
+    expect try_login("ann", password_of("ann")).status() == 401
+    expect try_login("ann", "a newer secret").status() == 200
+  })
+}
+
+test "a disabled member is shut out until they're enabled" {
+  with_server(() => {
+    (ann, admin) = (hire("ann"), log_in("admin"))
+    id = try_login("ann", password_of("ann")).text_at("id")
+    expect admin.post("/members/{id}/disable", "").status() == 204
+    expect ann.post("/logout", "").status() == 401
+    expect try_login("ann", password_of("ann")).status() == 403
+
+    expect admin.post("/members/{id}/enable", "").status() == 204
+    expect try_login("ann", password_of("ann")).status() == 200
+  })
+}
+
+test "a member who forgot their password gets a new code, and keeps their account" {
+  with_server(() => {
+    (ann, admin) = (hire("ann"), log_in("admin"))
+    id = try_login("ann", password_of("ann")).text_at("id")
+    code = admin.post("/members/{id}/reset", "").text_at("code")
+    expect ann.post("/logout", "").status() == 401
+    expect try_login("ann", password_of("ann")).status() == 401
+
+    expect join(code, "a newer secret").status() == 204
+    expect try_login("ann", "a newer secret").text_at("id") == id
+    expect admin.post("/members/nobody/reset", "").status() == 404
   })
 }

@@ -1,0 +1,28 @@
+// Helpers for scenes, which run the real server beside an empty database, on a simulated network
+// and clock.
+import json
+import server/scenarios { Reply, TestClient, anonymous, as_user }
+
+pub fn password_of(name: Str) -> Text { "secret of {name}" }
+
+pub fn try_login(name: Str, password: Str) -> Reply {
+  anonymous().post("/login", json.object().put("name", name).put("password", password).finish())
+}
+
+pub fn log_in(name: Str) -> TestClient {
+  as_user(name).with_login(try_login(name, password_of(name)))
+}
+
+pub fn invite(by: TestClient, name: Str) -> Reply {
+  by.post("/members", json.object().put("name", name).finish())
+}
+
+pub fn join(code: Str, password: Str) -> Reply {
+  anonymous().post("/join", json.object().put("code", code).put("password", password).finish())
+}
+
+// Adds a member, and signs them in.
+pub fn hire(name: Str) -> TestClient {
+  expect join(invite(log_in("admin"), name).text_at("code"), password_of(name)).status() == 204
+  log_in(name)
+}
