@@ -9,8 +9,12 @@ import server/session
 import server/session_sql
 import ./accounts
 import ./database
+import ./station
 
-fn add_routes(edit router: http.Router<Text>) { accounts.add_routes(edit router) }
+fn add_routes(edit router: http.Router<Text>) {
+  accounts.add_routes(edit router)
+  station.add_routes(edit router)
+}
 
 fn main() {
   host = settings.host("HOST") else "127.0.0.1"
@@ -19,13 +23,14 @@ fn main() {
 
   // Check the settings first, since a migration can't be undone.
   http_config.validate(host)
+  given = settings.give(station.from_settings())
 
   var opened = db.open_from_settings(db.all_serializable())
   opened.migrate<database.Migrations>()
 
   account.reserve_hash_memory()
   session.bearer_only()
-  with Db = opened, session.Sessions = session_sql.in_db() {
+  with Db = opened, session.Sessions = session_sql.in_db(), settings.Given = given {
     accounts.add_first_admin()
     http.serve(host, port, http_config, accounts.identify, http.json_errors, add_routes)
   }

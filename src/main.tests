@@ -1,18 +1,28 @@
 // These tests run the real server beside an empty database, on a simulated network and clock.
 import keys { FakeKeys }
 import server/db { Schema }
-import server/scenarios { anonymous, as_user }
+import server/scenarios { anonymous, as_user, becomes_true, checkpoint, kill, move_clock, start }
 import server/test_db
-import ./station { hire, invite, join, log_in, password_of, try_login }
+import ./helpers { hire, invite, join, log_in, password_of, try_login }
 
 with scenarios
 
 // The test database accepts any client, so its password is empty.
 with Keys, KeyChecks = FakeKeys.with_keys([("DATABASE_URL", "".bytes)])
 
+const test_settings: [Str] = [
+  "ADMIN_NAME=admin",
+  "ADMIN_PASSWORD=secret of admin",
+  "POWER_WEEKS=2",
+  "POWER_PLAYS=100",
+  "CURRENT_WEEKS=1",
+  "CURRENT_PLAYS=50",
+  "COOLDOWN_WEEKS=3",
+]
+
+// A scene begins on Monday 2027-03-01, just after 09:00 UTC.
 fn with_server(scene: fn()) {
-  first_admin = ["ADMIN_NAME=admin", "ADMIN_PASSWORD=secret of admin"]
-  test_db.run(main, database.Migrations.steps, settings: first_admin, scene)
+  test_db.run(main, database.Migrations.steps, settings: test_settings, scene)
 }
 
 // ## Accounts
@@ -79,5 +89,32 @@ test "a member who forgot their password gets a new code, and keeps their accoun
     expect join(code, "a newer secret").status() == 204
     expect try_login("ann", "a newer secret").text_at("id") == id
     expect admin.post("/members/nobody/reset", "").status() == 404
+  })
+}
+
+// ## The station's settings
+
+test "the station shows its policy, and the week by its own clocks" {
+  with_server(() => {
+    admin = log_in("admin")
+    expect admin.get("/station").json_at("policy")
+      == `{"power":{"weeks":2,"plays":100},"current":{"weeks":1,"plays":50},"cooldown_weeks":3}`
+    expect admin.get("/station").text_at("week") == "2027-03-01"
+
+    kill()
+    start(["STATION_ZONE=Pacific/Honolulu"])  // It's still Sunday there.
+    expect admin.get("/station").text_at("week") == "2027-02-22"
+    move_clock(1h)
+    expect admin.get("/station").text_at("week") == "2027-03-01"
+  })
+}
+
+test "a bad setting stops the server" {
+  setting = each("COOLDOWN_WEEKS=0", "POWER_PLAYS=many", "STATION_ZONE=Mars/Olympus")
+  with_server(() => {
+    kill()
+    since = checkpoint()
+    start([setting])
+    expect becomes_true(5s, () => since.exit_codes().has(2))
   })
 }
