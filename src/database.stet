@@ -1,5 +1,6 @@
 // The tables.
 import server/db
+import server/db_group
 import server/idempotency_sql
 import server/jobs_sql
 import server/members_sql
@@ -17,5 +18,34 @@ pub Migrations is db.Schema {
     session_sql.create_table,
     members_sql.create_reset_table,
     jobs_sql.create_calls_table,  // Invitations need it.
+    db_group.create_table,
+    db.step(
+      "create_song_and_move",
+      """
+        create table song (
+          id bigserial primary key,
+          artist text not null,
+          title text not null,
+          name_key text not null unique,
+          category text not null check (category in ('power', 'current', 'recurrent')),
+          since date not null,
+          plays bigint not null check (plays >= 0),
+          left_power date,
+          move_count bigint not null);
+        create index song_by_category on song (category, id);
+
+        create table move (
+          id bigserial primary key,
+          song_id bigint not null references song,
+          number bigint not null,
+          from_category text,
+          to_category text not null,
+          plays bigint not null,
+          week date not null,
+          moved_at timestamptz not null,
+          member_id text not null references st_member,
+          unique (song_id, number))
+        """,
+    ),
   ]
 }

@@ -26,3 +26,12 @@ pub fn hire(name: Str) -> TestClient {
   expect join(invite(log_in("admin"), name).text_at("code"), password_of(name)).status() == 204
   log_in(name)
 }
+
+pub fn try_add(by: TestClient, artist: Str, title: Str) -> Reply {
+  by.post("/songs", json.object().put("artist", artist).put("title", title).finish())
+}
+
+// Returns the new song's path.
+pub fn add_song(by: TestClient, title: Str) -> Text {
+  "/songs/{try_add(by, "The Lanterns", title).int_at("id")}"
+}

@@ -1,9 +1,10 @@
 // These tests run the real server beside an empty database, on a simulated network and clock.
 import keys { FakeKeys }
+import tasks
 import server/db { Schema }
 import server/scenarios { anonymous, as_user, becomes_true, checkpoint, kill, move_clock, start }
 import server/test_db
-import ./helpers { hire, invite, join, log_in, password_of, try_login }
+import ./helpers { add_song, try_add, hire, invite, join, log_in, password_of, try_login }
 
 with scenarios
 
@@ -116,5 +117,57 @@ test "a bad setting stops the server" {
     since = checkpoint()
     start([setting])
     expect becomes_true(5s, () => since.exit_codes().has(2))
+  })
+}
+
+// ## Adding songs
+
+test "a new song starts in power" {
+  with_server(() => {
+    ann = hire("ann")
+    added = try_add(ann, " The  Lanterns ", "Night Bus")
+    expect added.status() == 201
+    expect added.body
+      == `{"id":1,"artist":"The Lanterns","title":"Night Bus","category":"power",`
+        + `"since":"2027-03-01","weeks":0,"plays":0,"is_due":false,"may_return_from":null}`
+    expect ann.get("/songs/1").body == added.body
+    expect ann.get("/songs/2").status() == 404
+  })
+}
+
+test "a song can't be added twice, whatever its case or spacing, even at the same time" {
+  with_server(() => {
+    (ann, titles) = (hire("ann"), ["Café Lights", "CAFÉ  lights ", "Cafe\u{301}\u{a0}Lights"])
+    statuses = tasks.map_index(3, i => try_add(ann, "Ida", titles[i]).status())
+    expect statuses.sorted() == [201, 409, 409]
+    expect try_add(ann, "ida", "café lights").text_at("code") == "duplicate_song"
+
+    expect try_add(ann, "Another Artist", "Café Lights").status() == 201
+    expect try_add(ann, "Ida Café", "Lights").status() == 201
+  })
+}
+
+test "a name has to be 1 to 300 characters" {
+  with_server(() => {
+    ann = hire("ann")
+    for bad in ["", " \u{a0}", "a\u{0}b", "x".repeat(301)] {
+      expect try_add(ann, "Ida", bad).status() == 400 and try_add(ann, bad, "Hey").status() == 400
+    }
+
+    expect try_add(ann, "🎵".repeat(300), "🎶".repeat(300)).status() == 201
+  })
+}
+
+test "songs are listed a page at a time" {
+  with_server(() => {
+    ann = hire("ann")
+    for title in ["One", "Two", "Three"] { _ = add_song(ann, title) }
+    first = ann.get("/songs?limit=2")
+    expect first.int_at("items.size") == 2
+    expect ann.get("/songs?after={first.text_at("next")}").text_at("items.0.title") == "Three"
+
+    expect ann.get("/songs?category=power").int_at("items.size") == 3
+    expect ann.get("/songs?category=current").int_at("items.size") == 0
+    expect ann.get("/songs?category=gold").status() == 400
   })
 }

@@ -1,0 +1,45 @@
+// The songs and their moves in the database. Other modules may read the rows, but every write is
+// here, and goes through `History.apply`.
+import error
+import sql
+import server/db { Tx }
+import server/db_group
+import server/http { SignedIn }
+import server/row_ids
+import server/tables
+import ./history { Change, History, Name }
+import ./station { Now }
+
+pub type Songs {}
+Songs is tables.Shared { name = "song" }
+
+pub Songs is row_ids.Table {
+  Key = Int
+  fn column() -> row_ids.Column { Songs.whole().ids_in("id") }
+}
+
+pub type Moves {}
+Moves is tables.Shared { name = "move" }
+
+pub fn songs() -> sql.Rows<Songs> { Songs.rows().read_only() }
+
+// Returns the new song's id.
+pub fn add_song(edit tx: Tx, member: SignedIn<Text>, name: Name, now: Now) -> Int {
+  id = db_group.next_id(edit tx, "song (id)")
+  change_song(edit tx, member, id, :add(name), now)
+  id
+}
+
+// Holds the song's lock while the change is checked and saved.
+pub fn change_song(edit tx: Tx, member: SignedIn<Text>, id: Int, change: Change, now: Now) {
+  key = db_group.key(["{id}"])
+  _ = db_group.update(edit tx, key, History {}, history_tables, History.is_consistent, stored => {
+    if not stored.is_consistent() { fail error.other("song {id} doesn't agree with its moves") }
+    stored.apply(change, member.id, now)
+  })
+}
+
+fn history_tables(edit stored: History, edit group: db_group.Tables) {
+  group.row("song (id)", edit stored.song)
+  group.rows("move (song_id, number)", edit stored.moves)
+}

@@ -1,0 +1,104 @@
+// The routes for songs.
+import codec
+import error
+import json { Json }
+import sha256
+import sql { Row }
+import unicode
+import server/db { Page, Tx }
+import server/http { Created, SignedIn }
+import server/owned
+import server/row_ids { Id }
+import server/verbs { Verbs }
+import ./history { Name }
+import ./ledger { Songs }
+import ./rotation { Category, Standing }
+import ./station { Now }
+import ./weeks { Week }
+
+pub fn add_routes(edit router: http.Router<Text>) {
+  router.query("GET /songs", list_songs)
+  router.query("GET /songs/:id", show_song)
+  router.change("POST /songs", add_song)
+}
+
+// ## Reading
+
+data SongRow is Row { id: Id<Songs>, artist: Text, title: Text, standing: Standing }
+
+data SongView {
+  id: Id<Songs>,
+  artist: Text,
+  title: Text,
+  category: Category,
+  since: Week,
+  weeks: Int,
+  plays: Size,
+  is_due: Bool,
+  may_return_from: Week?,
+}
+
+SongView is Json { writes_null = true }
+
+fn SongRow.view(self, now: Now) -> SongView {
+  SongView {
+    id: @id,
+    artist: @artist,
+    title: @title,
+    category: @standing.category,
+    since: @standing.since,
+    weeks: weeks.between(@standing.since, now.week),
+    plays: @standing.plays,
+    is_due: @standing.is_due(now.week, now.policy),
+    may_return_from: @standing.may_return_from(now.policy),
+  }
+}
+
+fn find_song(edit tx: Tx, id: Int, now: Now) -> SongView {
+  error.found(tx.find<SongRow>(ledger.songs(), id)).view(now)
+}
+
+fn show_song(_: SignedIn<Text>, edit tx: Tx, id: Int) -> SongView {
+  find_song(edit tx, id, station.now())
+}
+
+data Filter is http.Query { category: Category? }
+
+fn list_songs(
+  _: SignedIn<Text>,
+  edit tx: Tx,
+  filter: Filter,
+  paging: owned.Wanted<200>,
+) -> Page<SongView> {
+  var rows = ledger.songs()
+  if filter.category is some(category) { rows = rows.where("category = {category}") }
+  (page, now) = (tx.page<SongRow>(rows, "id", paging.page()), station.now())
+  Page { items: page.items.map(song => song.view(now)), next: page.next }
+}
+
+// ## Adding
+
+type Words = Text
+  where it.char_count() <= 300 and not unicode.trim(it).is_empty(),
+    "has to be 1 to 300 characters, and not blank"
+
+data NewSong is Json { artist: Words, title: Words }
+
+// A second copy of a song could be in another category, or get around the first one's cooldown.
+fn add_song(member: SignedIn<Text>, edit tx: Tx, new: NewSong) -> Created<SongView> {
+  (name, now) = (name_of(new), station.now())
+  if tx.one<Int>("select id from {ledger.songs()} where name_key = {name.name_key}") is some(id) {
+    fail error.conflict("That's already in the ledger, as song {id}.", code: "duplicate_song")
+  }
+
+  Created(find_song(edit tx, ledger.add_song(edit tx, member, name, now), now))
+}
+
+// The key ignores case and spacing. It's a hash, since a long name may not fit in an index.
+fn name_of(song: NewSong) -> Name {
+  (artist, title) = (tidy(song.artist), tidy(song.title))
+  key = sha256.sha256("{unicode.name_key(artist)}\n{unicode.name_key(title)}")
+  Name { artist, title, name_key: codec.hex(key) }
+}
+
+fn tidy(text: Str) -> Text { unicode.words(text).join(" ") }
