@@ -1,7 +1,7 @@
 // Helpers for scenes, which run the real server beside an empty database, on a simulated network
 // and clock.
 import json
-import server/scenarios { Reply, TestClient, anonymous, as_user }
+import server/scenarios { Reply, TestClient, anonymous, as_user, day, move_clock }
 
 pub fn password_of(name: Str) -> Text { "secret of {name}" }
 
@@ -35,3 +35,17 @@ pub fn try_add(by: TestClient, artist: Str, title: Str) -> Reply {
 pub fn add_song(by: TestClient, title: Str) -> Text {
   "/songs/{try_add(by, "The Lanterns", title).int_at("id")}"
 }
+
+pub fn try_move(by: TestClient, song: Str, to: Str) -> Reply {
+  by.post("{song}/moves", json.object().put("to", to).finish())
+}
+
+// Returns the song's new category, or the code of the refusal.
+pub fn move(by: TestClient, song: Str, to: Str) -> Text {
+  reply = try_move(by, song, to)
+  expect reply.status() is 201 | 409
+  reply.text_at(if reply.status() == 201 { "category" } else { "code" })
+}
+
+// Everyone has to sign in again after 30 days.
+pub fn pass_weeks(count: Int) { move_clock(day * 7 * count) }

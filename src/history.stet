@@ -1,4 +1,5 @@
 // One song and all of its moves, and the only ways in which they change.
+import error
 import sql { Row }
 import ./rotation { Category, Standing }
 import ./station { Now }
@@ -20,16 +21,20 @@ pub data Move is Row {
 // The moves are numbered from 1.
 pub data History { song: Song? = none, moves: Map<Int, Move> = Map() }
 
-pub type Change = add(Name)
+pub type Change = add(Name) | move(to: Category)
 
-// Returns whether the song stands where its moves put it.
+// Returns whether the song stands where its moves put it, and whether its cooldown runs from a week
+// that's no earlier than any in which it left power.
 pub fn History.is_consistent(self) -> Bool {
   Song { standing, move_count, .. } = @song else return @moves.is_empty()
   last = @moves.get(move_count) else return false
+  latest_exit = standing.left_power else standing.since
   last.to_category == standing.category
     and last.week == standing.since
     and every number, move in @moves {
-      number <= move_count and weeks.between(move.week, standing.since) >= 0
+      number <= move_count
+        and weeks.between(move.week, standing.since) >= 0
+        and (move.from_category != :power or weeks.between(move.week, latest_exit) >= 0)
     }
 }
 
@@ -39,20 +44,98 @@ pub fn History.apply(edit self, change: Change, member_id: Str, now: Now) {
 
   claim if succeeds { @is_consistent() }
 
+  // A song is in the category of its last move.
+  claim if succeeds {
+    @song is some(song)
+      and @moves.get(song.move_count) is some(last)
+      and last.to_category == song.standing.category
+      and every number, _ in @moves { number <= song.move_count }
+  }
+
+  // A recorded move is never changed or lost.
+  claim every number: Int {
+    if succeeds and (old @moves).get(number) is some(move) { @moves.get(number) == some(move) }
+  }
+
+  // A song stays as it was, or makes one move that the rules allow and that's recorded truly.
+  claim if succeeds and old @song is some(before) and @song is some(after) {
+    if after.standing.category == before.standing.category {
+      @moves == old @moves
+        and after.standing.since == before.standing.since
+        and after.standing.left_power == before.standing.left_power
+    } else {
+      rotation.is_allowed(before.standing, after.standing.category, now.week, now.policy)
+        and records(old self, self, before.standing.category, member_id, now)
+    }
+  }
+
+  // A new song starts in power, and that's recorded too.
+  claim if succeeds and old @song is none and @song is some(song) {
+    song.standing.category == :power and records(old self, self, none, member_id, now)
+  }
+
+  // Going only by the recorded moves, listeners get a whole cooldown's rest from a song.
+  claim every number: Int {
+    if succeeds
+        and @moves.size > old @moves.size
+        and @song is some(song)
+        and song.standing.category == :power
+        and (old @moves).get(number) is some(exit)
+        and exit.from_category == :power {
+      rotation.have_passed(now.policy.cooldown_weeks, exit.week, now.week)
+    }
+  }
+
+  // A move that the rules allow is never refused, and goes where it was asked to.
+  claim if change is :move(to) and old @song is some(before) {
+    if rotation.is_allowed(before.standing, to, now.week, now.policy) {
+      succeeds and @song is some(after) and after.standing.category == to
+    } else {
+      fails
+    }
+  }
+
   match change {
-    :add(name) => @add(name, member_id, now)
+    :add(name) => {
+      if @song is not none { panic("a new song has a new id") }
+      @song = Song { name, standing: Standing.entering_power(now.week), move_count: 1 }
+      @moves[1] = Move.new(none, :power, member_id, now)
+    }
+    :move(to) => {
+      edit song = @song else fail error.not_found()
+      before = replace(edit song.standing, song.standing.moved(to, now.week, now.policy))
+      song.move_count += 1
+      @moves[song.move_count] = Move.new(before, to, member_id, now)
+    }
   }
 }
 
-fn History.add(edit self, name: Name, member_id: Str, now: Now) {
-  if @song is not none { panic("a new song has a new id") }
-  @song = Song { name, standing: Standing.entering_power(now.week), move_count: 1 }
-  @moves[1] = Move {
-    from_category: none,
-    to_category: :power,
-    plays: 0,
+fn Move.new(from: Standing?, to: Category, member_id: Str, now: Now) -> Move {
+  Move {
+    from_category: from?.category,
+    to_category: to,
+    plays: from?.plays else 0,
     week: now.week,
     moved_at: now.moment,
     member_id,
   }
+}
+
+// Whether `after` has just one more move than `before`, which this member made now.
+spec fn records(
+  before: History,
+  after: History,
+  from: Category?,
+  member_id: Str,
+  now: Now,
+) -> Bool {
+  after.moves.size == before.moves.size + 1
+    and after.song is some(song)
+    and not before.moves.has(song.move_count)
+    and after.moves.get(song.move_count) is some(move)
+    and move.from_category == from
+    and move.to_category == song.standing.category
+    and move.member_id == member_id
+    and move.moved_at == now.moment
+    and move.week == now.week
 }

@@ -8,6 +8,7 @@ import server/http { SignedIn }
 import server/row_ids
 import server/tables
 import ./history { Change, History, Name }
+import ./rotation { Refusal }
 import ./station { Now }
 
 pub type Songs {}
@@ -35,8 +36,27 @@ pub fn change_song(edit tx: Tx, member: SignedIn<Text>, id: Int, change: Change,
   key = db_group.key(["{id}"])
   _ = db_group.update(edit tx, key, History {}, history_tables, History.is_consistent, stored => {
     if not stored.is_consistent() { fail error.other("song {id} doesn't agree with its moves") }
-    stored.apply(change, member.id, now)
+    stored.apply(change, member.id, now) catch Refusal(reason) { fail explain(reason) }
   })
+}
+
+fn explain(reason: Refusal) -> error.Error {
+  match reason {
+    :out_of_order => error.conflict(
+      "A song only moves from power to current, from current to recurrent, or back to power.",
+      code: "out_of_order",
+    )
+    :not_due =>
+      error.conflict("The song has neither the weeks nor the plays to move on.", code: "not_due")
+    :cooling_down(weeks_left) => error.conflict(
+      "The song can't return to power yet. Weeks left in its cooldown: {weeks_left}.",
+      code: "cooling_down",
+    )
+    :clock_is_behind => error.conflict(
+      "The song last moved in a later week than the server's clock shows.",
+      code: "clock_is_behind",
+    )
+  }
 }
 
 fn history_tables(edit stored: History, edit group: db_group.Tables) {

@@ -2,9 +2,13 @@
 import keys { FakeKeys }
 import tasks
 import server/db { Schema }
-import server/scenarios { anonymous, as_user, becomes_true, checkpoint, kill, move_clock, start }
+import server/scenarios {
+  anonymous, as_user, becomes_true, checkpoint, day, kill, move_clock, start,
+}
 import server/test_db
-import ./helpers { add_song, try_add, hire, invite, join, log_in, password_of, try_login }
+import ./helpers {
+  add_song, move, pass_weeks, try_move, try_add, hire, invite, join, log_in, password_of, try_login,
+}
 
 with scenarios
 
@@ -169,5 +173,93 @@ test "songs are listed a page at a time" {
     expect ann.get("/songs?category=power").int_at("items.size") == 3
     expect ann.get("/songs?category=current").int_at("items.size") == 0
     expect ann.get("/songs?category=gold").status() == 400
+  })
+}
+
+// ## Moving songs
+
+test "a song goes from power to current to recurrent, and back after its cooldown" {
+  with_server(() => {
+    ann = hire("ann")
+    song = add_song(ann, "Night Bus")
+    pass_weeks(1)
+    expect move(ann, song, "current") == "not_due"
+    pass_weeks(1)
+    expect move(ann, song, "recurrent") == "out_of_order"
+    expect move(ann, song, "current") == "current"
+    expect move(ann, song, "recurrent") == "not_due"
+    pass_weeks(1)
+    expect move(ann, song, "recurrent") == "recurrent"
+    expect move(ann, song, "current") == "out_of_order"
+
+    // It left power in the week of March 15.
+    expect ann.get(song).text_at("may_return_from") == "2027-04-05"
+    move_clock(day * 13 + 14h + 58m)  // to 23:58 on Sunday, April 4
+    bo = hire("bo")
+    too_soon = try_move(bo, song, "power")
+    expect too_soon.text_at("code") == "cooling_down" and too_soon.contains("cooldown: 1.")
+    move_clock(2m)
+    expect move(bo, song, "power") == "power"
+
+    expect test_db.rows("""
+      select concat_ws(' ', from_category, to_category, week, name)
+      from move join st_member on st_member.id = member_id order by number
+      """)
+        .map(row => row[0] else "")
+      == [
+        "power 2027-03-01 ann",
+        "power current 2027-03-15 ann",
+        "current recurrent 2027-03-22 ann",
+        "recurrent power 2027-04-05 bo",
+      ]
+  })
+}
+
+test "a move needs a real song and a real category" {
+  with_server(() => {
+    ann = hire("ann")
+    expect try_move(ann, "/songs/7", "current").status() == 404
+    expect try_move(ann, add_song(ann, "Night Bus"), "gold").status() == 400
+  })
+}
+
+test "a clock that's set back can't date a move before the last one" {
+  with_server(() => {
+    ann = hire("ann")
+    song = add_song(ann, "Night Bus")
+    pass_weeks(-1)
+    expect move(log_in("ann"), song, "current") == "clock_is_behind"
+  })
+}
+
+test "when several members move a song at once, it moves once" {
+  with_server(() => {
+    staff = [hire("ann"), hire("bo"), hire("cy")]
+    song = add_song(staff[0], "Night Bus")
+    pass_weeks(2)
+    outcomes = tasks.map_index(3, i => move(staff[i], song, "current"))
+    expect outcomes.sorted() == ["current", "out_of_order", "out_of_order"]
+
+    winner = staff[outcomes.find("current") else panic("one did")]
+    expect test_db.rows(
+      "select name from move join st_member on st_member.id = member_id where number > 1"
+    ) == [[some(winner.name)]]
+  })
+}
+
+test "a move is saved with its record or not at all, whatever fails, and a retry doesn't repeat it" {
+  set_time_limit(5m)
+  with_server(() => {
+    ann = hire("ann")
+    song = add_song(ann, "Night Bus")
+    pass_weeks(2)
+    retrying = ann.with_header("idempotency-key", "k")
+    _ = simulate(() => try_move(retrying, song, "current"))
+    expect becomes_true(1m, () => ann.get(song).end is :status(200))
+    expect test_db.rows("select category from song")
+      == test_db.rows("select to_category from move order by number desc limit 1")
+
+    expect move(retrying, song, "current") == "current"
+    expect test_db.rows("select count(*) from move") == [[some("2")]]
   })
 }

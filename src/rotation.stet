@@ -26,7 +26,7 @@ pub data Standing {
 
 pub Standing is Row
 
-pub type Refusal = clock_is_behind | out_of_order | not_due | cooling_down(until: Week)
+pub type Refusal = clock_is_behind | out_of_order | not_due | cooling_down(weeks_left: Int)
 
 pub fn Standing.entering_power(week: Week) -> Standing {
   Standing { category: :power, since: week, plays: 0, left_power: none }
@@ -65,7 +65,8 @@ pub fn Standing.refusal(self, to: Category, week: Week, policy: Policy) -> Refus
       if @is_due(week, policy) { none } else { :not_due }
     }
     (_, :power) if @may_return_from(policy) is some(first) => {
-      if weeks.between(first, week) >= 0 { none } else { :cooling_down(until: first) }
+      weeks_left = weeks.between(week, first)
+      if weeks_left > 0 { :cooling_down(weeks_left) } else { none }
     }
     else => :out_of_order
   }

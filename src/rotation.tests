@@ -32,7 +32,7 @@ test "no number of weeks or plays lets a song skip, step back or move in place" 
 
 test "a song returns to power in the week that its cooldown ends, and not before" {
   from = each(Category.current, Category.recurrent)
-  expect refusal_of(from, 9_999, :power, 13) == :cooling_down(until: week(14))
+  expect refusal_of(from, 9_999, :power, 13) == :cooling_down(weeks_left: 1)
   expect refusal_of(from, 0, :power, 14) is none
 }
 

@@ -20,6 +20,7 @@ pub fn add_routes(edit router: http.Router<Text>) {
   router.query("GET /songs", list_songs)
   router.query("GET /songs/:id", show_song)
   router.change("POST /songs", add_song)
+  router.change("POST /songs/:id/moves", move_song)
 }
 
 // ## Reading
@@ -102,3 +103,13 @@ fn name_of(song: NewSong) -> Name {
 }
 
 fn tidy(text: Str) -> Text { unicode.words(text).join(" ") }
+
+// ## Moving
+
+data NewMove is Json { to: Category }
+
+fn move_song(member: SignedIn<Text>, edit tx: Tx, id: Int, move: NewMove) -> Created<SongView> {
+  now = station.now()
+  ledger.change_song(edit tx, member, id, :move(move.to), now)
+  Created(find_song(edit tx, id, now))
+}
