@@ -47,5 +47,9 @@ pub fn move(by: TestClient, song: Str, to: Str) -> Text {
   reply.text_at(if reply.status() == 201 { "category" } else { "code" })
 }
 
+pub fn report_plays(by: TestClient, song: Str, category: Str, count: Int) -> Reply {
+  by.post("{song}/plays", json.object().put("category", category).put("count", count).finish())
+}
+
 // Everyone has to sign in again after 30 days.
 pub fn pass_weeks(count: Int) { move_clock(day * 7 * count) }

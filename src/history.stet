@@ -21,7 +21,7 @@ pub data Move is Row {
 // The moves are numbered from 1.
 pub data History { song: Song? = none, moves: Map<Int, Move> = Map() }
 
-pub type Change = add(Name) | move(to: Category)
+pub type Change = add(Name) | move(to: Category) | add_plays(category: Category, count: Int)
 
 // Returns whether the song stands where its moves put it, and whether its cooldown runs from a week
 // that's no earlier than any in which it left power.
@@ -95,6 +95,17 @@ pub fn History.apply(edit self, change: Change, member_id: Str, now: Now) {
     }
   }
 
+  // A song's plays start from zero in each category, and change only by what's reported for it.
+  claim if succeeds and @song is some(after) {
+    if change is :add_plays(category, count) {
+      old @song is some(before)
+        and category == before.standing.category
+        and after.standing.plays == before.standing.plays + count
+    } else {
+      after.standing.plays == 0
+    }
+  }
+
   match change {
     :add(name) => {
       if @song is not none { panic("a new song has a new id") }
@@ -106,6 +117,10 @@ pub fn History.apply(edit self, change: Change, member_id: Str, now: Now) {
       before = replace(edit song.standing, song.standing.moved(to, now.week, now.policy))
       song.move_count += 1
       @moves[song.move_count] = Move.new(before, to, member_id, now)
+    }
+    :add_plays(category, count) => {
+      edit song = @song else fail error.not_found()
+      song.standing.add_plays(category, count)
     }
   }
 }

@@ -52,6 +52,12 @@ fn explain(reason: Refusal) -> error.Error {
       "The song can't return to power yet. Weeks left in its cooldown: {weeks_left}.",
       code: "cooling_down",
     )
+    :other_category =>
+      error.conflict("The song isn't in that category now.", code: "other_category")
+    :plays_out_of_range => error.conflict(
+      "That would make the song's plays negative, or too many to count.",
+      code: "plays_out_of_range",
+    )
     :clock_is_behind => error.conflict(
       "The song last moved in a later week than the server's clock shows.",
       code: "clock_is_behind",

@@ -7,7 +7,8 @@ import server/scenarios {
 }
 import server/test_db
 import ./helpers {
-  add_song, move, pass_weeks, try_move, try_add, hire, invite, join, log_in, password_of, try_login,
+  add_song, move, pass_weeks, report_plays, try_move, try_add, hire, invite, join, log_in,
+  password_of, try_login,
 }
 
 with scenarios
@@ -261,5 +262,53 @@ test "a move is saved with its record or not at all, whatever fails, and a retry
 
     expect move(retrying, song, "current") == "current"
     expect test_db.rows("select count(*) from move") == [[some("2")]]
+  })
+}
+
+// ## Plays
+
+test "plays make a song due, and count only toward the category that they were in" {
+  with_server(() => {
+    ann = hire("ann")
+    song = add_song(ann, "Night Bus")
+    expect report_plays(ann, song, "power", 99).json_at("is_due") == "false"
+    expect move(ann, song, "current") == "not_due"
+    expect report_plays(ann, song, "power", 1).json_at("is_due") == "true"
+    expect try_move(ann, song, "current").int_at("plays") == 0
+
+    expect report_plays(ann, song, "power", 60).text_at("code") == "other_category"
+    expect move(ann, song, "recurrent") == "not_due"
+    expect report_plays(ann, song, "current", 50).int_at("plays") == 50
+    expect move(ann, song, "recurrent") == "recurrent"
+    expect report_plays(ann, song, "recurrent", 9_999).json_at("is_due") == "false"
+    expect move(ann, song, "power") == "cooling_down"
+  })
+}
+
+test "a mistaken report can be taken back, but not to below zero" {
+  with_server(() => {
+    ann = hire("ann")
+    song = add_song(ann, "Night Bus")
+    _ = report_plays(ann, song, "power", 700)
+    expect report_plays(ann, song, "power", -630).int_at("plays") == 70
+    for count in [-71, Int.min_value(), 1 << 56, Int.max_value()] {
+      expect report_plays(ann, song, "power", count).text_at("code") == "plays_out_of_range"
+    }
+
+    expect ann.get(song).int_at("plays") == 70
+    expect report_plays(ann, "/songs/7", "power", 1).status() == 404
+  })
+}
+
+test "reports that come at once all count, and a retry counts once" {
+  with_server(() => {
+    ann = hire("ann")
+    song = add_song(ann, "Night Bus")
+    statuses = tasks.map_index(6, i => {
+      report_plays(ann.with_header("idempotency-key", "k{i % 4}"), song, "power", 10).status()
+    })
+
+    expect statuses.all(status => status == 200)
+    expect ann.get(song).int_at("plays") == 40
   })
 }

@@ -26,7 +26,13 @@ pub data Standing {
 
 pub Standing is Row
 
-pub type Refusal = clock_is_behind | out_of_order | not_due | cooling_down(weeks_left: Int)
+pub type Refusal =
+  | clock_is_behind
+  | out_of_order
+  | not_due
+  | cooling_down(weeks_left: Int)
+  | other_category
+  | plays_out_of_range
 
 pub fn Standing.entering_power(week: Week) -> Standing {
   Standing { category: :power, since: week, plays: 0, left_power: none }
@@ -86,6 +92,17 @@ pub fn Standing.moved(self, to: Category, week: Week, policy: Policy) -> Standin
   if @refusal(to, week, policy) is some(reason) { fail reason }
   if to == :power { return Standing.entering_power(week) }
   Standing { category: to, since: week, plays: 0, left_power: @left_power else week }
+}
+
+// A negative count takes back plays that were reported by mistake. The report names the category
+// that they were in, so that one which comes after a move can't count toward the next move too.
+pub fn Standing.add_plays(edit self, category: Category, count: Int) {
+  claim succeeds == (category == old @category and 0 <= old @plays + count <= 1 << 56)
+  claim if succeeds { @plays == old @plays + count }
+
+  if category != @category { fail Refusal.other_category }
+  total = @plays.checked_add(count) else fail Refusal.plays_out_of_range
+  @plays = Size.of(total) else fail Refusal.plays_out_of_range
 }
 
 // ## The spec's words

@@ -21,6 +21,7 @@ pub fn add_routes(edit router: http.Router<Text>) {
   router.query("GET /songs/:id", show_song)
   router.change("POST /songs", add_song)
   router.change("POST /songs/:id/moves", move_song)
+  router.change("POST /songs/:id/plays", report_plays)
 }
 
 // ## Reading
@@ -112,4 +113,14 @@ fn move_song(member: SignedIn<Text>, edit tx: Tx, id: Int, move: NewMove) -> Cre
   now = station.now()
   ledger.change_song(edit tx, member, id, :move(move.to), now)
   Created(find_song(edit tx, id, now))
+}
+
+// ## Plays
+
+data PlayReport is Json { category: Category, count: Int }
+
+fn report_plays(member: SignedIn<Text>, edit tx: Tx, id: Int, report: PlayReport) -> SongView {
+  now = station.now()
+  ledger.change_song(edit tx, member, id, :add_plays(report.category, report.count), now)
+  find_song(edit tx, id, now)
 }
