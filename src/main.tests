@@ -3,7 +3,7 @@ import keys { FakeKeys }
 import tasks
 import server/db { Schema }
 import server/scenarios {
-  anonymous, as_user, becomes_true, checkpoint, day, kill, move_clock, start,
+  TestClient, anonymous, as_user, becomes_true, checkpoint, day, kill, move_clock, start,
 }
 import server/test_db
 import ./helpers {
@@ -310,5 +310,33 @@ test "reports that come at once all count, and a retry counts once" {
 
     expect statuses.all(status => status == 200)
     expect ann.get(song).int_at("plays") == 40
+  })
+}
+
+// ## The weekly review
+
+fn due_titles(member: TestClient) -> List<Text> {
+  review = member.get("/review")
+  List.filled_by(review.int_at("due.size"), at => review.text_at("due.{at}.title"))
+}
+
+test "the review has the songs that are due, longest in their category first" {
+  with_server(() => {
+    ann = hire("ann")
+    (hit, _) = (add_song(ann, "Hit"), add_song(ann, "Slow Burner"))
+    expect due_titles(ann).is_empty()
+
+    pass_weeks(1)
+    _ = add_song(ann, "Newcomer")
+    _ = report_plays(ann, hit, "power", 100)
+    expect due_titles(ann) == ["Hit"]
+    expect move(ann, hit, "current") == "current"
+    expect due_titles(ann).is_empty()
+
+    pass_weeks(1)
+    expect due_titles(ann) == ["Slow Burner", "Hit"]
+    expect move(ann, hit, "recurrent") == "recurrent"
+    pass_weeks(2)
+    expect due_titles(ann) == ["Slow Burner", "Newcomer"]
   })
 }

@@ -19,6 +19,7 @@ import ./weeks { Week }
 pub fn add_routes(edit router: http.Router<Text>) {
   router.query("GET /songs", list_songs)
   router.query("GET /songs/:id", show_song)
+  router.read("GET /review", review)
   router.change("POST /songs", add_song)
   router.change("POST /songs/:id/moves", move_song)
   router.change("POST /songs/:id/plays", report_plays)
@@ -76,6 +77,22 @@ fn list_songs(
   if filter.category is some(category) { rows = rows.where("category = {category}") }
   (page, now) = (tx.page<SongRow>(rows, "id", paging.page()), station.now())
   Page { items: page.items.map(song => song.view(now)), next: page.next }
+}
+
+data Review is Json { week: Week, due: List<SongView> }
+
+// This asks the rule that a move asks, and not a copy of it in SQL, so the two can't disagree.
+fn review(_: SignedIn<Text>) -> Review {
+  now = station.now()
+  var due = List<SongView>()
+  db.each_batch(
+    "select * from {ledger.songs()} where category in ('power', 'current') order by since, id",
+    (batch: List<SongRow>) => due.append(
+      batch.map(song => song.view(now)).filter(song => song.is_due)
+    ),
+  )
+
+  Review { week: now.week, due }
 }
 
 // ## Adding
