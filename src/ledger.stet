@@ -23,6 +23,7 @@ pub type Moves {}
 Moves is tables.Shared { name = "move" }
 
 pub fn songs() -> sql.Rows<Songs> { Songs.rows().read_only() }
+pub fn moves() -> sql.Rows<Moves> { Moves.rows().read_only() }
 
 // Returns the new song's id.
 pub fn add_song(edit tx: Tx, member: SignedIn<Text>, name: Name, now: Now) -> Int {

@@ -9,11 +9,13 @@ import server/session
 import server/session_sql
 import ./accounts
 import ./database
+import ./moves
 import ./songs
 import ./station
 
 fn add_routes(edit router: http.Router<Text>) {
   accounts.add_routes(edit router)
+  moves.add_routes(edit router)
   songs.add_routes(edit router)
   station.add_routes(edit router)
 }

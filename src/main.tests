@@ -340,3 +340,51 @@ test "the review has the songs that are due, longest in their category first" {
     expect due_titles(ann) == ["Slow Burner", "Newcomer"]
   })
 }
+
+// ## The history
+
+// Ann adds two songs in the first week, and Bo moves the first in each of the next two.
+fn make_history() -> TestClient {
+  (ann, bo) = (hire("ann"), hire("bo"))
+  (song, _) = (add_song(ann, "Night Bus"), try_add(ann, "=Ida", `Hey, "You"`))
+  _ = report_plays(ann, song, "power", 120)
+  for to in ["current", "recurrent"] {
+    pass_weeks(1)
+    expect move(bo, song, to) == to
+  }
+
+  ann
+}
+
+fn move_ids(member: TestClient, query: Str) -> List<Int> {
+  page = member.get("/moves?{query}")
+  List.filled_by(page.int_at("items.size"), at => page.int_at("items.{at}.id"))
+}
+
+test "the history says who made each move and when, even after they've left" {
+  with_server(() => {
+    ann = make_history()
+    bo_id = try_login("bo", password_of("bo")).text_at("id")
+    expect log_in("admin").post("/members/{bo_id}/disable", "").status() == 204
+
+    page = ann.get("/moves")
+    expect page.json_at("items.0.from_category") == "null"
+    expect page.text_at("items.0.member_name") == "ann"
+    expect page.text_at("items.2.moved_at").starts_with("2027-03-08T09:00:")
+    fields = ["week", "title", "from_category", "to_category", "plays", "member_id", "member_name"]
+    expect fields.map(field => page.text_at("items.2.{field}")).join("|")
+      == "2027-03-08|Night Bus|power|current|120|{bo_id}|bo"
+  })
+}
+
+test "the history is filtered by song and by week, and read a page at a time" {
+  with_server(() => {
+    ann = make_history()
+    expect move_ids(ann, "") == [1, 2, 3, 4]
+    expect move_ids(ann, "song_id=1") == [1, 3, 4]
+    expect move_ids(ann, "first_week=2027-03-08") == [3, 4]
+    expect move_ids(ann, "song_id=1&last_week=2027-03-08") == [1, 3]
+    expect move_ids(ann, "after={ann.get("/moves?limit=3").text_at("next")}") == [4]
+    expect ann.get("/moves?first_week=2027-03-09").status() == 400
+  })
+}

@@ -1,0 +1,50 @@
+// The routes that show how the rotation changed.
+import json { Json }
+import sql { Row }
+import server/db { Page }
+import server/http { SignedIn }
+import server/members_sql
+import server/owned
+import server/verbs { Verbs }
+import ./ledger
+import ./rotation { Category }
+import ./weeks { Week }
+
+pub fn add_routes(edit router: http.Router<Text>) { router.read("GET /moves", list_moves) }
+
+data Entry is Row {
+  id: Int,
+  week: Week,
+  moved_at: Moment,
+  song_id: Int,
+  artist: Text,
+  title: Text,
+  from_category: Category?,
+  to_category: Category,
+  plays: Int,
+  member_id: Text,
+  member_name: Text,
+}
+
+Entry is Json { writes_null = true }
+
+// Both of the weeks are included.
+data Filter is http.Query { song_id: Int?, first_week: Week?, last_week: Week? }
+
+fn entries(filter: Filter) -> sql.Rows<Entry> {
+  var rows: sql.Rows<Entry> = """
+    select move.id, week, moved_at, song_id, artist, title, from_category, to_category, move.plays,
+      member_id, member.name as member_name
+    from {ledger.moves()}
+    join {ledger.songs()} on song.id = song_id
+    join {members_sql.member_names()} member on member.id = member_id
+    """
+  if filter.song_id is some(id) { rows = rows.where("song_id = {id}") }
+  if filter.first_week is some(week) { rows = rows.where("week >= {week}") }
+  if filter.last_week is some(week) { rows = rows.where("week <= {week}") }
+  rows
+}
+
+fn list_moves(_: SignedIn<Text>, filter: Filter, paging: owned.Wanted<200>) -> Page<Entry> {
+  db.page<Entry>(entries(filter), "id", paging.page())
+}
