@@ -1,4 +1,5 @@
 // These tests run the real server beside an empty database, on a simulated network and clock.
+import csv
 import keys { FakeKeys }
 import tasks
 import server/db { Schema }
@@ -386,5 +387,26 @@ test "the history is filtered by song and by week, and read a page at a time" {
     expect move_ids(ann, "song_id=1&last_week=2027-03-08") == [1, 3]
     expect move_ids(ann, "after={ann.get("/moves?limit=3").text_at("next")}") == [4]
     expect ann.get("/moves?first_week=2027-03-09").status() == 400
+  })
+}
+
+test "the export has the same moves, and no title in it can run as a formula" {
+  with_server(() => {
+    ann = make_history()
+    download = ann.get("/moves.csv")
+    expect download.header("content-type") == "text/csv; charset=utf-8"
+    expect download.header("content-disposition").contains("rotation-history.csv")
+
+    rows = csv.rows(download.body, ',')
+    expect rows[0].join(",")
+      == "id,week,moved_at,song_id,artist,title,from_category,to_category,plays,member_id,member_name"
+    expect rows.size == 5
+    expect rows[2][3..9].join("|") == `2|'=Ida|Hey, "You"||power|0`
+
+    listed = ann.get("/moves")
+    for at, column in rows[0] { expect rows[3][at] == listed.text_at("items.2.{column}") }
+
+    expect csv.rows(ann.get("/moves.csv?first_week=2027-03-15").body, ',')[1..] == rows[4..]
+    expect csv.rows(ann.get("/moves.csv?song_id=9").body, ',') == rows[..1]
   })
 }

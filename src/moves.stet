@@ -1,16 +1,21 @@
 // The routes that show how the rotation changed.
+import csv
 import json { Json }
 import sql { Row }
 import server/db { Page }
-import server/http { SignedIn }
+import server/http { Response, SignedIn }
 import server/members_sql
 import server/owned
+import server/sheets
 import server/verbs { Verbs }
 import ./ledger
 import ./rotation { Category }
 import ./weeks { Week }
 
-pub fn add_routes(edit router: http.Router<Text>) { router.read("GET /moves", list_moves) }
+pub fn add_routes(edit router: http.Router<Text>) {
+  router.read("GET /moves", list_moves)
+  router.read("GET /moves.csv", export_moves)
+}
 
 data Entry is Row {
   id: Int,
@@ -27,6 +32,7 @@ data Entry is Row {
 }
 
 Entry is Json { writes_null = true }
+Entry is csv.Csv
 
 // Both of the weeks are included.
 data Filter is http.Query { song_id: Int?, first_week: Week?, last_week: Week? }
@@ -47,4 +53,17 @@ fn entries(filter: Filter) -> sql.Rows<Entry> {
 
 fn list_moves(_: SignedIn<Text>, filter: Filter, paging: owned.Wanted<200>) -> Page<Entry> {
   db.page<Entry>(entries(filter), "id", paging.page())
+}
+
+// A sheet for people marks any title that a spreadsheet would run as a formula.
+fn export_moves(_: SignedIn<Text>, filter: Filter) -> Response {
+  var sheet = csv.Writer.for_people(',')
+  sheet.write_header<Entry>()
+  db.each_batch("select * from {entries(filter)} entry order by id", (batch: List<Entry>) => {
+    for entry in batch {
+      sheet.write_record(entry) catch _ { panic("each field of an Entry fits in a cell") }
+    }
+  })
+
+  sheets.download("rotation-history.csv", sheet)
 }
