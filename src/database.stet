@@ -1,6 +1,7 @@
 // The tables.
 import server/db
 import server/db_group
+import server/db_rules
 import server/idempotency_sql
 import server/jobs_sql
 import server/members_sql
@@ -45,6 +46,17 @@ pub Migrations is db.Schema {
           moved_at timestamptz not null,
           member_id text not null references st_member,
           unique (song_id, number))
+        """,
+    ),
+
+    // These also stop a statement that's sent by hand, or by another program.
+    db_rules.on_update("move_is_never_changed", "move", "false"),
+    db_rules.on_delete("move_is_never_deleted", "move", "false"),
+    db_rules.always(
+      "song_is_where_it_last_moved",
+      "song",
+      """
+        category = (select to_category from move where song_id = song.id order by number desc limit 1)
         """,
     ),
   ]

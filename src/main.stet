@@ -9,9 +9,14 @@ import server/session
 import server/session_sql
 import ./accounts
 import ./database
+import ./ledger
 import ./moves
 import ./songs
 import ./station
+
+// Apart from the library's own writes, such as those to accounts, everything that's saved goes
+// through this function. So the claims on `History.apply` cover every route.
+claim never uses Db.write except [ledger.change_song]
 
 fn add_routes(edit router: http.Router<Text>) {
   accounts.add_routes(edit router)

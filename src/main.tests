@@ -1,6 +1,7 @@
 // These tests run the real server beside an empty database, on a simulated network and clock.
 import csv
 import keys { FakeKeys }
+import sql
 import tasks
 import server/db { Schema }
 import server/scenarios {
@@ -408,5 +409,34 @@ test "the export has the same moves, and no title in it can run as a formula" {
 
     expect csv.rows(ann.get("/moves.csv?first_week=2027-03-15").body, ',')[1..] == rows[4..]
     expect csv.rows(ann.get("/moves.csv?song_id=9").body, ',') == rows[..1]
+  })
+}
+
+// ## Going around the routes
+
+fn try_by_hand(statement: sql.Statement) -> Bool {
+  with db.Pool = db.new_pool(), Db = test_db.of_scene() {
+    db.transaction(tx => tx.execute(statement)) catch _ { return false }
+  }
+
+  true
+}
+
+test "the database refuses to rewrite the history, or to move a song without a record" {
+  with_server(() => {
+    _ = make_history()
+    expect try_by_hand("update song set title = 'Day Bus' where id = 1")
+    expect not try_by_hand("update move set plays = 1 where id = 3")
+    expect not try_by_hand("delete from move where id = 3")
+    expect not try_by_hand("update song set category = 'current' where id = 1")
+  })
+}
+
+test "a song whose cooldown was shortened by hand can't move" {
+  with_server(() => {
+    ann = make_history()
+    expect try_by_hand("update song set left_power = '2026-01-05' where id = 1")
+    expect try_move(ann, "/songs/1", "power").status() == 500
+    expect ann.get("/songs/1").text_at("category") == "recurrent"
   })
 }
