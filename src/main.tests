@@ -440,3 +440,22 @@ test "a song whose cooldown was shortened by hand can't move" {
     expect ann.get("/songs/1").text_at("category") == "recurrent"
   })
 }
+
+// ## Who may call
+
+// This finds the routes by itself, so it covers any that are added.
+test "strangers and disabled members get nothing, and only an admin manages accounts" {
+  with_server(() => {
+    (ann, cy) = (make_history(), hire("cy"))
+    cy_id = try_login("cy", password_of("cy")).text_at("id")
+    expect log_in("admin").post("/members/{cy_id}/disable", "").status() == 204
+
+    routes = scenarios.served_routes().filter(((_, path)) => path is not "/login" | "/join")
+    expect routes.size >= 16
+    for (method, pattern) in routes {
+      path = pattern.replace(":id", "1")
+      for outsider in [anonymous(), cy] { expect outsider.call(method, path, "").status() == 401 }
+      if path.starts_with("/members") { expect ann.call(method, path, "").status() == 403 }
+    }
+  })
+}
