@@ -1,0 +1,111 @@
+#!/usr/bin/env python3
+# Races two copies of the built server on one database, and then reads a large ledger through them.
+# It's given the program's path in PROGRAM, a free port in PORT, and an empty database in DATABASE_URL.
+import csv
+import http.client
+import io
+import json
+import os
+import socket
+import subprocess
+import time
+from collections import Counter
+from concurrent.futures import ThreadPoolExecutor
+
+PORTS = [int(os.environ["PORT"]), int(os.environ["PORT"]) + 1]
+SETTINGS = {"ADMIN_NAME": "admin", "ADMIN_PASSWORD": "secret of admin", "POWER_PLAYS": "100"}
+MANY_SONGS = 100_000
+servers = []
+token = None
+
+
+def start(port):
+    server = subprocess.Popen([os.environ["PROGRAM"]], env={**os.environ, **SETTINGS, "PORT": str(port)})
+    servers.append(server)
+    while server.poll() is None:
+        try:
+            socket.create_connection(("127.0.0.1", port)).close()
+            return
+        except ConnectionRefusedError:
+            time.sleep(0.05)
+    raise AssertionError("the server didn't start")
+
+
+def call(method, path, body=None, copy=0):
+    """Returns the response's status, and its JSON or its text."""
+    headers = {"Content-Type": "application/json"}
+    if token:
+        headers["Authorization"] = f"Bearer {token}"
+    connection = http.client.HTTPConnection("127.0.0.1", PORTS[copy % 2], timeout=60)
+    connection.request(method, path, None if body is None else json.dumps(body), headers)
+    response = connection.getresponse()
+    text = response.read().decode("utf-8-sig")
+    connection.close()
+    return response.status, json.loads(text) if "json" in response.getheader("Content-Type") else text
+
+
+def get(path):
+    began = time.monotonic()
+    status, body = call("GET", path)
+    print(f"GET {path}: {status} in {time.monotonic() - began:.2f} s")
+    assert status == 200, body
+    return body
+
+
+def race(count, path, body):
+    """Sends the same write to both copies, 20 at a time, and counts the statuses."""
+    with ThreadPoolExecutor(20) as pool:
+        return Counter(pool.map(lambda i: call("POST", path, body, copy=i)[0], range(count)))
+
+
+def check_races():
+    statuses = race(20, "/songs", {"artist": "Ida", "title": "Night Bus"})
+    assert statuses == {201: 1, 409: 19}, statuses
+    song = get("/songs")["items"][0]["id"]
+
+    statuses = race(100, f"/songs/{song}/plays", {"category": "power", "count": 1})
+    assert statuses == {200: 100}, statuses
+    statuses = race(20, f"/songs/{song}/moves", {"to": "current"})
+    assert statuses == {201: 1, 409: 19}, statuses
+
+    servers[0].kill()
+    servers[0].wait()
+    start(PORTS[0])
+    moves = [(move["to_category"], move["plays"]) for move in get("/moves")["items"]]
+    assert moves == [("power", 0), ("current", 100)], moves
+
+
+def check_large_ledger():
+    """Every song that's added here is due. The last has gone in and out of power for 20 years."""
+    subprocess.run(["psql", "-q", "-1", "-v", "ON_ERROR_STOP=1", os.environ["DATABASE_URL"]], check=True, text=True, input=f"""
+        insert into song (id, artist, title, name_key, category, since, plays, move_count)
+        select 1000 + n, 'The Lanterns', 'Song number ' || n, n, 'power', '2020-01-06', 0,
+          case when n = {MANY_SONGS} then 1001 else 1 end
+        from generate_series(1, {MANY_SONGS}) n;
+        insert into move (song_id, number, from_category, to_category, plays, week, moved_at, member_id)
+        select id, n, case when n = 1 then null when n % 2 = 0 then 'power' else 'current' end,
+          case when n % 2 = 0 then 'current' else 'power' end,
+          0, since - 7 * (move_count - n)::int, since, (select id from st_member)
+        from song, generate_series(1, move_count) n where id > 1000;
+        analyze song, move
+        """)
+    assert len(get("/review")["due"]) == MANY_SONGS
+    assert len(get("/songs?category=power")["items"]) == 200
+    assert len(get("/moves?first_week=2020-01-13")["items"]) == 2
+    assert call("POST", f"/songs/{1000 + MANY_SONGS}/moves", {"to": "current"})[0] == 201
+
+    rows = list(csv.DictReader(io.StringIO(get("/moves.csv"), newline="")))
+    assert len(rows) == MANY_SONGS + 1003, len(rows)
+    assert (rows[-1]["title"], rows[-1]["to_category"]) == (f"Song number {MANY_SONGS}", "current")
+
+
+try:
+    for port in PORTS:
+        start(port)
+    token = call("POST", "/login", {"name": "admin", "password": "secret of admin"})[1]["token"]
+    check_races()
+    check_large_ledger()
+finally:
+    for server in servers:
+        server.kill()
+        server.wait()
