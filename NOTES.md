@@ -17,3 +17,18 @@ The spec leaves these open. Each says what the service does until the owner deci
 4. Every move is recorded with who made it and when, and that record is never changed or lost.
 5. A song is in exactly one category, which is where its last recorded move put it.
 6. Only a signed-in member of staff can see or change the rotation.
+
+## Other rules that a user would notice
+- Two songs are the same if their artists and titles match, ignoring case and spacing. Each is 1 to 300 characters, and extra spaces are dropped.
+- A song can't be renamed or removed, and a move can't be undone.
+- Adding a song is recorded as its first move, from no category.
+- A move is always dated now. It's refused if the server's clock shows a week before the song's last move.
+- The cooldown runs from the move out of power. Moving on to recurrent doesn't start it again.
+- A changed setting applies to every song at once, including one that's already cooling down.
+- A report of plays is refused once the song has left the category that it names, so report plays before moving a song. Who reported them isn't kept in the ledger.
+- Ids go up, but may have gaps.
+- In the export, a name that a spreadsheet would run as a formula, or change as a number, has a ' before it.
+- A member is never removed or renamed, so their moves keep their name.
+- An invitation's code works once, within a week, and a session lasts 30 days.
+- An admin could use a code themselves, and so make moves as that member. The member would find that their code or password no longer works.
+- An admin can't be disabled or reset through the API. If their password is lost, start the server with a new ADMIN_NAME.
