@@ -23,19 +23,71 @@ pub data History { song: Song? = none, moves: Map<Int, Move> = Map() }
 
 pub type Change = add(Name) | move(to: Category) | add_plays(category: Category, count: Int)
 
-// Returns whether the song stands where its moves put it, and whether its cooldown runs from a week
-// that's no earlier than any in which it left power.
+// Returns whether the moves are an unbroken chain that the rules allow, and the song stands where
+// they put it. The policy may have changed since a move, so this asks only what every policy does.
 pub fn History.is_consistent(self) -> Bool {
   Song { standing, move_count, .. } = @song else return @moves.is_empty()
   last = @moves.get(move_count) else return false
   latest_exit = standing.left_power else standing.since
   last.to_category == standing.category
     and last.week == standing.since
+    and @moves.size == move_count
     and every number, move in @moves {
-      number <= move_count
+      1 <= number <= move_count
+        and @can_follow(number - 1, move)
         and weeks.between(move.week, standing.since) >= 0
         and (move.from_category != :power or weeks.between(move.week, latest_exit) >= 0)
     }
+}
+
+// Returns whether `move` can come next after the one with this number.
+fn History.can_follow(self, number: Int, move: Move) -> Bool {
+  if number == 0 {
+    return move.from_category is none and move.to_category == :power and move.plays == 0
+  }
+
+  previous = @moves.get(number) else return false
+  move.from_category == previous.to_category
+    and weeks.between(previous.week, move.week) >= 0
+    and match move.to_category {
+      :current => previous.to_category == :power
+      :recurrent => previous.to_category == :current
+
+      // The shortest cooldown is a week.
+      :power => @left_power_as_of(number) is some(left) and weeks.between(left, move.week) >= 1
+    }
+}
+
+// Returns the week in which the song had last left power, just after the move with this number, or
+// none if that move put it in power.
+fn History.left_power_as_of(self, number: Int) -> Week? {
+  move = try @moves.get(number)
+  match move.to_category {
+    :power => none
+    :current => move.week
+    :recurrent => @moves.get(number - 1)?.week
+  }
+}
+
+// What `is_consistent` has to mean, so that a slip which lets a bad history through fails a proof.
+pub proof fn consistent_moves_follow_the_rules(history: History, number: Int) {
+  require history.is_consistent()
+
+  // The first move is the song's addition to power.
+  claim if history.moves.get(1) is some(first) {
+    first.from_category is none and first.to_category == :power
+  }
+
+  // Each of the others has the next number, begins where the one before it ended, and goes forward
+  // or back to power.
+  claim if number != 1 and history.moves.get(number) is some(later) {
+    number > 1
+      and history.moves.get(number - 1) is some(earlier)
+      and later.from_category == earlier.to_category
+      and (rotation.is_forward(earlier.to_category, later.to_category)
+        or rotation.is_return(earlier.to_category, later.to_category))
+      and rotation.have_passed(0, earlier.week, later.week)
+  }
 }
 
 // The claims here cover every kind of change, including any that's added later.

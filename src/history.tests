@@ -67,3 +67,78 @@ test "a song's history agrees with the model" (steps: List<Step>) {
     }
   }
 }
+
+// ## Histories that were written by hand
+
+// A move's number, where it's from and to, and its week.
+type Line = (Int, Category?, Category, Int)
+
+// Returns these moves, with a song that stands where the last of them put it.
+fn written(lines: [Line], left_power_in: Int?) -> History {
+  var history = History {}
+  for (number, from_category, to_category, week_number) in lines {
+    Now { moment, week, .. } = in_week(week_number)
+    history.moves[number] = Move {
+      from_category,
+      to_category,
+      plays: 0,
+      week,
+      moved_at: moment,
+      member_id: "ann",
+    }
+  }
+
+  (move_count, _, category, since) = lines[lines.size - 1]
+  left_power = left_power_in.map(number => in_week(number).week)
+  history.song = Song {
+    name: Name { artist: "Ida", title: "Hey", name_key: "" },
+    standing: Standing { category, since: in_week(since).week, plays: 0, left_power },
+    move_count,
+  }
+
+  history
+}
+
+const added: Line = (1, none, :power, 0)
+const to_current: Line = (2, :power, :current, 2)
+const to_recurrent: Line = (3, :current, :recurrent, 4)
+
+test "a history that the shortest cooldown and the lowest thresholds allow is consistent" {
+  expect History {}.is_consistent()
+  expect written([added], none).is_consistent()
+  expect written([added, (2, :power, :current, 0), (3, :current, :recurrent, 0)], 0).is_consistent()
+  expect written([added, to_current, (3, :current, :power, 3)], none).is_consistent()
+  expect written([added, to_current, to_recurrent, (4, :recurrent, :power, 4)], none)
+    .is_consistent()
+}
+
+test "a history with a move that's out of order isn't consistent" {
+  expect not written([added, (2, :power, :recurrent, 2)], 2).is_consistent()
+  expect not written([added, (2, :power, :power, 2)], none).is_consistent()
+  expect not written([added, to_current, to_recurrent, (4, :recurrent, :current, 5)], 5)
+    .is_consistent()
+
+  // The song wasn't in the category that the move is from.
+  expect not written([added, to_current, to_recurrent, (4, :current, :power, 9)], none)
+    .is_consistent()
+  expect not written([added, to_current, (3, none, :power, 9)], none).is_consistent()
+}
+
+test "a history has to begin with an addition to power, and skip no number" {
+  expect not written([(1, none, :current, 0)], 0).is_consistent()
+  expect not written([(1, :current, :power, 0)], none).is_consistent()
+  expect not written([to_current], 2).is_consistent()
+  expect not written([(0, none, :power, 0), added], none).is_consistent()
+  expect not written([added, to_current, (7, :current, :power, 9)], none).is_consistent()
+  expect not History { ..written([added], none), song: none }.is_consistent()
+}
+
+test "a history can't go back in time, or return to power in the week that it left" {
+  expect not written([added, (2, :power, :current, -1), (3, :current, :power, 9)], none)
+    .is_consistent()
+  expect not written([added, to_current, (3, :current, :power, 2)], none).is_consistent()
+  expect not written(
+    [added, to_current, (3, :current, :recurrent, 2), (4, :recurrent, :power, 2)],
+    none,
+  ).is_consistent()
+}

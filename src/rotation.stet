@@ -109,13 +109,17 @@ pub fn Standing.add_plays(edit self, category: Category, count: Int) {
 // The claims use these. They share nothing with the code above, so a slip there fails the proof.
 
 pub spec fn is_allowed(song: Standing, to: Category, week: Week, policy: Policy) -> Bool {
-  is_forward =
-    (song.category == :power and to == :current) or (song.category == :current and to == :recurrent)
-  is_return = song.category != :power and to == :power
   has_cooled = song.left_power is some(left) and have_passed(policy.cooldown_weeks, left, week)
   have_passed(0, song.since, week)
-    and ((is_forward and has_earned_move(song, week, policy)) or (is_return and has_cooled))
+    and ((is_forward(song.category, to) and has_earned_move(song, week, policy))
+      or (is_return(song.category, to) and has_cooled))
 }
+
+pub spec fn is_forward(from: Category, to: Category) -> Bool {
+  (from == :power and to == :current) or (from == :current and to == :recurrent)
+}
+
+pub spec fn is_return(from: Category, to: Category) -> Bool { from != :power and to == :power }
 
 spec fn has_earned_move(song: Standing, week: Week, policy: Policy) -> Bool {
   (song.category == :power and has_reached(song, week, policy.power))
