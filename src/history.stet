@@ -1,7 +1,8 @@
 // One song and all of its moves, and the only ways in which they change.
 import error
 import sql { Row }
-import ./rotation { Category, Standing }
+import time
+import ./rotation { Category, Policy, Standing }
 import ./station { Now }
 import ./weeks { Week }
 
@@ -31,6 +32,7 @@ pub fn History.is_consistent(self) -> Bool {
   latest_exit = standing.left_power else standing.since
   last.to_category == standing.category
     and last.week == standing.since
+    and standing.left_power == @left_power_as_of(move_count)
     and @moves.size == move_count
     and every number, move in @moves {
       1 <= number <= move_count
@@ -90,6 +92,18 @@ pub proof fn consistent_moves_follow_the_rules(history: History, number: Int) {
   }
 }
 
+// The week that a song may return from is a cooldown after the last recorded time that it left.
+pub proof fn return_week_follows_the_last_exit(history: History, song: Song, policy: Policy) {
+  require history.is_consistent(), history.song == song
+
+  claim if song.standing.may_return_from(policy) is some(first) {
+    (any _, move in history.moves {
+      move.from_category == :power
+        and time.days_between(move.week, first) == 7 * policy.cooldown_weeks
+    }) and has_rested(history, first, policy)
+  }
+}
+
 // The claims here cover every kind of change, including any that's added later.
 pub fn History.apply(edit self, change: Change, member_id: Str, now: Now) {
   proved require @is_consistent()
@@ -136,6 +150,17 @@ pub fn History.apply(edit self, change: Change, member_id: Str, now: Now) {
         and exit.from_category == :power {
       rotation.have_passed(now.policy.cooldown_weeks, exit.week, now.week)
     }
+  }
+
+  // Going only by the recorded moves, a song that's out of power may return once it has had that
+  // rest, unless the clock is behind its last move.
+  claim if change is :move(:power)
+      and old @song is some(before)
+      and (old @moves).get(before.move_count) is some(last)
+      and last.to_category != :power
+      and rotation.have_passed(0, last.week, now.week)
+      and has_rested(old self, now.week, now.policy) {
+    succeeds and @song is some(after) and after.standing.category == :power
   }
 
   // A move that the rules allow is never refused, and goes where it was asked to.
@@ -185,6 +210,13 @@ fn Move.new(from: Standing?, to: Category, member_id: Str, now: Now) -> Move {
     week: now.week,
     moved_at: now.moment,
     member_id,
+  }
+}
+
+// Whether a whole cooldown has passed, by this week, since every recorded move out of power.
+spec fn has_rested(history: History, week: Week, policy: Policy) -> Bool {
+  every _, move in history.moves {
+    move.from_category != :power or rotation.have_passed(policy.cooldown_weeks, move.week, week)
   }
 }
 

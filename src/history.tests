@@ -142,3 +142,12 @@ test "a history can't go back in time, or return to power in the week that it le
     none,
   ).is_consistent()
 }
+
+test "a song's cooldown runs from the week of its last recorded exit, and from no other" {
+  left = each(-1, 0, 1, 2, 3, 4, 5, 6, 7, 8, 102)
+  expect written([added, to_current], left).is_consistent() == (left == 2)
+  expect written([added, to_current, to_recurrent], left).is_consistent() == (left == 2)
+
+  twice: [Line] = [added, to_current, (3, :current, :power, 5), (4, :power, :current, 7)]
+  expect written(twice, left).is_consistent() == (left == 7)
+}
