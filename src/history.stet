@@ -109,6 +109,10 @@ pub fn History.apply(edit self, change: Change, member_id: Str, now: Now) {
   proved require @is_consistent()
 
   claim if succeeds { @is_consistent() }
+  claim if fails { identical(self, old self) }
+
+  // The other claims are about calls that return, so this keeps a panic from refusing a change.
+  claim never panics except [id_is_taken, weeks.after]
 
   // A song is in the category of its last move.
   claim if succeeds {
@@ -123,6 +127,11 @@ pub fn History.apply(edit self, change: Change, member_id: Str, now: Now) {
     if succeeds and (old @moves).get(number) is some(move) { @moves.get(number) == some(move) }
   }
 
+  // A song keeps its name.
+  claim if succeeds and old @song is some(before) {
+    @song is some(after) and after.name == before.name
+  }
+
   // A song stays as it was, or makes one move that the rules allow and that's recorded truly.
   claim if succeeds and old @song is some(before) and @song is some(after) {
     if after.standing.category == before.standing.category {
@@ -131,13 +140,13 @@ pub fn History.apply(edit self, change: Change, member_id: Str, now: Now) {
         and after.standing.left_power == before.standing.left_power
     } else {
       rotation.is_allowed(before.standing, after.standing.category, now.week, now.policy)
-        and records(old self, self, before.standing.category, member_id, now)
+        and records(old self, self, member_id, now)
     }
   }
 
   // A new song starts in power, and that's recorded too.
   claim if succeeds and old @song is none and @song is some(song) {
-    song.standing.category == :power and records(old self, self, none, member_id, now)
+    song.standing.category == :power and records(old self, self, member_id, now)
   }
 
   // Going only by the recorded moves, listeners get a whole cooldown's rest from a song.
@@ -172,6 +181,28 @@ pub fn History.apply(edit self, change: Change, member_id: Str, now: Now) {
     }
   }
 
+  // An addition under a new id is never refused, and gives the song the name that was asked for.
+  claim if change is :add(name) and old @song is none {
+    succeeds and @song is some(song) and song.name == name
+  }
+
+  // Nothing else creates a song.
+  claim if change is not :add(_) and old @song is none { fails }
+
+  // A report of plays is accepted if it's for the song's category, and leaves a total from 0 to
+  // 2^56.
+  claim if change is :add_plays(category, count) and old @song is some(before) {
+    succeeds
+      == (category == before.standing.category and 0 <= before.standing.plays + count <= 1 << 56)
+  }
+
+  // A song only moves when a member asks it to, so a report of plays never moves it.
+  claim if change is not :move(_) and old @song is some(before) {
+    @moves == old @moves
+      and @song is some(after)
+      and after.standing.category == before.standing.category
+  }
+
   // A song's plays start from zero in each category, and change only by what's reported for it.
   claim if succeeds and @song is some(after) {
     if change is :add_plays(category, count) {
@@ -185,7 +216,7 @@ pub fn History.apply(edit self, change: Change, member_id: Str, now: Now) {
 
   match change {
     :add(name) => {
-      if @song is not none { panic("a new song has a new id") }
+      if @song is not none { id_is_taken() }
       @song = Song { name, standing: Standing.entering_power(now.week), move_count: 1 }
       @moves[1] = Move.new(none, :power, member_id, now)
     }
@@ -201,6 +232,8 @@ pub fn History.apply(edit self, change: Change, member_id: Str, now: Now) {
     }
   }
 }
+
+fn id_is_taken() -> never { panic("a new song has a new id") }
 
 fn Move.new(from: Standing?, to: Category, member_id: Str, now: Now) -> Move {
   Move {
@@ -220,21 +253,20 @@ spec fn has_rested(history: History, week: Week, policy: Policy) -> Bool {
   }
 }
 
-// Whether `after` has just one more move than `before`, which this member made now.
-spec fn records(
-  before: History,
-  after: History,
-  from: Category?,
-  member_id: Str,
-  now: Now,
-) -> Bool {
+// Whether `after` has just one more move than `before`, which this member made now. It's from the
+// category that the song was in, with the plays that it had there.
+spec fn records(before: History, after: History, member_id: Str, now: Now) -> Bool {
   after.moves.size == before.moves.size + 1
     and after.song is some(song)
     and not before.moves.has(song.move_count)
     and after.moves.get(song.move_count) is some(move)
-    and move.from_category == from
     and move.to_category == song.standing.category
     and move.member_id == member_id
     and move.moved_at == now.moment
     and move.week == now.week
+    and if before.song is some(was) {
+      move.from_category == was.standing.category and move.plays == was.standing.plays
+    } else {
+      move.from_category is none and move.plays == 0
+    }
 }
