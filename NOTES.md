@@ -26,6 +26,7 @@ The spec leaves these open. Each says what the service does until the owner deci
 - The cooldown runs from the move out of power. Moving on to recurrent doesn't start it again.
 - A changed setting applies to every song at once, including one that's already cooling down.
 - A report of plays is refused once the song has left the category that it names, so report plays before moving a song. Who reported them isn't kept in the ledger.
+- A song whose stored history breaks the rules is still shown, but every change to it fails with 500 until someone repairs it in the database.
 - Ids go up, but may have gaps.
 - In the export, a name that a spreadsheet would run as a formula, or change as a number, has a ' before it.
 - A member is never removed or renamed, so their moves keep their name.

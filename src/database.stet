@@ -9,6 +9,15 @@ import server/session_sql
 
 pub type Migrations {}
 
+// This is part of two steps that have run, so don't edit it.
+const agrees_with_its_moves: Literal = """
+  (select (move_count, since, left_power) from song where id = new.id) is not distinct from (
+    select (number, week, case when to_category <> 'power' then (
+      select week from move
+      where song_id = new.id and from_category = 'power' order by number desc limit 1) end)
+    from move where song_id = new.id order by number desc limit 1)
+  """
+
 // At startup the server runs any of these that it hasn't run before. To change a table, add a step
 // at the end, and never edit one that has run.
 pub Migrations is db.Schema {
@@ -59,5 +68,33 @@ pub Migrations is db.Schema {
         category = (select to_category from move where song_id = song.id order by number desc limit 1)
         """,
     ),
+
+    // These ask of each write what `History.is_consistent` asks of a whole history. They don't
+    // read the stored rows, so one song that was damaged earlier can't stop the server starting.
+    db_rules.on_insert(
+      "move_follows_the_one_before",
+      "move",
+      """
+        new.plays >= 0
+        and extract(isodow from new.week) = 1
+        and new.number <= (select move_count from song where id = new.song_id)
+        and case when new.number = 1 then
+          new.from_category is null and new.to_category = 'power' and new.plays = 0
+        else
+          (new.from_category, new.to_category) in (
+            ('power', 'current'), ('current', 'recurrent'), ('current', 'power'), ('recurrent', 'power'))
+          and exists (
+            select 1 from move
+            where song_id = new.song_id and number = new.number - 1
+              and to_category = new.from_category and week <= new.week)
+          and (new.to_category <> 'power' or new.week > (
+            select week from move
+            where song_id = new.song_id
+              and number = new.number - case new.from_category when 'current' then 1 else 2 end))
+        end
+        """,
+    ),
+    db_rules.on_insert("new_song_agrees_with_its_moves", "song", agrees_with_its_moves),
+    db_rules.on_update("song_agrees_with_its_moves", "song", agrees_with_its_moves),
   ]
 }

@@ -1,6 +1,10 @@
 // Compares a History with a model that's written from the spec. The model keeps only a list of what
 // happened, with weeks as plain numbers, and works everything else out from that each time.
+import fake_net
 import time { Date }
+import server/db
+import server/test_db
+import ./database
 import ./rotation { Policy, Threshold }
 
 const policy = Policy {
@@ -150,4 +154,81 @@ test "a song's cooldown runs from the week of its last recorded exit, and from n
 
   twice: [Line] = [added, to_current, (3, :current, :power, 5), (4, :power, :current, 7)]
   expect written(twice, left).is_consistent() == (left == 7)
+}
+
+// ## The database's own rules
+
+// Saves the song and the moves that the database doesn't have yet, in one transaction.
+fn try_save(id: Int, history: History) -> Bool {
+  Song { standing, move_count, .. } = history.song else panic("it has a song")
+  Standing { category, since, left_power, .. } = standing
+  name_key = "song {id}"
+  db.transaction(tx => {
+    _ = tx.execute("""
+      insert into song (id, artist, title, name_key, category, since, plays, left_power, move_count)
+      values ({id}, 'Ida', 'Hey', {name_key}, {category}, {since}, 0, {left_power}, {move_count})
+      on conflict (id) do update
+      set category = {category}, since = {since}, left_power = {left_power}, move_count = {move_count}
+      """)
+    for number, move in history.moves {
+      _ = tx.execute("""
+        insert into move (song_id, number, from_category, to_category, plays, week, moved_at, member_id)
+        values ({id}, {number}, {move.from_category}, {move.to_category}, 0, {move.week}, now(), 'ann')
+        on conflict do nothing
+        """)
+    }
+  }) catch _ {
+    return false
+  }
+
+  true
+}
+
+test "the database takes a move by hand just if the history stays consistent"
+    with fake_net.Network = test_db.network(),
+      Net = fake_net.FakeNet {},
+      test_db.TestDb = test_db.new(database.Migrations.steps) {
+  move_count = each(0..=3)
+  earlier = [added, to_current, (3, :current, :recurrent, 2)][..move_count]
+  test_db.connect(connection => with db.Pool = db.new_pool(), db.Db = connection {
+    _ = db.transaction(
+      tx => tx.execute("insert into st_member (id, name, stamp) values ('ann', 'ann', '')")
+    )
+    var id = 0, taken_count = 0
+    for history in with_one_more(earlier) {
+      id += 1
+      if move_count > 0 {
+        expect try_save(id, written(earlier, if move_count > 1 { 2 } else { none }))
+      }
+
+      expect try_save(id, history) == history.is_consistent()
+      if history.is_consistent() { taken_count += 1 }
+    }
+
+    // An addition in any of the weeks; a move to current in any; one to recurrent in two of them or
+    // to power in the last; and one to power in the last.
+    expect taken_count == [3, 3, 3, 1][move_count]
+  })
+}
+
+// Returns the history with each kind of move after these, whether or not the rules allow it.
+fn with_one_more(lines: [Line]) -> List<History> {
+  var histories = List<History>()
+  origins: [Category?] = [none, :power, :current, :recurrent]
+  for number in [lines.size + 1, lines.size + 2] {
+    for from in origins {
+      for to in Category.all {
+        for week in 1..=3 {
+          longer = lines + [(number, from, to, week)]
+          if to == :power {
+            histories.push(written(longer, none))
+          } else {
+            for left in 1..=3 { histories.push(written(longer, left)) }
+          }
+        }
+      }
+    }
+  }
+
+  histories
 }

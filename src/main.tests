@@ -432,12 +432,80 @@ test "the database refuses to rewrite the history, or to move a song without a r
   })
 }
 
-test "a song whose cooldown was shortened by hand can't move" {
+test "the database refuses a song that disagrees with its moves" {
   with_server(() => {
-    ann = make_history()
-    expect try_by_hand("update song set left_power = '2026-01-05' where id = 1")
-    expect try_move(ann, "/songs/1", "power").status() == 500
-    expect ann.get("/songs/1").text_at("category") == "recurrent"
+    _ = make_history()
+    expect not try_by_hand("update song set left_power = left_power + 700 where id = 1")
+    expect not try_by_hand("update song set left_power = left_power - 7 where id = 1")
+    expect not try_by_hand("update song set left_power = null where id = 1")
+    expect not try_by_hand("update song set left_power = since where id = 2")
+    expect not try_by_hand("update song set since = since - 7 where id = 2")
+    expect not try_by_hand("update song set move_count = 2 where id = 2")
+    expect not try_by_hand("delete from song where id = 2")
+    expect not try_by_hand("truncate song, move")
+  })
+}
+
+// Takes song 2 to current and back, which leaves it in the category that it's in.
+fn try_round_trip_by_hand(left: Str, plays: Int, move_count: Int) -> Bool {
+  try_by_hand("""
+    with added as (
+      insert into move (song_id, number, from_category, to_category, plays, week, moved_at, member_id)
+      select 2, trip.*, now(), member_id
+      from move, (values
+        (2, 'power', 'current', {plays}::bigint, {left}::text::date),
+        (3, 'current', 'power', 0, '2027-03-15')) trip
+      where song_id = 2)
+    update song set move_count = {move_count}, since = '2027-03-15' where id = 2 and {move_count} > 1::bigint
+    """)
+}
+
+test "moves that are added by hand need a Monday, real plays and a song that counts them" {
+  with_server(() => {
+    _ = make_history()
+    expect not try_round_trip_by_hand("2027-03-09", plays: 5, move_count: 3)
+    expect not try_round_trip_by_hand("2027-03-08", plays: -5, move_count: 3)
+    expect not try_round_trip_by_hand("2027-03-08", plays: 5, move_count: 1)
+    expect try_round_trip_by_hand("2027-03-08", plays: 5, move_count: 3)
+  })
+}
+
+// The first release's database took each of these songs. Only the last agrees with its moves.
+const old_rows: [Sql] = [
+  "insert into st_member (id, name, stamp) values ('old', 'old', '')",
+  """
+    with added as (
+      insert into song (id, artist, title, name_key, category, since, plays, left_power, move_count)
+      values
+        (1, 'Ida', 'Shortened', '1', 'current', '2027-01-11', 0, '2026-01-05', 2),
+        (2, 'Ida', 'Lengthened', '2', 'current', '2027-01-11', 0, '2028-12-11', 2),
+        (3, 'Ida', 'Skipped', '3', 'recurrent', '2027-01-11', 0, '2027-01-11', 2),
+        (4, 'Ida', 'Misnumbered', '4', 'current', '2027-01-11', 0, '2027-01-11', 7),
+        (5, 'Ida', 'Sound', '5', 'current', '2027-01-11', 0, '2027-01-11', 2)
+      returning *)
+    insert into move (song_id, number, from_category, to_category, plays, week, moved_at, member_id)
+    select id, 1, null, 'power', 0, since - 7, now(), 'old' from added
+    union all select id, move_count, 'power', category, 0, since, now(), 'old' from added
+    """,
+]
+
+test "a song that was damaged before the database refused it can't change, and others still can" {
+  first_release = database.Migrations.steps[..11]
+  test_db.run(main, first_release, settings: test_settings, inserts: old_rows, () => {
+    ann = hire("ann")
+    before = ann.get("/songs").body
+    for id in 1..=4 {
+      category = ann.get("/songs/{id}").text_at("category")
+      expect try_move(ann, "/songs/{id}", "power").status() == 500
+      expect report_plays(ann, "/songs/{id}", category, 1).status() == 500
+    }
+
+    expect ann.get("/songs").body == before
+    expect move(ann, "/songs/5", "power") == "power"
+
+    // The song's own row can be put right by hand.
+    expect try_by_hand("update song set left_power = since where id = 2")
+    expect move(ann, "/songs/2", "power") == "power"
   })
 }
 
