@@ -34,8 +34,22 @@ pub fn add_song(edit tx: Tx, member: SignedIn<Text>, name: Name, now: Now) -> In
 
 // Holds the song's lock while the change is checked and saved.
 pub fn change_song(edit tx: Tx, member: SignedIn<Text>, id: Int, change: Change, now: Now) {
+  // What's applied is the change that was asked for, under the name of the member who's signed in.
+  claim before History.apply(_, applied, member_id, at) {
+    applied == change and member_id == member.id and identical(at, now)
+  }
+
+  claim never uses db.Db.write except [db_group.update]
+  claim db_group.update.calls.size <= 1
+
   key = db_group.key(["{id}"])
   _ = db_group.update(edit tx, key, History {}, history_tables, History.is_consistent, stored => {
+    // It's given the history that was loaded, and what it leaves is what's saved.
+    claim before History.apply(given, _, _, _) { identical(given, old stored) }
+    claim if succeeds {
+      any History.apply(left, _, _, _) returned _ { identical(left, stored) }
+    }
+
     if not stored.is_consistent() { fail error.other("song {id} doesn't agree with its moves") }
     stored.apply(change, member.id, now) catch Refusal(reason) { fail explain(reason) }
   })

@@ -18,6 +18,9 @@ import ./station
 // through this function. So the claims on `History.apply` cover every route.
 claim never uses Db.write except [ledger.change_song]
 
+// A change goes by the time and the policy that its own transaction read from the station.
+claim before ledger.change_song(_, _, _, _, now) inside db.change { last station.now returned now }
+
 fn add_routes(edit router: http.Router<Text>) {
   accounts.add_routes(edit router)
   moves.add_routes(edit router)
