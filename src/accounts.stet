@@ -10,6 +10,7 @@ import server/members { Member }
 import server/members_sql
 import server/password_reset
 import server/verbs { Verbs }
+import ./ledger
 
 const accounts = members_sql.Accounts {}
 
@@ -43,15 +44,22 @@ pub fn identify(request: http.SignInRequest) -> auth.SignIn<Text> {
 }
 
 // ## A member's own account
-// The library limits the guesses at a code or a password.
+// The library limits the guesses at a code or a password. Strangers may call the first two routes,
+// so those never read the rotation.
 
 data Joining is Json { code: Text, password: Password }
 
 fn join(_: Anyone<NoLimit>, request: Request, form: Joining) -> Response {
+  claim never uses ledger.songs
+  claim never uses ledger.moves
+
   password_reset.finish(request, form.code, form.password, accounts, (_, _) => http.empty(204))
 }
 
 fn log_in(_: Anyone<NoLimit>, request: Request) -> Response {
+  claim never uses ledger.songs
+  claim never uses ledger.moves
+
   members.log_in_by_name(request, accounts)
 }
 

@@ -22,6 +22,11 @@ claim never uses Db.write except [ledger.change_song]
 claim before ledger.change_song(_, _, _, _, now) inside db.change { last station.now returned now }
 
 fn add_routes(edit router: http.Router<Text>) {
+  // Only signing in and joining are open to strangers.
+  claim before http.Router.adds(_, route, _) {
+    route.entry is :credential | :staff or route.text == "POST /login" or route.text == "POST /join"
+  }
+
   accounts.add_routes(edit router)
   moves.add_routes(edit router)
   songs.add_routes(edit router)

@@ -8,6 +8,7 @@ import server/scenarios {
   TestClient, anonymous, as_user, becomes_true, checkpoint, day, kill, move_clock, start,
 }
 import server/test_db
+import server/two_worlds
 import ./helpers {
   add_song, move, pass_weeks, report_plays, try_move, try_add, hire, invite, join, log_in,
   password_of, try_login,
@@ -524,6 +525,23 @@ test "strangers and disabled members get nothing, and only an admin manages acco
       path = pattern.replace(":id", "1")
       for outsider in [anonymous(), cy] { expect outsider.call(method, path, "").status() == 401 }
       if path.starts_with("/members") { expect ann.call(method, path, "").status() == 403 }
+    }
+  })
+}
+
+test "no reply to a stranger or a disabled member depends on the rotation" {
+  two_worlds.run(with_server, worlds => {
+    (ann, cy) = (hire("ann"), hire("cy"))
+    cy_id = try_login("cy", password_of("cy")).text_at("id")
+    expect log_in("admin").post("/members/{cy_id}/disable", "").status() == 204
+
+    _ = worlds.secretly(owner: ann, outsiders: [anonymous(), cy], () => try_add(ann, "Ida", "Hey"))
+    _ = try_login("cy", password_of("cy"))
+    _ = try_login("nobody", "a wrong guess")
+    _ = join("not the code", "a stranger's password")
+    for outsider in [anonymous(), cy] {
+      _ = try_move(outsider, "/songs/1", "current")
+      for action in ["enable", "reset"] { _ = outsider.post("/members/{cy_id}/{action}", "") }
     }
   })
 }
