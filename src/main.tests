@@ -101,7 +101,70 @@ test "a member who forgot their password gets a new code, and keeps their accoun
   })
 }
 
+test "a code lasts a week, whether it's from an invitation or a reset" {
+  is_reset = each(false, true)
+  with_server(() => {
+    admin = log_in("admin")
+    codes = ["ann", "bo"].map(name => {
+      invited = invite(admin, name)
+      if not is_reset { return invited.text_at("code") }
+      admin.post("/members/{invited.text_at("id")}/reset", "").text_at("code")
+    })
+
+    move_clock(day * 7 - 1m)
+    expect join(codes[0], password_of("ann")).status() == 204
+    move_clock(2m)
+    expect join(codes[1], password_of("bo")).status() == 403
+    expect try_login("bo", password_of("bo")).status() == 401
+  })
+}
+
+test "a session lasts 30 days, whether or not it's used" {
+  with_server(() => {
+    (busy, idle) = (hire("ann"), log_in("ann"))
+    for _ in 0..29 {
+      move_clock(day)
+      expect busy.get("/songs").status() == 200
+    }
+
+    move_clock(day - 1m)
+    for session in [busy, idle] { expect session.get("/songs").status() == 200 }
+    move_clock(2m)
+    for session in [busy, idle] { expect session.get("/songs").status() == 401 }
+    expect log_in("ann").get("/songs").status() == 200
+  })
+}
+
+test "an admin can't be disabled or reset, and a new ADMIN_NAME adds another" {
+  with_server(() => {
+    id = try_login("admin", password_of("admin")).text_at("id")
+    start(["ADMIN_NAME=pat", "ADMIN_PASSWORD={password_of("pat")}"])
+    for admin in [log_in("pat"), log_in("admin")] {
+      for action in ["disable", "reset"] {
+        expect admin.post("/members/{id}/{action}", "").status() == 403
+      }
+    }
+
+    expect invite(log_in("pat"), "ann").status() == 201
+    expect invite(log_in("admin"), "bo").status() == 201
+  })
+}
+
 // ## The station's settings
+
+test "with no settings, the policy is the one in README.md, and weeks go by UTC" {
+  admin_only: [Str] = ["ADMIN_NAME=admin", "ADMIN_PASSWORD=secret of admin"]
+  test_db.run(main, database.Migrations.steps, settings: admin_only, () => {
+    admin = log_in("admin")
+    expect admin.get("/station").json_at("policy")
+      == `{"power":{"weeks":8,"plays":500},"current":{"weeks":12,"plays":400},"cooldown_weeks":6}`
+
+    move_clock(day * 6 + 14h + 58m)  // to 23:58 on Sunday
+    expect admin.get("/station").text_at("week") == "2027-03-01"
+    move_clock(2m)
+    expect admin.get("/station").text_at("week") == "2027-03-08"
+  })
+}
 
 test "the station shows its policy, and the week by its own clocks" {
   with_server(() => {
@@ -119,7 +182,16 @@ test "the station shows its policy, and the week by its own clocks" {
 }
 
 test "a bad setting stops the server" {
-  setting = each("COOLDOWN_WEEKS=0", "POWER_PLAYS=many", "STATION_ZONE=Mars/Olympus")
+  setting = each(
+    "COOLDOWN_WEEKS=0",
+    "COOLDOWN_WEEKS=5201",
+    "POWER_WEEKS=0",
+    "POWER_PLAYS=0",
+    "POWER_PLAYS=many",
+    "CURRENT_WEEKS=0",
+    "CURRENT_PLAYS=0",
+    "STATION_ZONE=Mars/Olympus",
+  )
   with_server(() => {
     kill()
     since = checkpoint()
@@ -216,6 +288,50 @@ test "a song goes from power to current to recurrent, and back after its cooldow
         "current recurrent 2027-03-22 ann",
         "recurrent power 2027-04-05 bo",
       ]
+  })
+}
+
+test "a song's weeks are the Mondays since it moved, by the station's clocks" {
+  with_server(() => {
+    start(["STATION_ZONE=Pacific/Honolulu"])  // It's 23:00 on Sunday there.
+    ann = hire("ann")
+    song = add_song(ann, "Night Bus")
+    expect ann.get(song).int_at("weeks") == 0
+    move_clock(1h)
+    expect ann.get(song).int_at("weeks") == 1
+    pass_weeks(2)
+    expect ann.get(song).int_at("weeks") == 3
+    expect ann.get("/songs").int_at("items.0.weeks") == 3
+    expect ann.get("/review").int_at("due.0.weeks") == 3
+
+    // They start again in each category.
+    expect try_move(ann, song, "current").int_at("weeks") == 0
+    pass_weeks(1)
+    expect try_move(ann, song, "recurrent").int_at("weeks") == 0
+    pass_weeks(1)
+    expect ann.get(song).int_at("weeks") == 1
+    expect ann.get("/moves").text_at("items.0.week") == "2027-02-22"
+  })
+}
+
+test "a changed cooldown applies to a song that's already cooling down" {
+  with_server(() => {
+    ann = hire("ann")
+    song = add_song(ann, "Night Bus")
+    _ = report_plays(ann, song, "power", 100)
+    expect try_move(ann, song, "current").text_at("may_return_from") == "2027-03-22"
+
+    pass_weeks(3)
+    start(["COOLDOWN_WEEKS=5200"])
+    expect ann.get(song).text_at("may_return_from") == "2126-10-28"
+    expect move(ann, song, "power") == "cooling_down"
+    start(["COOLDOWN_WEEKS=1"])
+    expect ann.get(song).text_at("may_return_from") == "2027-03-08"
+    expect move(ann, song, "power") == "power"
+
+    // A longer cooldown doesn't make that return look like damage.
+    start(["COOLDOWN_WEEKS=5200"])
+    expect report_plays(ann, song, "power", 1).status() == 200
   })
 }
 
@@ -410,6 +526,14 @@ test "the export has the same moves, and no title in it can run as a formula" {
 
     expect csv.rows(ann.get("/moves.csv?first_week=2027-03-15").body, ',')[1..] == rows[4..]
     expect csv.rows(ann.get("/moves.csv?song_id=9").body, ',') == rows[..1]
+  })
+}
+
+test "the export also marks a member's name, and a title that would change as a number" {
+  with_server(() => {
+    _ = add_song(hire("-ann"), "007")
+    row = csv.rows(log_in("admin").get("/moves.csv").body, ',')[1]
+    expect row[5] == "'007" and row[10] == "'-ann"
   })
 }
 
