@@ -1,8 +1,11 @@
 // These tests run the real server beside an empty database, on a simulated network and clock.
 import csv
+import json
 import keys { FakeKeys }
+import random
 import sql
 import tasks
+import time { Date }
 import server/db { Schema }
 import server/scenarios {
   TestClient, anonymous, as_user, becomes_true, checkpoint, day, kill, move_clock, start,
@@ -534,6 +537,186 @@ test "the export also marks a member's name, and a title that would change as a 
     _ = add_song(hire("-ann"), "007")
     row = csv.rows(log_in("admin").get("/moves.csv").body, ',')[1]
     expect row[5] == "'007" and row[10] == "'-ann"
+  })
+}
+
+// ## The whole server against a model
+// The model is a list of the moves so far, with weeks as plain numbers. It works out everything
+// that the routes show from that list and the songs' plays, and calls none of the program's code.
+
+type Who = ann | bo
+type SongId = Int where 1 <= it <= 2
+type Place = power | current | recurrent
+type Report = few | many | taken_back
+
+type Action =
+  | next_week
+  | report(SongId, Place, Report)
+  | move(Who, SongId, Place)
+  | restart(has_long_cooldown: Bool)
+
+type Actions = List<Action> where it.size <= 20
+
+data ModelMove { song: Int, from: Place?, to: Place, plays: Int, week: Int, by: Who }
+
+data Model {
+  moves: List<ModelMove> = [],
+  plays: Map<Int, Int> = Map(),
+  week: Int = 0,
+  cooldown: Int = 3,
+}
+
+fn monday(week: Int) -> Text {
+  "{Date { year: 2027, month: 3, day: 1 }.plus_days(7 * week) else panic("that's a date")}"
+}
+
+fn Model.last_move(self, song: Int) -> ModelMove {
+  @moves.last_where(made => made.song == song) else panic("it was added")
+}
+
+fn Model.is_due(self, song: Int) -> Bool {
+  last = @last_move(song)
+  match last.to {
+    :power => @week - last.week >= 2 or @plays[song] >= 100
+    :current => @week - last.week >= 1 or @plays[song] >= 50
+    :recurrent => false
+  }
+}
+
+fn Model.return_week(self, song: Int) -> Int? {
+  if @last_move(song).to == :power { return none }
+  exit = try @moves.last_where(made => made.song == song and made.from == :power)
+  exit.week + @cooldown
+}
+
+// Returns the song's new category, or the code of the refusal.
+fn Model.move(edit self, by: Who, song: Int, to: Place) -> Text {
+  from = @last_move(song).to
+  match (from, to) {
+    (:power, :current) | (:current, :recurrent) => if not @is_due(song) { return "not_due" }
+    (:current, :power) | (:recurrent, :power) => {
+      if @return_week(song) is some(first) and @week < first { return "cooling_down" }
+    }
+    else => return "out_of_order"
+  }
+
+  @moves.push(ModelMove { song, from, to, plays: @plays[song], week: @week, by })
+  @plays[song] = 0
+  to.name
+}
+
+fn Model.song_json(self, song: Int) -> Text {
+  last = @last_move(song)
+  json.object()
+    .put("id", song)
+    .put("artist", "The Lanterns")
+    .put("title", "Song {song}")
+    .put("category", last.to.name)
+    .put("since", monday(last.week))
+    .put("weeks", @week - last.week)
+    .put("plays", @plays[song])
+    .put("is_due", @is_due(song))
+    .put("may_return_from", @return_week(song).map(week => monday(week)))
+    .finish()
+}
+
+fn Model.songs_json(self, songs: [Int]) -> Text {
+  "[{songs.map(song => @song_json(song)).join(",")}]"
+}
+
+fn Model.expect_songs(self, member: TestClient) {
+  expect member.get("/songs").json_at("items") == @songs_json([1, 2])
+  for place in Place.all {
+    there = [1, 2].filter(song => @last_move(song).to == place)
+    expect member.get("/songs?category={place.name}").json_at("items") == @songs_json(there)
+  }
+
+  due = [1, 2].filter(song => @is_due(song)).sorted_by(song => @last_move(song).week)
+  expect member.get("/review").json_at("due") == @songs_json(due)
+}
+
+fn Model.expect_history(self, member: TestClient) {
+  exported = csv.rows(member.get("/moves.csv").body, ',')[1..]
+    .map(row => [row[1], row[3], row[5], row[6], row[7], row[8], row[10]].join("|"))
+  expect exported == @moves.map(made => {
+    ModelMove { song, from, to, plays, week, by } = made
+    "{monday(week)}|{song}|Song {song}|{from?.name else ""}|{to.name}|{plays}|{by.name}"
+  })
+}
+
+// Takes each action in both the server and the model, and returns the model.
+fn compare_with_model(actions: [Action]) -> Model {
+  var staff = [hire("ann"), hire("bo")], model = Model {}
+  for song in 1..=2 {
+    expect add_song(staff[0], "Song {song}") == "/songs/{song}"
+    model.moves.push(ModelMove { song, from: none, to: :power, plays: 0, week: 0, by: :ann })
+    model.plays[song] = 0
+  }
+
+  for action in actions {
+    match action {
+      :next_week => {
+        pass_weeks(1)
+        model.week += 1
+        staff = [log_in("ann"), log_in("bo")]
+      }
+      :report(song, place, report) => {
+        count = match report {
+          :few => 1
+          :many => 49
+          :taken_back => -49
+        }
+
+        reply = report_plays(staff[1], "/songs/{song}", place.name, count)
+        if place != model.last_move(song).to {
+          expect reply.text_at("code") == "other_category"
+        } else if model.plays[song] + count < 0 {
+          expect reply.text_at("code") == "plays_out_of_range"
+        } else {
+          model.plays[song] += count
+          expect reply.body == model.song_json(song)
+        }
+      }
+      :move(by, song, to) => {
+        expect move(staff[Int(by)], "/songs/{song}", to.name) == model.move(by, song, to)
+      }
+      :restart(has_long_cooldown) => {
+        model.cooldown = if has_long_cooldown { 3 } else { 1 }
+        kill()
+        start(["COOLDOWN_WEEKS={model.cooldown}"])
+      }
+    }
+
+    model.expect_songs(staff[0])
+  }
+
+  model.expect_history(staff[0])
+  model
+}
+
+test "the server agrees with the model" (actions: Actions) {
+  set_time_limit(120s)
+  with_server(() => { _ = compare_with_model(actions) })
+}
+
+// A generated run is seldom long enough to take a song around the rotation more than once.
+test "the server agrees with the model over a long run, which has every kind of move" {
+  set_time_limit(120s)
+  var rng = random.new(1)
+  actions = List.filled_by(300, _ => {
+    (song, place) = (1 + rng.below(2), Place.all[rng.below(3)])
+    match rng.below(20) {
+      0 => Action.restart(rng.below(2) == 0)
+      1..=2 => :next_week
+      3..=11 => :report(song, place, Report.all[rng.below(3)])
+      else => :move(Who.all[rng.below(2)], song, place)
+    }
+  })
+
+  with_server(() => {
+    moves = compare_with_model(actions).moves
+    expect Set.of(moves.map(made => (made.from, made.to))).size == 5
+    expect moves.count(made => made.song == 1 and made.from == :power) > 2
   })
 }
 
