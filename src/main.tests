@@ -435,6 +435,38 @@ test "reports that come at once all count, and a retry counts once" {
   })
 }
 
+test "a report that races a move is on that move's record, or else is refused" {
+  set_time_limit(120s)
+  with_server(() => {
+    (ann, bo) = (hire("ann"), hire("bo"))
+    song = add_song(ann, "Night Bus")
+    pass_weeks(2)
+
+    // The second caller moves the song, and the others report 1 and 100 plays.
+    counts = [1, 0, 100]
+    replies = simulate(only: [], () => tasks.map_index(3, i => {
+      if i == 1 {
+        try_move(ann, song, "current")
+      } else {
+        report_plays(bo, song, "power", counts[i])
+      }
+    }))
+
+    expect replies[1].status() == 201
+    var accepted = 0
+    for i in [0, 2] {
+      if replies[i].status() == 200 {
+        accepted += counts[i]
+      } else {
+        expect replies[i].text_at("code") == "other_category"
+      }
+    }
+
+    expect ann.get("/moves").int_at("items.1.plays") == accepted
+    expect ann.get(song).int_at("plays") == 0
+  })
+}
+
 // ## The weekly review
 
 fn due_titles(member: TestClient) -> List<Text> {
