@@ -12,7 +12,7 @@ The spec leaves these open. Each says what the service does until the owner deci
 
 ## Rules that must always hold
 1. A song only moves from power to current, from current to recurrent, or back to power.
-2. A song that left power in week w is never back in power before week w plus the cooldown.
+2. A song that left power in week w is never back in power before week w plus the cooldown, and may return from then on.
 3. A song moves forward only when it has been in its category long enough, or has played enough there.
 4. Every move is recorded with who made it and when, and that record is never changed or lost.
 5. A song is in exactly one category, which is where its last recorded move put it.
