@@ -39,8 +39,10 @@ pub fn change_song(edit tx: Tx, member: SignedIn<Text>, id: Int, change: Change,
     applied == change and member_id == member.id and identical(at, now)
   }
 
+  // The only write is one update of the group, and a call that succeeds has made it.
   claim never uses db.Db.write except [db_group.update]
   claim db_group.update.calls.size <= 1
+  claim if succeeds { db_group.update returned _ }
 
   key = db_group.key(["{id}"])
   _ = db_group.update(edit tx, key, History {}, history_tables, History.is_consistent, stored => {
