@@ -230,6 +230,20 @@ test "a song can't be added twice, whatever its case or spacing, even at the sam
   })
 }
 
+test "an invisible character doesn't get a song around its cooldown" {
+  with_server(() => {
+    ann = hire("ann")
+    song = add_song(ann, "Night Bus")
+    _ = report_plays(ann, song, "power", 100)
+    expect move(ann, song, "current") == "current"
+
+    expect try_add(ann, "The Lanterns", "Night Bus\u{200b}").status() == 409
+    expect try_add(ann, "\u{feff}The Lanterns", "Night Bus").status() == 409
+    expect try_add(ann, "The Lanterns", "\u{200b}").status() == 400
+    expect ann.get("/songs?category=power").int_at("items.size") == 0
+  })
+}
+
 test "a name has to be 1 to 300 characters" {
   with_server(() => {
     ann = hire("ann")
