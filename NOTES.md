@@ -19,7 +19,8 @@ The spec leaves these open. Each says what the service does until the owner deci
 6. Only a signed-in member of staff can see or change the rotation.
 
 ## Other rules that a user would notice
-- Two songs are the same if their artists and titles match, ignoring case and spacing. Each is 1 to 300 characters, and extra spaces are dropped.
+- Two songs are the same if their artists and titles match, ignoring case, extra spaces and invisible characters. Each is 1 to 300 characters, of which one has to be visible, and extra spaces are dropped.
+- A song that an earlier release stored with an invisible character only matches a name that has that character too.
 - A song can't be renamed or removed, and a move can't be undone.
 - Adding a song is recorded as its first move, from no category.
 - A move is always dated now. It's refused if the server's clock shows a week before the song's last move.

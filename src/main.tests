@@ -244,6 +244,26 @@ test "an invisible character doesn't get a song around its cooldown" {
   })
 }
 
+const song_with_old_key: [Sql] = [
+  "insert into st_member (id, name, stamp) values ('old', 'old', '')",
+  """
+    with added as (
+      insert into song (artist, title, name_key, category, since, plays, move_count)
+      values ('Ida', 'Hey\u{200b}', encode(sha256(convert_to('ida\nhey\u{200b}', 'UTF8')), 'hex'),
+        'power', '2027-01-11', 0, 1)
+      returning *)
+    insert into move (song_id, number, to_category, plays, week, moved_at, member_id)
+    select id, 1, 'power', 0, since, now(), 'old' from added
+    """,
+]
+
+test "a song whose stored key has an invisible character still can't be added twice" {
+  steps = database.Migrations.steps
+  test_db.run(main, steps, settings: test_settings, inserts: song_with_old_key, () => {
+    expect try_add(hire("ann"), "IDA", "hey\u{200b}").text_at("code") == "duplicate_song"
+  })
+}
+
 test "a name has to be 1 to 300 characters" {
   with_server(() => {
     ann = hire("ann")

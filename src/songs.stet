@@ -98,7 +98,7 @@ fn review(_: SignedIn<Text>) -> Review {
 // ## Adding
 
 type Words = Text
-  where it.char_count() <= 300 and not unicode.trim(it).is_empty(),
+  where it.char_count() <= 300 and not unicode.trim(visible_part(it)).is_empty(),
     "has to be 1 to 300 characters, and not blank"
 
 data NewSong is Json { artist: Words, title: Words }
@@ -106,18 +106,35 @@ data NewSong is Json { artist: Words, title: Words }
 // A second copy of a song could be in another category, or get around the first one's cooldown.
 fn add_song(member: SignedIn<Text>, edit tx: Tx, new: NewSong) -> Created<SongView> {
   (name, now) = (name_of(new), station.now())
-  if tx.one<Int>("select id from {ledger.songs()} where name_key = {name.name_key}") is some(id) {
+
+  // A song that an earlier release added has its invisible characters in its key.
+  keys = [name.name_key, key_for(name.artist, name.title)]
+  if tx.one<Int>("select id from {ledger.songs()} where name_key = any({keys}) limit 1")
+      is some(id) {
     fail error.conflict("That's already in the ledger, as song {id}.", code: "duplicate_song")
   }
 
   Created(find_song(edit tx, ledger.add_song(edit tx, member, name, now), now))
 }
 
-// The key ignores case and spacing. It's a hash, since a long name may not fit in an index.
+// The name keeps its invisible characters, since emoji and some scripts need their joiners.
 fn name_of(song: NewSong) -> Name {
-  (artist, title) = (tidy(song.artist), tidy(song.title))
-  key = sha256.sha256("{unicode.name_key(artist)}\n{unicode.name_key(title)}")
-  Name { artist, title, name_key: codec.hex(key) }
+  Name {
+    artist: tidy(song.artist),
+    title: tidy(song.title),
+    name_key: key_for(visible_part(song.artist), visible_part(song.title)),
+  }
+}
+
+// The key ignores case and extra spaces. It's a hash, since a long name may not fit in an index.
+fn key_for(artist: Str, title: Str) -> Text {
+  codec.hex(sha256.sha256("{unicode.name_key(tidy(artist))}\n{unicode.name_key(tidy(title))}"))
+}
+
+fn visible_part(text: Str) -> Text { unicode.split_where(text, is_invisible).join("") }
+
+fn is_invisible(char: Char) -> Bool {
+  unicode.is_default_ignorable(char) or (unicode.category(char) == :control and not char.is_space())
 }
 
 fn tidy(text: Str) -> Text { unicode.words(text).join(" ") }
