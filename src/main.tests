@@ -104,6 +104,20 @@ test "a member who forgot their password gets a new code, and keeps their accoun
   })
 }
 
+test "a member who was disabled for a stolen password comes back without it ever working again" {
+  with_server(() => {
+    (_, admin) = (hire("ann"), log_in("admin"))
+    id = try_login("ann", password_of("ann")).text_at("id")
+    expect admin.post("/members/{id}/disable", "").status() == 204
+
+    reset = admin.post("/members/{id}/reset", "")
+    expect reset.status() == 201
+    expect try_login("ann", password_of("ann")).status() == 401
+    expect join(reset.text_at("code"), "a newer secret").status() == 204
+    expect try_login("ann", "a newer secret").text_at("id") == id
+  })
+}
+
 test "a code lasts a week, whether it's from an invitation or a reset" {
   is_reset = each(false, true)
   with_server(() => {
