@@ -118,6 +118,61 @@ test "a member who was disabled for a stolen password comes back without it ever
   })
 }
 
+type AccountStep = disable | enable | reset | join
+
+test "after any steps on an account, only its latest password or code works, unless it's disabled" {
+  set_time_limit(120s)
+  steps = [
+    AccountStep.join,
+    each(AccountStep.all),
+    each(AccountStep.all),
+    each(AccountStep.all),
+    :join,
+  ]
+  with_server(() => {
+    admin = log_in("admin")
+    invited = invite(admin, "ann")
+    var codes: List<Text> = [invited.text_at("code")], passwords = List<Text>()
+    var has_code = true, has_password = false, is_disabled = false
+    for at, step in steps {
+      path = "/members/{invited.text_at("id")}/{step.name}"
+      match step {
+        :disable | :enable => {
+          expect admin.post(path, "").status() == 204
+          is_disabled = step == :disable
+          if is_disabled { has_code = false }
+        }
+        :reset => {
+          reset = admin.post(path, "")
+          expect reset.status() == 201
+          codes.push(reset.text_at("code"))
+          has_code = true
+          has_password = false
+          is_disabled = false
+        }
+        :join => {
+          password = "secret number {at}"
+          for old_code in codes[..codes.size - 1] {
+            expect join(old_code, password).status() == 403
+          }
+
+          expect join(codes[codes.size - 1], password).status() == if has_code { 204 } else { 403 }
+          if has_code {
+            passwords.push(password)
+            has_password = true
+            has_code = false
+          }
+        }
+      }
+
+      for number, password in passwords {
+        should_work = number == passwords.size - 1 and has_password and not is_disabled
+        expect (try_login("ann", password).status() == 200) == should_work
+      }
+    }
+  })
+}
+
 test "a code lasts a week, whether it's from an invitation or a reset" {
   is_reset = each(false, true)
   with_server(() => {
