@@ -31,6 +31,6 @@ The spec leaves these open. Each says what the service does until the owner deci
 - Ids go up, but may have gaps.
 - In the export, a name that a spreadsheet would run as a formula, or change as a number, has a ' before it.
 - A member is never removed or renamed, so their moves keep their name.
-- An invitation's code works once, within a week, and a session lasts 30 days.
+- An invitation's code works once, within a week, and a session lasts 30 days. Disabling a member ends both for good.
 - An admin could use a code themselves, and so make moves as that member. The member would find that their code or password no longer works.
 - An admin can't be disabled or reset through the API. If their password is lost, start the server with a new ADMIN_NAME.

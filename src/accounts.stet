@@ -100,9 +100,11 @@ fn invite(admin: Admin, edit tx: Tx, invitation: Invitation) -> Response {
   member.to_response(201).with_token("code", code)
 }
 
-// Ends the member's password and sessions, and invites them again.
+// Ends the member's password and sessions, and invites them again. A disabled member can't hold a
+// code, so they're enabled in the same transaction, and their old password never works in between.
 fn reset_password(admin: Admin, edit tx: Tx, id: Str) -> Response {
   member = error.found(tx.find<members_sql.MemberName>(members_sql.member_names(), id))
+  enable(admin, edit tx, id)
   members.set_password(edit tx, id, members.no_password(), members.as_staff(admin), accounts)
   invite(admin, edit tx, Invitation { name: member.name })
 }
