@@ -913,6 +913,33 @@ test "moves that are added by hand need a Monday, real plays and a song that cou
   })
 }
 
+// Adds a song that entered power and left it in this week.
+fn try_faded_song_by_hand(
+  week: Str,
+  moved_at: Str,
+  plays: Int = 0,
+  plays_in_power: Int = 0,
+) -> Bool {
+  try_by_hand("""
+    with added as (
+      insert into song (artist, title, name_key, category, since, plays, left_power, move_count)
+      values ('Ida', 'Faded', 'faded', 'current', {week}::text::date, {plays}, {week}::text::date, 2)
+      returning *)
+    insert into move (song_id, number, from_category, to_category, plays, week, moved_at, member_id)
+    select id, trip.*, since, {moved_at}::text::timestamptz, (select min(id) from st_member)
+    from added, (values (1, null, 'power', 0), (2, 'power', 'current', {plays_in_power}::bigint)) trip
+    """)
+}
+
+test "a move with a mistyped year can't freeze its song, or stop everyone's reads" {
+  with_server(() => {
+    ann = make_history()
+    expect not try_faded_song_by_hand("2207-01-05", "2207-01-05 12:00Z")
+    expect not try_faded_song_by_hand("2027-03-15", "20277-03-15 09:00Z")
+    expect ann.get("/moves.csv").status() == 200
+  })
+}
+
 // The first release's database took each of these songs. Only the last agrees with its moves.
 const old_rows: [Sql] = [
   "insert into st_member (id, name, stamp) values ('old', 'old', '')",
