@@ -940,6 +940,56 @@ test "a move with a mistyped year can't freeze its song, or stop everyone's read
   })
 }
 
+// Each has a week, a time, the song's plays and those on its move.
+const sound_rows: [(Str, Str, Int, Int)] = [
+  ("2027-03-15", "2027-03-15 09:00Z", 1 << 56, 1 << 56),
+  ("0001-01-01", "0001-01-01 00:00Z", 0, 0),
+]
+
+const odd_rows: [(Str, Str, Int, Int)] = [
+  ("2027-03-22", "2027-03-15 09:00Z", 0, 0),
+  ("9999-12-27", "2027-03-15 09:00Z", 0, 0),
+  ("10000-01-03", "2027-03-15 09:00Z", 0, 0),
+  ("infinity", "2027-03-15 09:00Z", 0, 0),
+  ("0002-01-04 BC", "2027-03-15 09:00Z", 0, 0),
+  ("-infinity", "2027-03-15 09:00Z", 0, 0),
+  ("2027-03-15", "294276-01-01 00:00Z", 0, 0),
+  ("2027-03-15", "infinity", 0, 0),
+  ("2027-03-15", "4000-01-01 00:00Z BC", 0, 0),
+  ("2027-03-15", "-infinity", 0, 0),
+  ("2027-03-15", "2027-03-15 09:00Z", (1 << 56) + 1, 0),
+  ("2027-03-15", "2027-03-15 09:00Z", 0, (1 << 56) + 1),
+]
+
+test "whatever the database takes can be read, and can return to power a cooldown from now" {
+  at = each(0..sound_rows.size + odd_rows.size)
+  (week, moved_at, plays, plays_in_power) = (sound_rows + odd_rows)[at]
+  with_server(() => {
+    _ = make_history()
+    is_taken = try_faded_song_by_hand(week, moved_at, plays, plays_in_power)
+    expect is_taken or at >= sound_rows.size
+    if not is_taken { return }
+
+    pass_weeks(3)
+    admin = log_in("admin")
+    for (method, pattern) in scenarios.served_routes() {
+      if method == "GET" {
+        expect admin.get(pattern.replace(":id", "3")).status() == 200
+      }
+    }
+
+    expect move(admin, "/songs/3", "power") == "power"
+  })
+}
+
+test "the database takes a move in the first minute of the week, in the earliest time zone" {
+  with_server(() => {
+    start(["STATION_ZONE=Pacific/Kiritimati"])
+    move_clock(day * 6 + 1h)  // to 10:00 UTC on Sunday
+    expect try_add(hire("ann"), "Ida", "Hey").text_at("since") == "2027-03-08"
+  })
+}
+
 // The first release's database took each of these songs. Only the last agrees with its moves.
 const old_rows: [Sql] = [
   "insert into st_member (id, name, stamp) values ('old', 'old', '')",
