@@ -23,7 +23,7 @@ The spec leaves these open. Each says what the service does until the owner deci
 - A song that an earlier release stored with an invisible character only matches a name that has that character too.
 - A song can't be renamed or removed, and a move can't be undone.
 - Adding a song is recorded as its first move, from no category.
-- A move is always dated now. It's refused if the server's clock shows a week before the song's last move.
+- A move is always dated now. It's refused if the server's clock shows a week before the song's last move. It fails with 500 if the server's clock is more than a day ahead of the database's, or in a week that's more than a day away by that.
 - The cooldown runs from the move out of power. Moving on to recurrent doesn't start it again.
 - A changed setting applies to every song at once, including one that's already cooling down.
 - A report of plays is refused once the song has left the category that it names, so report plays before moving a song. Who reported them isn't kept in the ledger.

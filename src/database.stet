@@ -96,5 +96,26 @@ pub Migrations is db.Schema {
     ),
     db_rules.on_insert("new_song_agrees_with_its_moves", "song", agrees_with_its_moves),
     db_rules.on_update("song_agrees_with_its_moves", "song", agrees_with_its_moves),
+
+    // A move is there for good, so one that's in the future would freeze its song, and one that the
+    // server can't read would stop every read that includes it. The day allows for time zones.
+    db_rules.on_insert(
+      "move_is_not_in_the_future",
+      "move",
+      """
+        new.week <= (now() at time zone 'UTC')::date + 1 and new.moved_at <= now() + interval '24 hours'
+        """,
+    ).ignorable(),
+    db.step(
+      "move_is_readable",
+      """
+        alter table move add constraint move_is_readable check (
+          week >= '0001-01-01' and moved_at >= '0001-01-01 00:00Z' and plays <= 1::bigint << 56) not valid
+        """,
+    ).ignorable(),
+    db.step(
+      "song_is_readable",
+      "alter table song add constraint song_is_readable check (plays <= 1::bigint << 56) not valid",
+    ).ignorable(),
   ]
 }
