@@ -1,0 +1,71 @@
+#!/usr/bin/env python3
+# Reads a ledger that's larger than one request's memory through the built server. Its names are the
+# longest that POST /songs takes, and all of its songs are due.
+# It's given the program's path in PROGRAM, a free port in PORT, and an empty database in DATABASE_URL.
+import csv
+import io
+import json
+import os
+import socket
+import subprocess
+import time
+import urllib.request
+
+URL = f"http://127.0.0.1:{os.environ['PORT']}"
+ADMIN = {"name": "admin", "password": "secret of admin"}
+SONG_COUNT = 120_000
+ARTIST = "🎵" * 300
+
+
+def wait_for(server):
+    while server.poll() is None:
+        try:
+            socket.create_connection(("127.0.0.1", int(os.environ["PORT"]))).close()
+            return
+        except ConnectionRefusedError:
+            time.sleep(0.05)
+    raise AssertionError("the server didn't start")
+
+
+def fill_ledger():
+    """The rows are sound, and the database's rules are off only to save time."""
+    subprocess.run(["psql", "-q", "-1", "-v", "ON_ERROR_STOP=1", os.environ["DATABASE_URL"]], check=True, encoding="utf-8", input=f"""
+        set client_encoding = 'UTF8';
+        alter table song disable trigger user;
+        alter table move disable trigger user;
+        insert into song (id, artist, title, name_key, category, since, plays, move_count)
+        select n, '{ARTIST}', lpad(n::text, 300, '🎶'), n, 'power', date '2020-01-06' - n % 3 * 7, 0, 1
+        from generate_series(1, {SONG_COUNT}) n;
+        insert into move (song_id, number, to_category, plays, week, moved_at, member_id)
+        select id, 1, 'power', 0, since, since, (select id from st_member) from song order by song.id;
+        analyze song, move
+        """)
+
+
+def call(path, headers, body=None):
+    """Raises an error unless the status is 2xx."""
+    return urllib.request.urlopen(urllib.request.Request(URL + path, body, headers), timeout=60)
+
+
+def check_reads():
+    login = call("/login", {"Content-Type": "application/json"}, json.dumps(ADMIN).encode())
+    headers = {"Authorization": f"Bearer {json.load(login)['token']}"}
+    ids = range(1, SONG_COUNT + 1)
+
+    rows = csv.DictReader(io.TextIOWrapper(call("/moves.csv", headers), "utf-8-sig", newline=""))
+    assert [int(row["song_id"]) for row in rows if row["artist"] == ARTIST] == list(ids)
+
+    due = json.load(call("/review", headers))["due"]
+    assert [song["id"] for song in due] == sorted(ids, key=lambda n: -(n % 3))
+
+
+server = subprocess.Popen(
+    [os.environ["PROGRAM"]], env={**os.environ, "ADMIN_NAME": ADMIN["name"], "ADMIN_PASSWORD": ADMIN["password"]}
+)
+try:
+    wait_for(server)
+    fill_ledger()
+    check_reads()
+finally:
+    server.kill()
+    server.wait()
