@@ -8,3 +8,6 @@ limits src/main.stet
   // One file says how the songs and their moves are reached.
   only src/ledger may use server/tables
   only src/ledger may use db.unchecked
+
+  // The ledger only grows, so its rows are read a page at a time, and never gathered in one reply.
+  nobody may use db.all, db.Tx.all, db.each_batch, sheets.download

@@ -59,6 +59,11 @@ def check_reads():
     assert [song["id"] for song in due] == sorted(ids, key=lambda n: -(n % 3))
 
 
+def peak_megabytes(server):
+    with open(f"/proc/{server.pid}/status") as status:
+        return next(int(line.split()[1]) for line in status if line.startswith("VmHWM:")) // 1024
+
+
 server = subprocess.Popen(
     [os.environ["PROGRAM"]], env={**os.environ, "ADMIN_NAME": ADMIN["name"], "ADMIN_PASSWORD": ADMIN["password"]}
 )
@@ -66,6 +71,7 @@ try:
     wait_for(server)
     fill_ledger()
     check_reads()
+    assert peak_megabytes(server) < 100, peak_megabytes(server)  # Each reply has about 300.
 finally:
     server.kill()
     server.wait()
