@@ -29,6 +29,8 @@ The spec leaves these open. Each says what the service does until the owner deci
 - A report of plays is refused once the song has left the category that it names, so report plays before moving a song. Who reported them isn't kept in the ledger.
 - A song whose stored history breaks the rules is still shown, but every change to it fails with 500 until someone repairs it in the database.
 - Ids go up, but may have gaps.
+- An export has no move that's made after it begins. A review reads 1,000 songs at a time, so a song that changes during a longer one may be shown as it was, as it is, or both.
+- If the database fails or the server stops during a long export or review, the download breaks off with an error.
 - In the export, a name that a spreadsheet would run as a formula, or change as a number, has a ' before it.
 - A member is never removed or renamed, so their moves keep their name.
 - An invitation's code works once, within a week, and a session lasts 30 days. Disabling a member ends both for good.

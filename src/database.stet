@@ -117,5 +117,14 @@ pub Migrations is db.Schema {
       "song_is_readable",
       "alter table song add constraint song_is_readable check (plays <= 1::bigint << 56) not valid",
     ).ignorable(),
+
+    // The review reads its songs a batch at a time, in this order.
+    db.step(
+      "index_song_by_since",
+      """
+        create index concurrently if not exists song_by_since on song (since, id)
+        where category in ('power', 'current')
+        """,
+    ),
   ]
 }

@@ -653,6 +653,8 @@ test "the export has the same moves, and no title in it can run as a formula" {
     expect download.header("content-type") == "text/csv; charset=utf-8"
     expect download.header("content-disposition").contains("rotation-history.csv")
 
+    expect download.body.starts_with("\u{feff}id,")
+
     rows = csv.rows(download.body, ',')
     expect rows[0].join(",")
       == "id,week,moved_at,song_id,artist,title,from_category,to_category,plays,member_id,member_name"
@@ -672,6 +674,17 @@ test "the export also marks a member's name, and a title that would change as a 
     _ = add_song(hire("-ann"), "007")
     row = csv.rows(log_in("admin").get("/moves.csv").body, ',')[1]
     expect row[5] == "'007" and row[10] == "'-ann"
+  })
+}
+
+test "whatever fails, an export or a review that looks complete is" {
+  set_time_limit(120s)
+  path = each("/moves.csv", "/review")
+  with_server(() => {
+    ann = make_history()
+    whole = ann.get(path).body
+    reply = simulate(() => ann.get(path))
+    expect reply.end is not :status(200) or reply.body == whole
   })
 }
 

@@ -3,18 +3,19 @@ import csv
 import json { Json }
 import sql { Row }
 import server/db { Page }
-import server/http { Response, SignedIn }
+import server/http { SignedIn, Stream }
 import server/members_sql
 import server/owned
 import server/sheets
 import server/verbs { Verbs }
+import ./batches
 import ./ledger
 import ./rotation { Category }
 import ./weeks { Week }
 
 pub fn add_routes(edit router: http.Router<Text>) {
   router.read("GET /moves", list_moves)
-  router.read("GET /moves.csv", export_moves)
+  router.stream("GET /moves.csv", export_moves)
 }
 
 data Entry is Row {
@@ -56,14 +57,24 @@ fn list_moves(_: SignedIn<Text>, filter: Filter, paging: owned.Wanted<200>) -> P
 }
 
 // A sheet for people marks any title that a spreadsheet would run as a formula.
-fn export_moves(_: SignedIn<Text>, filter: Filter) -> Response {
-  var sheet = csv.Writer.for_people(',')
-  sheet.write_header<Entry>()
-  db.each_batch("select * from {entries(filter)} entry order by id", (batch: List<Entry>) => {
-    for entry in batch {
-      sheet.write_record(entry) catch _ { panic("each field of an Entry fits in a cell") }
-    }
-  })
+fn export_moves(_: SignedIn<Text>, edit out: Stream, filter: Filter) {
+  // A song's moves are saved in the order of their ids. So stopping here keeps a later batch from
+  // having a move whose predecessor hadn't been saved in time for an earlier one.
+  last_id = batches.promptly(
+    () => db.one<Int>("select id from {ledger.moves()} order by id desc limit 1")
+  ) else 0
 
-  sheets.download("rotation-history.csv", sheet)
+  head = http.bytes(200, sheets.content_type, []).as_attachment("rotation-history.csv")
+  out.send_with(head, to => {
+    to.add("\u{feff}")  // Excel needs this to read the file as UTF-8.
+    var sheet = csv.Writer.for_people(',')
+    sheet.write_header<Entry>()
+    batches.for_each<Entry>(entries(filter).where("id <= {last_id}"), "id", batch => {
+      for entry in batch {
+        sheet.write_record(entry) catch _ { panic("each field of an Entry fits in a cell") }
+      }
+
+      to.add(sheet.take_text())
+    })
+  })
 }

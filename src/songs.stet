@@ -6,10 +6,11 @@ import sha256
 import sql { Row }
 import unicode
 import server/db { Page, Tx }
-import server/http { Created, SignedIn }
+import server/http { Created, SignedIn, Stream }
 import server/owned
 import server/row_ids { Id }
 import server/verbs { Verbs }
+import ./batches
 import ./history { Name }
 import ./ledger { Songs }
 import ./rotation { Category, Standing }
@@ -19,7 +20,7 @@ import ./weeks { Week }
 pub fn add_routes(edit router: http.Router<Text>) {
   router.query("GET /songs", list_songs)
   router.query("GET /songs/:id", show_song)
-  router.read("GET /review", review)
+  router.stream("GET /review", review)
   router.change("POST /songs", add_song)
   router.change("POST /songs/:id/moves", move_song)
   router.change("POST /songs/:id/plays", report_plays)
@@ -79,20 +80,29 @@ fn list_songs(
   Page { items: page.items.map(song => song.view(now)), next: page.next }
 }
 
-data Review is Json { week: Week, due: List<SongView> }
-
 // This asks the rule that a move asks, and not a copy of it in SQL, so the two can't disagree.
-fn review(_: SignedIn<Text>) -> Review {
+fn review(_: SignedIn<Text>, edit out: Stream) {
   now = station.now()
-  var due = List<SongView>()
-  db.each_batch(
-    "select * from {ledger.songs()} where category in ('power', 'current') order by since, id",
-    (batch: List<SongRow>) => due.append(
-      batch.map(song => song.view(now)).filter(song => song.is_due)
-    ),
-  )
+  rows: sql.Rows<SongRow> = "select * from {ledger.songs()} where category in ('power', 'current')"
+  out.send_with(http.json(200, ""), to => {
+    var reply = json.Encoder.new()
+    reply.open_object()
+    reply.add_name("week")
+    reply.add_text("{now.week}")
+    reply.add_name("due")
+    reply.open_list()
+    batches.for_each<SongRow>(rows, "since, id", batch => {
+      for song in batch.map(song => song.view(now)) {
+        if song.is_due { reply.add_value(song, json.encode_to<SongView>) }
+      }
 
-  Review { week: now.week, due }
+      to.add(reply.take_written())
+    })
+
+    reply.close_list()
+    reply.close_object()
+    to.add(reply.finish())
+  })
 }
 
 // ## Adding

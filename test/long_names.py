@@ -13,6 +13,7 @@ import urllib.request
 
 URL = f"http://127.0.0.1:{os.environ['PORT']}"
 ADMIN = {"name": "admin", "password": "secret of admin"}
+SETTINGS = {"ADMIN_NAME": ADMIN["name"], "ADMIN_PASSWORD": ADMIN["password"], "SQL_POOL": "2"}
 SONG_COUNT = 120_000
 ARTIST = "🎵" * 300
 
@@ -52,11 +53,16 @@ def check_reads():
     headers = {"Authorization": f"Bearer {json.load(login)['token']}"}
     ids = range(1, SONG_COUNT + 1)
 
-    rows = csv.DictReader(io.TextIOWrapper(call("/moves.csv", headers), "utf-8-sig", newline=""))
+    # More clients stop reading than the server has connections to the database, and a move still goes
+    # through. It isn't in an export that had already begun.
+    stalled = [call(path, headers) for path in ["/moves.csv", "/review", "/moves.csv"]]
+    call("/songs/1/moves", {**headers, "Content-Type": "application/json"}, b'{"to": "current"}')
+
+    rows = csv.DictReader(io.TextIOWrapper(stalled[0], "utf-8-sig", newline=""))
     assert [int(row["song_id"]) for row in rows if row["artist"] == ARTIST] == list(ids)
 
     due = json.load(call("/review", headers))["due"]
-    assert [song["id"] for song in due] == sorted(ids, key=lambda n: -(n % 3))
+    assert [song["id"] for song in due] == sorted(ids[1:], key=lambda n: -(n % 3))
 
 
 def peak_megabytes(server):
@@ -64,9 +70,7 @@ def peak_megabytes(server):
         return next(int(line.split()[1]) for line in status if line.startswith("VmHWM:")) // 1024
 
 
-server = subprocess.Popen(
-    [os.environ["PROGRAM"]], env={**os.environ, "ADMIN_NAME": ADMIN["name"], "ADMIN_PASSWORD": ADMIN["password"]}
-)
+server = subprocess.Popen([os.environ["PROGRAM"]], env={**os.environ, **SETTINGS})
 try:
     wait_for(server)
     fill_ledger()
