@@ -9,8 +9,8 @@ import server/http { Anyone, NoLimit, Request, Response, SignedIn, Staff }
 import server/members { Member }
 import server/members_sql
 import server/password_reset
+import server/tables
 import server/verbs { Verbs }
-import ./ledger
 
 const accounts = members_sql.Accounts {}
 
@@ -50,15 +50,15 @@ pub fn identify(request: http.SignInRequest) -> auth.SignIn<Text> {
 data Joining is Json { code: Text, password: Password }
 
 fn join(_: Anyone<NoLimit>, request: Request, form: Joining) -> Response {
-  claim never uses ledger.songs
-  claim never uses ledger.moves
+  claim never uses tables.Shared.rows
+  claim never uses tables.Shared.whole
 
   password_reset.finish(request, form.code, form.password, accounts, (_, _) => http.empty(204))
 }
 
 fn log_in(_: Anyone<NoLimit>, request: Request) -> Response {
-  claim never uses ledger.songs
-  claim never uses ledger.moves
+  claim never uses tables.Shared.rows
+  claim never uses tables.Shared.whole
 
   members.log_in_by_name(request, accounts)
 }

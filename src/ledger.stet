@@ -39,6 +39,9 @@ pub fn change_song(edit tx: Tx, member: SignedIn<Text>, id: Int, change: Change,
     applied == change and member_id == member.id and identical(at, now)
   }
 
+  // It's applied to the song that was asked for.
+  claim before db_group.key(values) { values.size == 1 and values[0] == "{id}" }
+
   // The only write is one update of the group, and a call that succeeds has made it.
   claim never uses db.Db.write except [db_group.update]
   claim db_group.update.calls.size <= 1

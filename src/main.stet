@@ -18,6 +18,9 @@ import ./station
 // through this function. So the claims on `History.apply` cover every route.
 claim never uses Db.write except [ledger.change_song]
 
+// Only these handlers ask for a change, and their claims say which one.
+claim never uses ledger.change_song except [songs.add_song, songs.move_song, songs.report_plays]
+
 // A change goes by the time and the policy that its own transaction read from the station.
 claim before ledger.change_song(_, _, _, _, now) inside db.change { last station.now returned now }
 

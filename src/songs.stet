@@ -115,6 +115,8 @@ data NewSong is Json { artist: Words, title: Words }
 
 // A second copy of a song could be in another category, or get around the first one's cooldown.
 fn add_song(member: SignedIn<Text>, edit tx: Tx, new: NewSong) -> Created<SongView> {
+  claim before ledger.change_song(_, _, _, change, _) { change is :add(_) }
+
   (name, now) = (name_of(new), station.now())
 
   // A song that an earlier release added has its invisible characters in its key.
@@ -154,6 +156,13 @@ fn tidy(text: Str) -> Text { unicode.words(text).join(" ") }
 data NewMove is Json { to: Category }
 
 fn move_song(member: SignedIn<Text>, edit tx: Tx, id: Int, move: NewMove) -> Created<SongView> {
+  claim before ledger.change_song(_, _, song_id, change, _) {
+    song_id == id and change == :move(move.to)
+  }
+
+  claim ledger.change_song.calls.size <= 1
+  claim if succeeds { ledger.change_song returned _ }
+
   now = station.now()
   ledger.change_song(edit tx, member, id, :move(move.to), now)
   Created(find_song(edit tx, id, now))
@@ -164,6 +173,13 @@ fn move_song(member: SignedIn<Text>, edit tx: Tx, id: Int, move: NewMove) -> Cre
 data PlayReport is Json { category: Category, count: Int }
 
 fn report_plays(member: SignedIn<Text>, edit tx: Tx, id: Int, report: PlayReport) -> SongView {
+  claim before ledger.change_song(_, _, song_id, change, _) {
+    song_id == id and change == :add_plays(report.category, report.count)
+  }
+
+  claim ledger.change_song.calls.size <= 1
+  claim if succeeds { ledger.change_song returned _ }
+
   now = station.now()
   ledger.change_song(edit tx, member, id, :add_plays(report.category, report.count), now)
   find_song(edit tx, id, now)

@@ -32,6 +32,12 @@ pub fn from_settings() -> Station {
 pub data Now { moment: Moment, week: Week, policy: Policy }
 
 pub fn now() -> Now {
+  // The time is the clock's, and the week is that time's in the zone that goes with the policy.
+  claim any Clock.now() returned read { read == result.moment }
+  claim any settings.Given<Station>.get() returned given {
+    result.policy == given.policy and result.week == weeks.week_at(result.moment, given.zone)
+  }
+
   station = settings.Given<Station>.get()
   moment = Clock.now()
   Now { moment, week: weeks.week_at(moment, station.zone), policy: station.policy }
