@@ -9,6 +9,10 @@ The spec leaves these open. Each says what the service does until the owner deci
 - **Is a "faded" song only one in recurrent?** No. A song may return to power from current too, once its cooldown is over.
 - **Can a song start outside power?** No, so a station's back catalog can't be loaded straight into current or recurrent.
 - **Do program directors have rights of their own?** No. Every member may move songs and read the whole history.
+- **What if an admin leaves, or their password is stolen?** An admin can't be disabled or reset through the API, so they keep their access. If their password is lost, start the server with a new ADMIN_NAME. The alternative is a higher role that can disable an admin.
+- **May an admin act as a member?** They could use an invitation's or a reset's code themselves, and make moves in that member's name. The member would find that their code or password no longer works. The alternative is to mail the codes.
+- **Should the ledger keep who reported plays?** It doesn't, though a report can make a song due at once. Only the move that follows has a name.
+- **Are names that only look alike the same song?** No. "Don't" with a straight apostrophe and with a curly one are two songs, so the second can be in power while the first cools down. The alternative is to ignore punctuation, which would merge some titles that really differ.
 
 ## Rules that must always hold
 1. A song only moves from power to current, from current to recurrent, or back to power.
@@ -26,13 +30,11 @@ The spec leaves these open. Each says what the service does until the owner deci
 - A move is always dated now. It's refused if the server's clock shows a week before the song's last move. It fails with 500 if the server's clock is more than a day ahead of the database's, or in a week that's more than a day away by that.
 - The cooldown runs from the move out of power. Moving on to recurrent doesn't start it again.
 - A changed setting applies to every song at once, including one that's already cooling down.
-- A report of plays is refused once the song has left the category that it names, so report plays before moving a song. Who reported them isn't kept in the ledger.
-- A song whose stored history breaks the rules is still shown, but every change to it fails with 500 until someone repairs it in the database.
+- A report of plays is refused once the song has left the category that it names, so report plays before moving a song.
+- A song whose stored history breaks the rules is still shown, but every change to it fails with 500 until someone repairs it in the database. If its own row makes no sense, as in current with no week of leaving power, the lists that have it fail too. Only an earlier release's database took such a row.
 - Ids go up, but may have gaps.
 - An export has no move that's made after it begins. A review reads 1,000 songs at a time, so a song that changes during a longer one may be shown as it was, as it is, or both.
 - If the database fails or the server stops during a long export or review, the download breaks off with an error.
 - In the export, a name that a spreadsheet would run as a formula, or change as a number, has a ' before it.
 - A member is never removed or renamed, so their moves keep their name.
 - An invitation's code works once, within a week, and a session lasts 30 days. Disabling a member ends both for good.
-- An admin could use a code themselves, and so make moves as that member. The member would find that their code or password no longer works.
-- An admin can't be disabled or reset through the API. If their password is lost, start the server with a new ADMIN_NAME.
