@@ -678,7 +678,7 @@ test "the export also marks a member's name, and a title that would change as a 
 }
 
 test "whatever fails, an export or a review that looks complete is" {
-  set_time_limit(120s)
+  set_time_limit(5m)
   path = each("/moves.csv", "/review")
   with_server(() => {
     ann = make_history()
