@@ -1,7 +1,7 @@
 // Helpers for scenes, which run the real server beside an empty database, on a simulated network
 // and clock.
 import json
-import server/scenarios { Reply, TestClient, anonymous, as_user, day, move_clock }
+import server/scenarios { Reply, TestClient, anonymous, as_user, day, move_clock, start }
 
 pub fn password_of(name: Str) -> Text { "secret of {name}" }
 
@@ -25,6 +25,35 @@ pub fn join(code: Str, password: Str) -> Reply {
 pub fn hire(name: Str) -> TestClient {
   expect join(invite(log_in("admin"), name).text_at("code"), password_of(name)).status() == 204
   log_in(name)
+}
+
+pub fn start_as(admin: Str) {
+  start(["ADMIN_NAME={admin}", "ADMIN_PASSWORD={password_of(admin)}"])
+}
+
+// Starts the server again with a new admin, and signs them in.
+pub fn add_admin(name: Str) -> TestClient {
+  start_as(name)
+  log_in(name)
+}
+
+pub fn id_of(admin: TestClient, name: Str) -> Text {
+  list = admin.get("/members")
+  for at in 0..list.int_at("items.size") {
+    if list.text_at("items.{at}.name") == name { return list.text_at("items.{at}.id") }
+  }
+
+  panic("nobody has that name")
+}
+
+// Returns the status, with the code if it's a 403.
+pub fn outcome(reply: Reply) -> Text {
+  if reply.status() == 403 { "403 {reply.text_at("code")}" } else { "{reply.status()}" }
+}
+
+// Disables, enables or resets a member, and returns the outcome.
+pub fn manage(by: TestClient, action: Str, id: Str) -> Text {
+  outcome(by.post("/members/{id}/{action}", ""))
 }
 
 pub fn try_add(by: TestClient, artist: Str, title: Str) -> Reply {

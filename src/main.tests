@@ -14,7 +14,7 @@ import server/test_db
 import server/two_worlds
 import ./helpers {
   add_song, move, pass_weeks, report_plays, try_move, try_add, hire, invite, join, log_in,
-  password_of, try_login,
+  password_of, try_login, add_admin, id_of, manage, outcome, start_as,
 }
 
 with scenarios
@@ -219,6 +219,30 @@ test "an admin can't be disabled or reset, and a new ADMIN_NAME adds another" {
 
     expect invite(log_in("pat"), "ann").status() == 201
     expect invite(log_in("admin"), "bo").status() == 201
+  })
+}
+
+// ## Handing over to a new admin
+
+const pat_first: [Str] = ["ADMIN_NAME=pat", "ADMIN_PASSWORD=secret of pat"]
+
+// The policy is the default one.
+fn with_pat(scene: fn()) {
+  test_db.run(main, database.Migrations.steps, settings: pat_first, scene)
+}
+
+test "a new admin shuts out one who has left, and starting with the old settings doesn't undo it" {
+  with_pat(() => {
+    pat = log_in("pat")
+    _ = add_song(pat, "Night Bus")
+    sam = add_admin("sam")
+    expect manage(sam, "disable", id_of(sam, "pat")) == "204"
+    expect pat.get("/songs").status() == 401
+    expect outcome(try_login("pat", password_of("pat"))) == "403 shut_out"
+    expect sam.get("/moves").text_at("items.0.member_name") == "pat"
+
+    start_as("pat")
+    expect outcome(try_login("pat", password_of("pat"))) == "403 shut_out"
   })
 }
 
