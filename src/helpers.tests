@@ -1,7 +1,9 @@
 // Helpers for scenes, which run the real server beside an empty database, on a simulated network
 // and clock.
 import json
-import server/scenarios { Reply, TestClient, anonymous, as_user, day, move_clock, start }
+import server/scenarios {
+  Reply, TestClient, anonymous, as_user, becomes_true, day, move_clock, start,
+}
 
 pub fn password_of(name: Str) -> Text { "secret of {name}" }
 
@@ -29,6 +31,7 @@ pub fn hire(name: Str) -> TestClient {
 
 pub fn start_as(admin: Str) {
   start(["ADMIN_NAME={admin}", "ADMIN_PASSWORD={password_of(admin)}"])
+  expect becomes_true(1m, () => anonymous().get("/songs").end is :status(401))
 }
 
 // Starts the server again with a new admin, and signs them in.
