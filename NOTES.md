@@ -9,7 +9,6 @@ The spec leaves these open. Each says what the service does until the owner deci
 - **Is a "faded" song only one in recurrent?** No. A song may return to power from current too, once its cooldown is over.
 - **Can a song start outside power?** No, so a station's back catalog can't be loaded straight into current or recurrent.
 - **Do program directors have rights of their own?** No. Every member may move songs and read the whole history.
-- **What if an admin leaves, or their password is stolen?** An admin can't be disabled or reset through the API, so they keep their access. If their password is lost, start the server with a new ADMIN_NAME. The alternative is a higher role that can disable an admin.
 - **May an admin act as a member?** They could use an invitation's or a reset's code themselves, and make moves in that member's name. The member would find that their code or password no longer works. The alternative is to mail the codes.
 - **Should the ledger keep who reported plays?** It doesn't, though a report can make a song due at once. Only the move that follows has a name.
 - **Are names that only look alike the same song?** No. "Don't" with a straight apostrophe and with a curly one are two songs, so the second can be in power while the first cools down. The alternative is to ignore punctuation, which would merge some titles that really differ.
@@ -21,6 +20,8 @@ The spec leaves these open. Each says what the service does until the owner deci
 4. Every move is recorded with who made it and when, and that record is never changed or lost.
 5. A song is in exactly one category, which is where its last recorded move put it.
 6. Only a signed-in member of staff can see or change the rotation.
+7. A disabled admin can see and change nothing, and an admin's old password and tokens never work after a reset.
+8. No request, or race of requests, can shut out the newest admin.
 
 ## Other rules that a user would notice
 - Two songs are the same if their artists and titles match, ignoring case, extra spaces and invisible characters. Each is 1 to 300 characters, of which one has to be visible, and extra spaces are dropped.
@@ -37,4 +38,5 @@ The spec leaves these open. Each says what the service does until the owner deci
 - If the database fails or the server stops during a long export or review, the download breaks off with an error.
 - In the export, a name that a spreadsheet would run as a formula, or change as a number, has a ' before it.
 - A member is never removed or renamed, so their moves keep their name.
+- Admins whom an earlier release had stored by the time of the upgrade are ordered by what the server's clock showed when each was added. For later ones, the clock doesn't matter.
 - An invitation's code works once, within a week, and a session lasts 30 days. Disabling a member ends both for good.

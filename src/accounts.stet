@@ -14,7 +14,8 @@ import server/verbs { Verbs }
 
 const accounts = members_sql.Accounts {}
 
-// The library calls this role "staff". Here every member is staff, and an admin manages accounts.
+// The library calls this role and those above it "staff". Here every member is staff, and an admin
+// manages the accounts whose roles are lower than their own.
 pub const admin_role = 1
 type Admin = Staff<Text>
 
@@ -35,7 +36,8 @@ pub fn add_routes(edit router: http.Router<Text>) {
   router.change("POST /members/:id/reset", reset_password, key: :ignored)
 }
 
-pub fn add_first_admin() {
+// The database raises a new admin's role above all the others (see "rank_admins").
+pub fn add_admin_from_settings() {
   members.add_admin_from_env("ADMIN_NAME", "ADMIN_PASSWORD", accounts, role: admin_role)
 }
 

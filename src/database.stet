@@ -126,5 +126,27 @@ pub Migrations is db.Schema {
         where category in ('power', 'current')
         """,
     ),
+
+    // Each admin's role is higher than that of every admin before them. The database sees to that,
+    // so it doesn't depend on a server's clock or release. Those who are already stored go by their
+    // ids, which begin with the time when they were added.
+    db.step(
+      "rank_admins",
+      """
+        create function rank_new_admin() returns trigger language plpgsql set search_path from current as $$
+        begin
+          new.role := (select coalesce(max(role), 0) + 1 from st_member);
+          return new;
+        end $$;
+        create trigger rank_new_admin before insert on st_member
+        for each row when (new.role > 0) execute function rank_new_admin();
+
+        update st_member set role = admin.place
+        from (
+          select id, row_number() over (order by id collate "C") as place from st_member where role > 0
+        ) admin
+        where admin.id = st_member.id
+        """,
+    ).ignorable(),
   ]
 }

@@ -51,7 +51,7 @@ fn main() {
   account.reserve_hash_memory()
   session.bearer_only()
   with Db = opened, session.Sessions = session_sql.in_db(), settings.Given = given {
-    accounts.add_first_admin()
+    accounts.add_admin_from_settings()
     http.serve(host, port, http_config, accounts.identify, http.json_errors, add_routes)
   }
 }

@@ -210,21 +210,6 @@ test "a session lasts 30 days, whether or not it's used" {
   })
 }
 
-test "an admin can't be disabled or reset, and a new ADMIN_NAME adds another" {
-  with_server(() => {
-    id = try_login("admin", password_of("admin")).text_at("id")
-    start(["ADMIN_NAME=pat", "ADMIN_PASSWORD={password_of("pat")}"])
-    for admin in [log_in("pat"), log_in("admin")] {
-      for action in ["disable", "reset"] {
-        expect admin.post("/members/{id}/{action}", "").status() == 403
-      }
-    }
-
-    expect invite(log_in("pat"), "ann").status() == 201
-    expect invite(log_in("admin"), "bo").status() == 201
-  })
-}
-
 // ## Handing over to a new admin
 
 const pat_first: [Str] = ["ADMIN_NAME=pat", "ADMIN_PASSWORD=secret of pat"]
@@ -252,6 +237,10 @@ test "a new admin shuts out one who has left, and starting with the old settings
 test "an admin manages only those who were added before them" {
   with_pat(() => {
     (pat, sam, kim) = (log_in("pat"), add_admin("sam"), add_admin("kim"))
+    for admin in [pat, sam, kim] {
+      expect invite(admin, "friend of {admin.name}").status() == 201
+    }
+
     (pat_id, sam_id, kim_id) = (id_of(kim, "pat"), id_of(kim, "sam"), id_of(kim, "kim"))
     expect manage(pat, "disable", sam_id) == "403 outranked"
     expect manage(sam, "reset", kim_id) == "403 outranked"

@@ -19,8 +19,9 @@ servers = []
 token = None
 
 
-def start(port):
-    server = subprocess.Popen([os.environ["PROGRAM"]], env={**os.environ, **SETTINGS, "PORT": str(port)})
+def start(port, **settings):
+    env = {**os.environ, **SETTINGS, **settings, "PORT": str(port)}
+    server = subprocess.Popen([os.environ["PROGRAM"]], env=env)
     servers.append(server)
     while server.poll() is None:
         try:
@@ -75,6 +76,22 @@ def check_races():
     assert moves == [("power", 0), ("current", 100)], moves
 
 
+def restart_both(settings_of):
+    """Starts the two copies at the same time."""
+    for server in servers:
+        server.kill()
+        server.wait()
+    with ThreadPoolExecutor(2) as pool:
+        list(pool.map(lambda port: start(port, **settings_of(port)), PORTS))
+
+
+def check_admins_added_at_once():
+    for turn in range(5):
+        restart_both(lambda port: {"ADMIN_NAME": f"admin {turn} {port}"})
+    roles = [member["role"] for member in get("/members")["items"]]
+    assert len(set(roles)) == 11, roles
+
+
 def check_large_ledger():
     """Every song that's added here is due. The last has gone in and out of power for 20 years."""
     subprocess.run(["psql", "-q", "-1", "-v", "ON_ERROR_STOP=1", os.environ["DATABASE_URL"]], check=True, text=True, input=f"""
@@ -105,6 +122,7 @@ try:
     token = call("POST", "/login", {"name": "admin", "password": "secret of admin"})[1]["token"]
     check_races()
     check_large_ledger()
+    check_admins_added_at_once()
 finally:
     for server in servers:
         server.kill()
