@@ -63,6 +63,15 @@ pub fn try_add(by: TestClient, artist: Str, title: Str) -> Reply {
   by.post("/songs", json.object().put("artist", artist).put("title", title).finish())
 }
 
+// Tries to add a song. Returns the id that it's refused as a duplicate of, or none if it's added.
+pub fn twin_of(by: TestClient, artist: Str, title: Str) -> Int? {
+  reply = try_add(by, artist, title)
+  if reply.status() == 201 { return none }
+  expect reply.status() == 409 and reply.text_at("code") == "duplicate_song"
+  id = reply.text_at("error").trim_prefix("That's already in the ledger, as song ").trim_suffix(".")
+  id.to_int() else panic("the refusal names a song")
+}
+
 // Returns the new song's path.
 pub fn add_song(by: TestClient, title: Str) -> Text {
   "/songs/{try_add(by, "The Lanterns", title).int_at("id")}"

@@ -17,7 +17,7 @@ import server/test_db
 import server/two_worlds
 import ./helpers {
   add_song, move, pass_weeks, report_plays, try_move, try_add, hire, invite, join, log_in,
-  password_of, try_login, add_admin, id_of, manage, outcome, start_as,
+  password_of, try_login, add_admin, id_of, manage, outcome, start_as, twin_of,
 }
 
 with scenarios
@@ -495,6 +495,21 @@ test "an invisible character doesn't get a song around its cooldown" {
     expect try_add(ann, "\u{feff}The Lanterns", "Night Bus").status() == 409
     expect try_add(ann, "The Lanterns", "\u{200b}").status() == 400
     expect ann.get("/songs?category=power").int_at("items.size") == 0
+  })
+}
+
+test "a curly apostrophe doesn't get a song around its cooldown" {
+  with_pat(() => {
+    pat = log_in("pat")
+    song = add_song(pat, "Don't Stop")
+    _ = report_plays(pat, song, "power", 500)
+    expect move(pat, song, "current") == "current"
+
+    for title in ["Don’t Stop", "DON‘T STOP", "Donʼt Stop"] {
+      expect twin_of(pat, "The Lanterns", title) == 1
+    }
+
+    expect try_add(pat, "The Lanterns", "Dont Stop").status() == 201
   })
 }
 
