@@ -1,12 +1,15 @@
 // These tests run the real server beside an empty database, on a simulated network and clock.
+import codec
 import csv
 import json
 import keys { FakeKeys }
 import random
+import sha256
 import sim
 import sql
 import tasks
 import time { Date }
+import unicode
 import server/db { Schema }
 import server/members
 import server/members_sql
@@ -38,6 +41,22 @@ const test_settings: [Str] = [
 // A scene begins on Monday 2027-03-01, just after 09:00 UTC.
 fn with_server(scene: fn()) {
   test_db.run(main, database.Migrations.steps, settings: test_settings, scene)
+}
+
+// Each earlier release had this many of the migrations. Both gave every admin the same role, and
+// compared punctuation as it was typed. The first also compared invisible characters.
+table Release | step_count: Size {
+  first       | 11
+  second      | 18
+}
+
+// Calls `fill` on that release's database, and then starts this release on it for the scene.
+fn after_upgrade(from: Release, fill: fn(), scene: fn()) {
+  test_db.run(main, database.Migrations.steps[..from.step_count], autostart: false, () => {
+    fill()
+    start_as("pat")
+    scene()
+  })
 }
 
 // ## Accounts
@@ -283,41 +302,35 @@ test "the members whom an admin invited stay when that admin is shut out" {
   })
 }
 
-// The last release that gave every admin the same role, and compared punctuation as it was typed.
-const second_release_steps = 18
-
-// That release added pat and then sam as admins, and cy as a member.
-fn with_old_admins(scene: fn()) {
-  steps = database.Migrations.steps[..second_release_steps]
-  test_db.run(main, steps, autostart: false, () => {
-    sim.fast_hashes()
-    with db.Pool = db.new_pool(), Db = test_db.of_scene() {
-      for name in ["pat", "cy", "sam"] {
-        password = members.hash_password(password_of(name), members_sql.Accounts {})
-        _ = db.transaction(
-          tx => members.add_account(edit tx, name, password, members_sql.Accounts {})
-        )
-        move_clock(1m)
-      }
+// Adds pat and then sam as admins, as an earlier release did, and cy as a member.
+fn store_old_admins() {
+  sim.fast_hashes()
+  stored = members_sql.Accounts {}
+  with db.Pool = db.new_pool(), Db = test_db.of_scene() {
+    for name in ["pat", "cy", "sam"] {
+      password = members.hash_password(password_of(name), stored)
+      _ = db.transaction(tx => members.add_account(edit tx, name, password, stored))
+      move_clock(1m)
     }
+  }
 
-    // A row moves when it's updated, so this leaves the table in another order.
-    for name in ["sam", "pat"] {
-      expect try_by_hand("update st_member set role = 1 where name = {name}")
-    }
-
-    start_as("pat")
-    scene()
-  })
+  // A row moves when it's updated, so this leaves the table in another order.
+  for name in ["sam", "pat"] {
+    expect try_by_hand("update st_member set role = 1 where name = {name}")
+  }
 }
 
 test "admins whom an earlier release added are in the order that it added them" {
-  with_old_admins(() => {
-    (pat, sam) = (log_in("pat"), log_in("sam"))
-    expect manage(pat, "disable", id_of(pat, "sam")) == "403 outranked"
-    expect manage(sam, "disable", id_of(pat, "pat")) == "204"
-    expect invite(log_in("cy"), "ann").status() == 403
-  })
+  after_upgrade(
+    :second,
+    () => store_old_admins(),
+    () => {
+      (pat, sam) = (log_in("pat"), log_in("sam"))
+      expect manage(pat, "disable", id_of(pat, "sam")) == "403 outranked"
+      expect manage(sam, "disable", id_of(pat, "pat")) == "204"
+      expect invite(log_in("cy"), "ann").status() == 403
+    },
+  )
 }
 
 // An invitation is among the tries, since it gives a new code for a member who's waiting for one.
@@ -344,36 +357,40 @@ fn expect_shut_out(session: TestClient) {
 
 test "of any two admins the later has the last word, however and whenever they were added" {
   set_time_limit(120s)
-  with_old_admins(() => {
-    start_as("kim")
-    pass_weeks(-52)
-    start_as("al")
-    start_as("sam")
+  after_upgrade(
+    :second,
+    () => store_old_admins(),
+    () => {
+      start_as("kim")
+      pass_weeks(-52)
+      start_as("al")
+      start_as("sam")
 
-    // Each is reset before they take their turn at managing others.
-    admins: [Str] = ["pat", "sam", "kim", "al"]
-    for at, target in admins {
-      expect_powerless(admins[..at + 1], target)
-      for later in admins[at + 1..] {
-        (admin, session) = (log_in(later), log_in(target))
-        id = id_of(admin, target)
-        expect manage(admin, "disable", id) == "204"
-        expect_shut_out(session)
-        expect_powerless(admins[..at], target)
-        expect outcome(try_login(target, password_of(target))) == "403 shut_out"
+      // Each is reset before they take their turn at managing others.
+      admins: [Str] = ["pat", "sam", "kim", "al"]
+      for at, target in admins {
+        expect_powerless(admins[..at + 1], target)
+        for later in admins[at + 1..] {
+          (admin, session) = (log_in(later), log_in(target))
+          id = id_of(admin, target)
+          expect manage(admin, "disable", id) == "204"
+          expect_shut_out(session)
+          expect_powerless(admins[..at], target)
+          expect outcome(try_login(target, password_of(target))) == "403 shut_out"
 
-        expect manage(admin, "enable", id) == "204"
-        expect_shut_out(session)
+          expect manage(admin, "enable", id) == "204"
+          expect_shut_out(session)
 
-        next_session = log_in(target)
-        code = admin.post("/members/{id}/reset", "").text_at("code")
-        expect_shut_out(next_session)
-        expect_powerless(admins[..at], target)
-        expect try_login(target, password_of(target)).status() == 401
-        expect join(code, password_of(target)).status() == 204
+          next_session = log_in(target)
+          code = admin.post("/members/{id}/reset", "").text_at("code")
+          expect_shut_out(next_session)
+          expect_powerless(admins[..at], target)
+          expect try_login(target, password_of(target)).status() == 401
+          expect join(code, password_of(target)).status() == 204
+        }
       }
-    }
-  })
+    },
+  )
 }
 
 test "however admins race to shut each other out, the newest wins" {
@@ -513,6 +530,30 @@ test "a curly apostrophe doesn't get a song around its cooldown" {
   })
 }
 
+test "a name keeps the marks that it was typed with, and differs from one that has none" {
+  with_pat(() => {
+    pat = log_in("pat")
+    added = try_add(pat, "Ida–Mae", "“Wait…”")
+    expect added.status() == 201
+    for shown in [added, pat.get("/songs/1")] {
+      expect shown.text_at("artist") == "Ida–Mae" and shown.text_at("title") == "“Wait…”"
+    }
+
+    expect twin_of(pat, "Ida-Mae", `"Wait..."`) == 1
+    expect twin_of(pat, "Ida-Mae", "Wait...") is none
+  })
+}
+
+test "when a song is added in several spellings at once, one is taken" {
+  set_time_limit(120s)
+  with_server(() => {
+    (ann, titles) = (hire("ann"), ["Don't Stop", "Don’t Stop", "Don‘t Stop"])
+    twins = simulate(only: [], () => tasks.map_index(3, i => twin_of(ann, "Ida", titles[i])))
+    id = ann.get("/songs").int_at("items.0.id")
+    expect twins.count(twin => twin is none) == 1 and twins.count(twin => twin == id) == 2
+  })
+}
+
 const song_with_old_key: [Sql] = [
   "insert into st_member (id, name, stamp) values ('old', 'old', '')",
   """
@@ -555,6 +596,100 @@ test "songs are listed a page at a time" {
     expect ann.get("/songs?category=power").int_at("items.size") == 3
     expect ann.get("/songs?category=current").int_at("items.size") == 0
     expect ann.get("/songs?category=gold").status() == 400
+  })
+}
+
+// ## Songs that an earlier release stored
+
+// Adds these titles by Ida, with the keys that the release gave them.
+fn store_songs(release: Release, titles: [Text]) {
+  keys = titles.map(title => {
+    compared = if release == :first { title } else { title.replace("\u{200b}", "") }
+    codec.hex(sha256.sha256("ida\n{unicode.name_key(compared)}"))
+  })
+
+  expect try_by_hand(
+    "insert into st_member (id, name, stamp) values ('old', 'old', '') on conflict do nothing"
+  )
+  expect try_by_hand("""
+    with added as (
+      insert into song (artist, title, name_key, category, since, plays, move_count)
+      select 'Ida', title, key, 'power', '2027-03-01', 0, 1
+      from unnest({titles}::text[], {keys}::text[]) old (title, key)
+      returning *)
+    insert into move (song_id, number, to_category, plays, week, moved_at, member_id)
+    select id, 1, 'power', 0, since, now(), 'old' from added
+    """)
+}
+
+test "stored songs that now match all stay, and one more copy is refused for the lowest id" {
+  titles: [Text] = ["It’s Late", "It's Late", "We’re Here"]
+  after_upgrade(
+    :second,
+    () => store_songs(:second, titles),
+    () => {
+      pat = log_in("pat")
+      listed = pat.get("/songs")
+      expect List.filled_by(listed.int_at("items.size"), at => listed.text_at("items.{at}.title"))
+        == titles
+      expect twin_of(pat, "Ida", "It's Late") == 1
+      expect twin_of(pat, "Ida", "We're Here") == 3
+
+      expect report_plays(pat, "/songs/2", "power", 500).status() == 200
+      expect move(pat, "/songs/2", "current") == "current"
+      expect pat.get("/songs/1").body == listed.json_at("items.0")
+      expect move_ids(pat, "song_id=1") == [1] and move_ids(pat, "song_id=2") == [2, 4]
+    },
+  )
+}
+
+test "a song that the first release stored with an invisible character matches its plain name" {
+  after_upgrade(
+    :first,
+    () => store_songs(:first, ["Halo\u{200b}"]),
+    () => { expect twin_of(log_in("pat"), "Ida", "Halo") == 1 },
+  )
+}
+
+const spellings: [Str] = [
+  `"It's Late-ish..." at the Café`,
+  "“It’s Late–ish…” at the Café",
+  "\u{200b}\"ITʼS LATE−ISH...” AT \u{200b} THE CAFE\u{301}",
+]
+
+// An earlier release may still be serving beside this one, or be gone back to for a while.
+type StoredWhen = before_upgrade | while_serving | while_stopped
+
+test "a stored song matches every spelling, whichever release stored it, and whenever" {
+  set_time_limit(120s)
+  (release, when) = (each(Release.all), each(StoredWhen.all))
+
+  // There are more than a batch of them.
+  titles = List.filled_by(1_005, at => "{spellings[at % 3]} {at + 1}")
+  after_upgrade(
+    release,
+    () => if when == :before_upgrade { store_songs(release, titles) },
+    () => {
+      if when == :while_stopped { kill() }
+      if when != :before_upgrade { store_songs(release, titles) }
+      if when == :while_stopped { start_as("pat") }
+
+      pat = log_in("pat")
+      expect twin_of(pat, "Ida", "{spellings[0]} 1005") == 1_005
+      expect twin_of(pat, "Ida", "{spellings[0]} 1006") is none
+      for id in [1, 2, 3, 1_000, 1_001] {
+        for spelling in spellings { expect twin_of(pat, "IDA", "{spelling} {id}") == id }
+      }
+    },
+  )
+}
+
+test "a song whose name is mended by hand matches its new name" {
+  with_server(() => {
+    ann = hire("ann")
+    _ = add_song(ann, "Dont Stop")
+    expect try_by_hand("update song set title = 'Don’t Stop'")
+    expect twin_of(ann, "The Lanterns", "Don't Stop") == 1
   })
 }
 
@@ -1223,7 +1358,7 @@ const old_rows: [Sql] = [
 ]
 
 test "a song that was damaged before the database refused it can't change, and others still can" {
-  first_release = database.Migrations.steps[..11]
+  first_release = database.Migrations.steps[..Release.first.step_count]
   test_db.run(main, first_release, settings: test_settings, inserts: old_rows, () => {
     ann = hire("ann")
     before = ann.get("/songs").body
@@ -1234,6 +1369,7 @@ test "a song that was damaged before the database refused it can't change, and o
     }
 
     expect ann.get("/songs").body == before
+    expect twin_of(ann, "Ida", "Skipped") == 3
     expect move(ann, "/songs/5", "power") == "power"
 
     // The song's own row can be put right by hand.

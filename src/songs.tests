@@ -34,6 +34,42 @@ test "any visible character makes a name another song's" {
   }
 }
 
+// The spellings in a row are the same mark.
+const marks: List<List<Text>> = [
+  ["'", "\u{2018}", "\u{2019}", "\u{2bc}"],
+  ["\"", "\u{201c}", "\u{201d}"],
+  ["-", "\u{2010}", "\u{2011}", "\u{2012}", "\u{2013}", "\u{2014}", "\u{2015}", "\u{2212}"],
+  ["...", "\u{2026}"],
+]
+
+test "every spelling of a mark is the same, anywhere in an artist or a title" {
+  for spellings in marks {
+    keys = spellings.map(mark => key_of("{mark}Ida {mark} Mae", "Hey{mark}{mark}You{mark}"))
+    expect Set.of(keys).size == 1
+  }
+
+  expect key_of("Ida", "Wait….") == key_of("Ida", "Wait.…")
+  expect key_of("Ida", "Wait…") != key_of("Ida", "Wait..")
+  expect key_of("Ida", "Hey—You") != key_of("Ida", "Hey--You")
+
+  // Ignoring case spells this letter with one of the apostrophes.
+  expect key_of("Ida", "\u{149} Lied") == key_of("Ida", "\u{2bc}n Lied")
+}
+
+test "no two visible characters are the same, unless they're one letter or one mark" {
+  hidden = Set.of(invisible_chars())
+  var seen = Map<Text, Text>()
+  for spellings in marks { seen[key_of("Ida", "Hey{spellings[0]}")] = spellings[0] }
+
+  for code in 0..=0xffff {
+    char = Char.of(u32(code)) else continue
+    if char.is_space() or hidden.has(char) { continue }
+    mark = marks.first_where(spellings => spellings.has("{char}"))
+    meaning = if mark is some(spellings) { spellings[0] } else { unicode.name_key("{char}") }
+    expect seen.get_or_insert(key_of("Ida", "Hey{char}"), meaning) == meaning
+  }
+}
+
 test "a name keeps its joiners, which change how it's drawn" {
   title: Words = "👩\u{200d}🎤 می\u{200c}روم"
   expect name_of(NewSong { artist: "Ida", title }).title == title
