@@ -11,7 +11,6 @@ The spec leaves these open. Each says what the service does until the owner deci
 - **Do program directors have rights of their own?** No. Every member may move songs and read the whole history.
 - **May an admin act as a member?** They could use an invitation's or a reset's code themselves, and make moves in that member's name. The member would find that their code or password no longer works. The alternative is to mail the codes.
 - **Should the ledger keep who reported plays?** It doesn't, though a report can make a song due at once. Only the move that follows has a name.
-- **Are names that only look alike the same song?** No. "Don't" with a straight apostrophe and with a curly one are two songs, so the second can be in power while the first cools down. The alternative is to ignore punctuation, which would merge some titles that really differ.
 
 ## Rules that must always hold
 1. A song only moves from power to current, from current to recurrent, or back to power.
@@ -22,10 +21,11 @@ The spec leaves these open. Each says what the service does until the owner deci
 6. Only a signed-in member of staff can see or change the rotation.
 7. A disabled admin can see and change nothing, and an admin's old password and tokens never work after a reset.
 8. No request, or race of requests, can shut out the newest admin.
+9. A song is never added when one with a matching name is stored, whenever that one was stored.
 
 ## Other rules that a user would notice
-- Two songs are the same if their artists and titles match, ignoring case, extra spaces and invisible characters. Each is 1 to 300 characters, of which one has to be visible, and extra spaces are dropped.
-- A song that an earlier release stored with an invisible character only matches a name that has that character too.
+- An artist or a title is 1 to 300 characters, of which one has to be visible, and extra spaces are dropped.
+- Stored songs whose names match all stay, each with its own history, and can be moved like any other. The refusal of one more copy names the lowest of their ids.
 - A song can't be renamed or removed, and a move can't be undone.
 - Adding a song is recorded as its first move, from no category.
 - A move is always dated now. It's refused if the server's clock shows a week before the song's last move. It fails with 500 if the server's clock is more than a day ahead of the database's, or in a week that's more than a day away by that.

@@ -148,5 +148,34 @@ pub Migrations is db.Schema {
         where admin.id = st_member.id
         """,
     ).ignorable(),
+
+    // A song that's stored without a key, by an earlier release or by hand, waits in unkeyed_song
+    // for src/names.stet. The keys aren't unique, since songs that match may already be stored.
+    // They aren't in the song's own row, since the rules above refuse any update of a damaged song.
+    db.step(
+      "create_song_key",
+      """
+        create table song_key (song_id bigint primary key, key text collate "C" not null);
+        create index song_key_by_key on song_key (key);
+        create table unkeyed_song (song_id bigint primary key);
+
+        create function ask_for_song_key() returns trigger language plpgsql set search_path from current as $$
+        begin
+          if tg_op = 'UPDATE' or not exists (select 1 from song_key where song_id = new.id) then
+            insert into unkeyed_song values (new.id) on conflict do nothing;
+          end if;
+          return null;
+        end $$;
+        create constraint trigger new_song_needs_key after insert on song deferrable initially deferred
+        for each row execute function ask_for_song_key();
+        create trigger renamed_song_needs_key after update on song
+        for each row when ((old.artist, old.title) <> (new.artist, new.title))
+        execute function ask_for_song_key()
+        """,
+    ).ignorable(),
+    db.step(
+      "stored_songs_need_keys",
+      "insert into unkeyed_song select id from song order by id on conflict do nothing",
+    ).ignorable(),
   ]
 }

@@ -11,12 +11,14 @@ import ./accounts
 import ./database
 import ./ledger
 import ./moves
+import ./names
 import ./songs
 import ./station
 
-// Apart from the library's own writes, such as those to accounts, everything that's saved goes
-// through this function. So the claims on `History.apply` cover every route.
-claim never uses Db.write except [ledger.change_song]
+// Apart from the library's own writes, such as those to accounts, and the keys of songs' names,
+// everything that's saved goes through `change_song`. A statement outside src/ledger.stet can't
+// write to a song or a move, so the claims on `History.apply` cover every route.
+claim never uses Db.write except [ledger.change_song, names.save_keys]
 
 // Only these handlers ask for a change, and their claims say which one.
 claim never uses ledger.change_song except [songs.add_song, songs.move_song, songs.report_plays]
@@ -52,6 +54,7 @@ fn main() {
   session.bearer_only()
   with Db = opened, session.Sessions = session_sql.in_db(), settings.Given = given {
     accounts.add_admin_from_settings()
+    names.fill_keys()
     http.serve(host, port, http_config, accounts.identify, http.json_errors, add_routes)
   }
 }

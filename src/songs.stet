@@ -1,8 +1,6 @@
 // The routes for songs.
-import codec
 import error
 import json { Json }
-import sha256
 import sql { Row }
 import unicode
 import server/db { Page, Tx }
@@ -11,8 +9,8 @@ import server/owned
 import server/row_ids { Id }
 import server/verbs { Verbs }
 import ./batches
-import ./history { Name }
 import ./ledger { Songs }
+import ./names
 import ./rotation { Category, Standing }
 import ./station { Now }
 import ./weeks { Week }
@@ -108,48 +106,27 @@ fn review(_: SignedIn<Text>, edit out: Stream) {
 // ## Adding
 
 type Words = Text
-  where it.char_count() <= 300 and not unicode.trim(visible_part(it)).is_empty(),
+  where it.char_count() <= 300 and not unicode.trim(names.visible_part(it)).is_empty(),
     "has to be 1 to 300 characters, and not blank"
 
 data NewSong is Json { artist: Words, title: Words }
 
 // A second copy of a song could be in another category, or get around the first one's cooldown.
 fn add_song(member: SignedIn<Text>, edit tx: Tx, new: NewSong) -> Created<SongView> {
-  claim before ledger.change_song(_, _, _, change, _) { change is :add(_) }
-
-  (name, now) = (name_of(new), station.now())
-
-  // A song that an earlier release added has its invisible characters in its key.
-  keys = [name.name_key, key_for(name.artist, name.title)]
-  if tx.one<Int>("select id from {ledger.songs()} where name_key = any({keys}) limit 1")
-      is some(id) {
-    fail error.conflict("That's already in the ledger, as song {id}.", code: "duplicate_song")
+  // It's only added if no stored song was found with that very name.
+  claim before ledger.change_song(_, _, _, change, _) {
+    change is :add(added) and last names.find(_, added) returned none
   }
 
-  Created(find_song(edit tx, ledger.add_song(edit tx, member, name, now), now))
-}
-
-// The name keeps its invisible characters, since emoji and some scripts need their joiners.
-fn name_of(song: NewSong) -> Name {
-  Name {
-    artist: tidy(song.artist),
-    title: tidy(song.title),
-    name_key: key_for(visible_part(song.artist), visible_part(song.title)),
+  (name, now) = (names.new(new.artist, new.title), station.now())
+  if names.find(edit tx, name) is some(twin) {
+    fail error.conflict("That's already in the ledger, as song {twin}.", code: "duplicate_song")
   }
+
+  id = ledger.add_song(edit tx, member, name, now)
+  names.save_keys(edit tx, [names.NamedSong { id, artist: name.artist, title: name.title }])
+  Created(find_song(edit tx, id, now))
 }
-
-// The key ignores case and extra spaces. It's a hash, since a long name may not fit in an index.
-fn key_for(artist: Str, title: Str) -> Text {
-  codec.hex(sha256.sha256("{unicode.name_key(tidy(artist))}\n{unicode.name_key(tidy(title))}"))
-}
-
-fn visible_part(text: Str) -> Text { unicode.split_where(text, is_invisible).join("") }
-
-fn is_invisible(char: Char) -> Bool {
-  unicode.is_default_ignorable(char) or (unicode.category(char) == :control and not char.is_space())
-}
-
-fn tidy(text: Str) -> Text { unicode.words(text).join(" ") }
 
 // ## Moving
 

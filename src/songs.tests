@@ -14,7 +14,7 @@ fn invisible_chars() -> List<Char> {
   chars
 }
 
-fn key_of(artist: Words, title: Words) -> Text { name_of(NewSong { artist, title }).name_key }
+fn key_of(artist: Words, title: Words) -> Text { names.key_of(artist, title) }
 
 test "no invisible character makes a name another song's, or keeps it from being blank" {
   plain = key_of("Ida", "Café Lights")
@@ -72,5 +72,5 @@ test "no two visible characters are the same, unless they're one letter or one m
 
 test "a name keeps its joiners, which change how it's drawn" {
   title: Words = "👩\u{200d}🎤 می\u{200c}روم"
-  expect name_of(NewSong { artist: "Ida", title }).title == title
+  expect names.new("Ida", title).title == title
 }

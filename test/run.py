@@ -116,6 +116,22 @@ def check_large_ledger():
     assert (rows[-1]["title"], rows[-1]["to_category"]) == (f"Song number {MANY_SONGS}", "current")
 
 
+def check_adding_to_large_ledger():
+    """Its songs were loaded without keys, which both copies then filled in as they started."""
+    began = time.monotonic()
+    for number in range(1, MANY_SONGS, 2000):
+        status, body = call("POST", "/songs", {"artist": "the lanterns", "title": f"SONG NUMBER {number}"})
+        assert status == 409 and body["error"].endswith(f"song {1000 + number}."), body
+        assert call("POST", "/songs", {"artist": "Ida", "title": f"Song number {number}"})[0] == 201
+    print(f"POST /songs: 100 in {time.monotonic() - began:.2f} s")
+
+    titles = [f"It{apostrophe}s Late{dash}ish" for apostrophe in "'‘’ʼ" for dash in "-‐–—−"]
+    with ThreadPoolExecutor(20) as pool:
+        statuses = Counter(pool.map(
+            lambda i: call("POST", "/songs", {"artist": "Ida", "title": titles[i]}, copy=i)[0], range(20)))
+    assert statuses == {201: 1, 409: 19}, statuses
+
+
 try:
     for port in PORTS:
         start(port)
@@ -123,6 +139,7 @@ try:
     check_races()
     check_large_ledger()
     check_admins_added_at_once()
+    check_adding_to_large_ledger()
 finally:
     for server in servers:
         server.kill()

@@ -1,0 +1,95 @@
+// Which songs have the same name.
+import codec
+import sha256
+import sql { Row }
+import unicode
+import server/db { Tx }
+import ./history { Name }
+import ./ledger
+
+// The name keeps its invisible characters, since emoji and some scripts need their joiners. Its
+// `name_key` is the one that the last release looks for, which tells spellings of a mark apart.
+pub fn new(artist: Str, title: Str) -> Name {
+  Name { artist: tidy(artist), title: tidy(title), name_key: hash(letters_of(artist, title)) }
+}
+
+// Two songs are the same if they have the same key. If that rule changes, add a migration like
+// "stored_songs_need_keys".
+pub fn key_of(artist: Str, title: Str) -> Text {
+  var plain = ""
+  for char in letters_of(artist, title).chars {
+    match char {
+      '\u{2018}' | '\u{2019}' | '\u{2bc}' => plain.add("'")
+      '\u{201c}' | '\u{201d}' => plain.add("\"")
+      '\u{2010}'..='\u{2015}' | '\u{2212}' => plain.add("-")
+      '\u{2026}' => plain.add("...")
+      else => plain.push_char(char)
+    }
+  }
+
+  hash(plain)
+}
+
+// Ignores case, extra spaces and invisible characters.
+fn letters_of(artist: Str, title: Str) -> Text {
+  "{unicode.name_key(tidy(visible_part(artist)))}\n{unicode.name_key(tidy(visible_part(title)))}"
+}
+
+// A long name may not fit in an index.
+fn hash(text: Str) -> Text { codec.hex(sha256.sha256(text)) }
+
+pub fn visible_part(text: Str) -> Text { unicode.split_where(text, is_invisible).join("") }
+
+fn is_invisible(char: Char) -> Bool {
+  unicode.is_default_ignorable(char) or (unicode.category(char) == :control and not char.is_space())
+}
+
+fn tidy(text: Str) -> Text { unicode.words(text).join(" ") }
+
+// ## Stored songs
+
+pub data NamedSong is Row { id: Int, artist: Text, title: Text }
+
+pub fn save_keys(edit tx: Tx, songs: [NamedSong]) {
+  (ids, keys) = (songs.map(song => song.id), songs.map(song => key_of(song.artist, song.title)))
+  tx.execute("""
+    with done as (delete from unkeyed_song where song_id = any({ids}))
+    insert into song_key select * from unnest({ids}::bigint[], {keys}::text[])
+    on conflict (song_id) do update set key = excluded.key
+    """)
+}
+
+// Returns the lowest id of the songs that have this name, even if they were stored without keys.
+pub fn find(edit tx: Tx, name: Name) -> Int? {
+  var after: Text? = none
+  loop { after = fill_batch(edit tx, after) else break }
+
+  // A song that's renamed by hand still holds its unique `name_key`.
+  tx.one<Int>("""
+    select id from {ledger.songs()} join song_key on song_id = id
+    where key = {key_of(name.artist, name.title)}
+    union all select id from {ledger.songs()} where name_key = {name.name_key}
+    order by id limit 1
+    """)
+}
+
+// Call this before serving, so that a request doesn't have to fill in the keys of a whole ledger.
+pub fn fill_keys() {
+  var after: Text? = none
+  loop {
+    after = db.transaction(tx => fill_batch(edit tx, after)) else break
+  }
+}
+
+// Fills in a page of the missing keys, and returns where the next one begins.
+fn fill_batch(edit tx: Tx, after: Text?) -> Text? {
+  // The limit keeps Postgres from planning this join as a scan of every song.
+  rows: sql.Rows<NamedSong> = """
+    select song_id as id, artist, title from unkeyed_song
+    cross join lateral (
+      select artist, title from {ledger.songs()} where id = unkeyed_song.song_id limit 1) named
+    """
+  page = tx.page<NamedSong>(rows, "id", db.PageRequest { after, limit: 1_000 })
+  if not page.items.is_empty() { save_keys(edit tx, page.items) }
+  page.next
+}
