@@ -83,6 +83,19 @@ test "only an admin invites, and a code works once" {
   })
 }
 
+test "the list shows a member just as an invitation, a reset and a login do" {
+  with_server(() => {
+    admin = log_in("admin")
+    invited = invite(admin, "ann")
+    reset = admin.post("/members/{invited.text_at("id")}/reset", "")
+    listed = admin.get("/members")
+    for (at, reply) in [(0, try_login("admin", password_of("admin"))), (1, invited), (1, reset)] {
+      // Each of those replies has a token or a code as its last field.
+      expect "{reply.body.cut_last(',').0}\}" == listed.json_at("items.{at}")
+    }
+  })
+}
+
 test "signing out or changing a password ends a session" {
   with_server(() => {
     ann = hire("ann")
@@ -247,6 +260,11 @@ test "a new admin shuts out one who has left, and starting with the old settings
     expect pat.get("/songs").status() == 401
     expect outcome(try_login("pat", password_of("pat"))) == "403 shut_out"
     expect sam.get("/moves").text_at("items.0.member_name") == "pat"
+
+    listed = sam.get("/members")
+    expect not listed.contains("shut")
+    expect listed.json_at("items.0.disabled") == "true"
+    expect listed.json_at("items.1.disabled") == "false"
 
     start_as("pat")
     expect outcome(try_login("pat", password_of("pat"))) == "403 shut_out"
