@@ -88,9 +88,27 @@ fn change_password(
 
 // ## Managing accounts
 
-data Members is Json { items: List<Member> }
+// These are the fields of `Member.to_response`. A Member's own JSON is the library's saved form.
+data MemberView {
+  id: Text,
+  name: Text,
+  role: Int,
+  disabled: Bool,
+  invited: Bool,
+  guest: Bool,
+  unconfirmed: Bool,
+}
 
-fn list_members(_: Admin) -> Members { Members { items: members_sql.list().items } }
+data Members is Json { items: List<MemberView> }
+
+fn list_members(_: Admin) -> Members {
+  items = members_sql.list().items.map(member => {
+    Member { id, name, role, disabled, invited, guest, unconfirmed } = member
+    MemberView { id, name, role, disabled, invited, guest, unconfirmed }
+  })
+
+  Members { items }
+}
 
 data Invitation is Json { name: Text }
 
