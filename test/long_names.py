@@ -3,6 +3,7 @@
 # longest that POST /songs takes, and all of its songs are due.
 # It's given the program's path in PROGRAM, a free port in PORT, and an empty database in DATABASE_URL.
 import csv
+import http.client
 import io
 import json
 import os
@@ -48,9 +49,13 @@ def call(path, headers, body=None):
     return urllib.request.urlopen(urllib.request.Request(URL + path, body, headers), timeout=60)
 
 
+def log_in(member):
+    login = call("/login", {"Content-Type": "application/json"}, json.dumps(member).encode())
+    return {"Authorization": f"Bearer {json.load(login)['token']}"}
+
+
 def check_reads():
-    login = call("/login", {"Content-Type": "application/json"}, json.dumps(ADMIN).encode())
-    headers = {"Authorization": f"Bearer {json.load(login)['token']}"}
+    headers = log_in(ADMIN)
     ids = range(1, SONG_COUNT + 1)
 
     # More clients stop reading than the server has connections to the database, and a move still goes
@@ -65,6 +70,20 @@ def check_reads():
     assert [song["id"] for song in due] == sorted(ids[1:], key=lambda n: -(n % 3))
 
 
+def check_downloads_end_when_shut_out():
+    old, new = log_in(ADMIN), log_in({**ADMIN, "name": "sam"})
+    downloads = [call(path, old) for path in ["/moves.csv", "/review"]]
+    old_id = json.load(call("/members", new))["items"][0]["id"]
+    call(f"/members/{old_id}/disable", new, b"")
+
+    for download in downloads:
+        try:
+            download.read()
+        except (http.client.IncompleteRead, ConnectionResetError):
+            continue
+        raise AssertionError(f"a disabled admin read all of {download.url}")
+
+
 def peak_megabytes(server):
     with open(f"/proc/{server.pid}/status") as status:
         return next(int(line.split()[1]) for line in status if line.startswith("VmHWM:")) // 1024
@@ -76,6 +95,12 @@ try:
     fill_ledger()
     check_reads()
     assert peak_megabytes(server) < 100, peak_megabytes(server)  # Each reply has about 300.
+
+    server.kill()
+    server.wait()
+    server = subprocess.Popen([os.environ["PROGRAM"]], env={**os.environ, **SETTINGS, "ADMIN_NAME": "sam"})
+    wait_for(server)
+    check_downloads_end_when_shut_out()
 finally:
     server.kill()
     server.wait()
