@@ -35,7 +35,7 @@ The spec leaves these open. Each says what the service does until the owner deci
 - A song whose stored history breaks the rules is still shown, but every change to it fails with 500 until someone repairs it in the database. If its own row makes no sense, as in current with no week of leaving power, the lists that have it fail too. Only an earlier release's database took such a row.
 - Ids go up, but may have gaps.
 - An export has no move that's made after it begins. A review reads 1,000 songs at a time, so a song that changes during a longer one may be shown as it was, as it is, or both.
-- If the database fails or the server stops during a long export or review, the download breaks off with an error.
+- If the database fails, the server stops or the member's session ends during a long export or review, the download breaks off with an error.
 - In the export, a name that a spreadsheet would run as a formula, or change as a number, has a ' before it.
 - A member is never removed or renamed, so their moves keep their name.
 - Admins whom an earlier release had stored by the time of the upgrade are ordered by what the server's clock showed when each was added. For later ones, the clock doesn't matter.

@@ -69,12 +69,12 @@ fn export_moves(_: SignedIn<Text>, edit out: Stream, filter: Filter) {
     to.add("\u{feff}")  // Excel needs this to read the file as UTF-8.
     var sheet = csv.Writer.for_people(',')
     sheet.write_header<Entry>()
-    batches.for_each<Entry>(entries(filter).where("id <= {last_id}"), "id", batch => {
+    batches.send_each<Entry>(edit to, entries(filter).where("id <= {last_id}"), "id", batch => {
       for entry in batch {
         sheet.write_record(entry) catch _ { panic("each field of an Entry fits in a cell") }
       }
 
-      to.add(sheet.take_text())
+      sheet.take_text()
     })
   })
 }

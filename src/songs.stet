@@ -89,12 +89,12 @@ fn review(_: SignedIn<Text>, edit out: Stream) {
     reply.add_text("{now.week}")
     reply.add_name("due")
     reply.open_list()
-    batches.for_each<SongRow>(rows, "since, id", batch => {
+    batches.send_each<SongRow>(edit to, rows, "since, id", batch => {
       for song in batch.map(song => song.view(now)) {
         if song.is_due { reply.add_value(song, json.encode_to<SongView>) }
       }
 
-      to.add(reply.take_written())
+      reply.take_written()
     })
 
     reply.close_list()
