@@ -1,17 +1,5 @@
 # Notes
 
-## Open questions
-The spec leaves these open. Each says what the service does until the owner decides.
-- **May staff move a song forward before it's due?** No. It needs its category's weeks or its plays, and there's no override.
-- **How many weeks and plays, and how long a cooldown?** They're settings, and the defaults in README.md are guesses.
-- **When does a broadcast week begin?** At midnight at the start of Monday, in the station's time zone.
-- **Does a part of a week count?** Weeks are counted as the spec counts the cooldown, by subtracting one week from another. So a song that enters a category on Sunday has one week there on Monday.
-- **Is a "faded" song only one in recurrent?** No. A song may return to power from current too, once its cooldown is over.
-- **Can a song start outside power?** No, so a station's back catalog can't be loaded straight into current or recurrent.
-- **Do program directors have rights of their own?** No. Every member may move songs and read the whole history.
-- **May an admin act as a member?** They could use an invitation's or a reset's code themselves, and make moves in that member's name. The member would find that their code or password no longer works. The alternative is to mail the codes.
-- **Should the ledger keep who reported plays?** It doesn't, though a report can make a song due at once. Only the move that follows has a name.
-
 ## Rules that must always hold
 1. A song only moves from power to current, from current to recurrent, or back to power.
 2. A song that left power in week w is never back in power before week w plus the cooldown, and may return from then on.
@@ -24,6 +12,11 @@ The spec leaves these open. Each says what the service does until the owner deci
 9. A song is never added when one with a matching name is stored, whenever that one was stored.
 
 ## Other rules that a user would notice
+- A broadcast week begins at midnight at the start of Monday, in the station's time zone.
+- Weeks are counted by subtracting one week from another, so a song that enters a category on Sunday has one week there on Monday.
+- The weeks, the plays and the cooldown are settings, with the defaults in README.md. There's no override for a song that isn't due.
+- A song may return to power from current as well as from recurrent, once its cooldown is over.
+- Every song starts in power, so a back catalog can't be loaded straight into current or recurrent.
 - An artist or a title is 1 to 300 characters, of which one has to be visible, and extra spaces are dropped.
 - Stored songs whose names match all stay, each with its own history, and can be moved like any other. The refusal of one more copy names the lowest of their ids.
 - A song can't be renamed or removed, and a move can't be undone.
@@ -32,11 +25,14 @@ The spec leaves these open. Each says what the service does until the owner deci
 - The cooldown runs from the move out of power. Moving on to recurrent doesn't start it again.
 - A changed setting applies to every song at once, including one that's already cooling down.
 - A report of plays is refused once the song has left the category that it names, so report plays before moving a song.
+- The ledger doesn't keep who reported plays, though a report can make a song due at once. Only the move that follows has a name.
 - A song whose stored history breaks the rules is still shown, but every change to it fails with 500 until someone repairs it in the database. If its own row makes no sense, as in current with no week of leaving power, the lists that have it fail too. Only an earlier release's database took such a row.
 - Ids go up, but may have gaps.
 - An export has no move that's made after it begins. A review reads 1,000 songs at a time, so a song that changes during a longer one may be shown as it was, as it is, or both.
 - If the database fails, the server stops or the member's session ends during a long export or review, the download breaks off with an error.
 - In the export, a name that a spreadsheet would run as a formula, or change as a number, has a ' before it.
+- Every member may move songs and read the whole history. Program directors have no rights of their own.
+- An admin hands over an invitation's or a reset's code, so they could use it themselves and act in that member's name. The member would find that their code or password no longer works.
 - A member is never removed or renamed, so their moves keep their name.
 - Admins whom an earlier release had stored by the time of the upgrade are ordered by what the server's clock showed when each was added. For later ones, the clock doesn't matter.
 - An invitation's code works once, within a week, and a session lasts 30 days. Disabling a member ends both for good.
