@@ -10,6 +10,9 @@
 7. A disabled admin can see and change nothing, and an admin's old password and tokens never work after a reset.
 8. No request, or race of requests, can shut out the newest admin.
 9. A song is never added when one with a matching name is stored, whenever that one was stored.
+10. A song's `plays` are always exactly those reported by hand since its last move, plus its plays since that move in each week's latest log, whatever is repeated, late or sent at once.
+11. A log is taken whole or not at all, and never moves a song or changes a recorded move.
+12. Whatever a report or a log does to a song's plays is recorded with who sent it and when, and that record is never changed or lost.
 
 ## Other rules that a user would notice
 - A broadcast week begins at midnight at the start of Monday, in the station's time zone.
@@ -24,9 +27,12 @@
 - A move is always dated now. It's refused if the server's clock shows a week before the song's last move. It fails with 500 if the server's clock is more than a day ahead of the database's, or in a week that's more than a day away by that.
 - The cooldown runs from the move out of power. Moving on to recurrent doesn't start it again.
 - A changed setting applies to every song at once, including one that's already cooling down.
-- A report of plays is refused once the song has left the category that it names, so report plays before moving a song.
-- The ledger doesn't keep who reported plays, though a report can make a song due at once. Only the move that follows has a name.
-- A song whose stored history breaks the rules is still shown, but every change to it fails with 500 until someone repairs it in the database. If its own row makes no sense, as in current with no week of leaving power, the lists that have it fail too. Only an earlier release's database took such a row.
+- A report by hand is refused once the song has left the category that it names, so report plays before moving a song. A report of 0 plays is recorded like any other.
+- A log's rows are matched when it's sent. A song that's added later stays among its `unmatched` until the log is sent again.
+- If a song moves at the very moment of a play that's already logged, or by a clock that's behind that play, the play counts in its new category. The move still records the `plays` that the song had, and adds no item to its list of plays.
+- In a log, the three column names have to be spelled exactly and come once each, a time has no spaces around it, and every row has as many cells as the header. Blank lines are skipped, and aren't rows.
+- A log's error counts lines as an editor does, and names the one on which the bad row starts. A log with a bad line among its first 10,000 rows gets 400, even if it has too many rows.
+- A song whose stored history breaks the rules is still shown, but every change to it fails with 500 until someone repairs it in the database. So does a log that has it, or replaces one that did. If its own row makes no sense, as in current with no week of leaving power, the lists that have it fail too. Only an earlier release's database took such a row.
 - Ids go up, but may have gaps.
 - An export has no move that's made after it begins. A review reads 1,000 songs at a time, so a song that changes during a longer one may be shown as it was, as it is, or both.
 - If the database fails, the server stops or the member's session ends during a long export or review, the download breaks off with an error.
