@@ -177,5 +177,22 @@ pub Migrations is db.Schema {
       "stored_songs_need_keys",
       "insert into unkeyed_song select id from song order by id on conflict do nothing",
     ).ignorable(),
+
+    db.step(
+      "create_play_report",
+      """
+        create table play_report (
+          id bigserial primary key,
+          song_id bigint not null references song,
+          count bigint not null,
+          category text not null check (category in ('power', 'current', 'recurrent')),
+          log_week date,
+          member_id text not null references st_member,
+          reported_at timestamptz not null);
+        create index play_report_by_song on play_report (song_id, id)
+        """,
+    ),
+    db_rules.on_update("play_report_is_never_changed", "play_report", "false"),
+    db_rules.on_delete("play_report_is_never_deleted", "play_report", "false"),
   ]
 }

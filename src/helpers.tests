@@ -92,5 +92,21 @@ pub fn report_plays(by: TestClient, song: Str, category: Str, count: Int) -> Rep
   by.post("{song}/plays", json.object().put("category", category).put("count", count).finish())
 }
 
+// Returns these fields of each item in one of the reply's lists, with a | between them.
+pub fn lines_of(reply: Reply, list: Str, fields: [Str]) -> List<Text> {
+  List.filled_by(reply.int_at("{list}.size"), at => {
+    fields
+      .map(field => {
+        path = "{list}.{at}.{field}"
+        if reply.json_at(path) == "null" { "null" } else { reply.text_at(path) }
+      })
+      .join("|")
+  })
+}
+
+pub fn reports_of(by: TestClient, song: Str) -> List<Text> {
+  lines_of(by.get("{song}/plays"), "items", ["count", "category", "log_week", "member_name"])
+}
+
 // Everyone has to sign in again after 30 days.
 pub fn pass_weeks(count: Int) { move_clock(day * 7 * count) }

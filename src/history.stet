@@ -19,6 +19,15 @@ pub data Move is Row {
   member_id: Text,
 }
 
+// What a member did to a song's plays.
+pub data Report is Row {
+  count: Int,
+  category: Category,
+  log_week: Week?,  // none for a report by hand
+  member_id: Text,
+  reported_at: Moment,
+}
+
 // The moves are numbered from 1.
 pub data History { song: Song? = none, moves: Map<Int, Move> = Map() }
 
@@ -104,8 +113,9 @@ pub proof fn return_week_follows_the_last_exit(history: History, song: Song, pol
   }
 }
 
-// The claims here cover every kind of change, including any that's added later.
-pub fn History.apply(edit self, change: Change, member_id: Str, now: Now) {
+// Returns the report that has to be saved with the change, if there is one. The claims here cover
+// every kind of change, including any that's added later.
+pub fn History.apply(edit self, change: Change, member_id: Str, now: Now) -> Report? {
   proved require @is_consistent()
 
   claim if succeeds { @is_consistent() }
@@ -214,21 +224,38 @@ pub fn History.apply(edit self, change: Change, member_id: Str, now: Now) {
     }
   }
 
+  // Every report by hand is recorded, and nothing else is.
+  claim if succeeds { (result is not none) == (change is :add_plays(_, _)) }
+
+  // The record says what happened to the song's plays, who did it and when.
+  claim if succeeds and result is some(report) {
+    old @song is some(before)
+      and @song is some(after)
+      and report.count == after.standing.plays - before.standing.plays
+      and report.category == after.standing.category
+      and report.log_week is none
+      and report.member_id == member_id
+      and report.reported_at == now.moment
+  }
+
   match change {
     :add(name) => {
       if @song is not none { id_is_taken() }
       @song = Song { name, standing: Standing.entering_power(now.week), move_count: 1 }
       @moves[1] = Move.new(none, :power, member_id, now)
+      none
     }
     :move(to) => {
       edit song = @song else fail error.not_found()
       before = replace(edit song.standing, song.standing.moved(to, now.week, now.policy))
       song.move_count += 1
       @moves[song.move_count] = Move.new(before, to, member_id, now)
+      none
     }
     :add_plays(category, count) => {
       edit song = @song else fail error.not_found()
       song.standing.add_plays(category, count)
+      Report { count, category, log_week: none, member_id, reported_at: now.moment }
     }
   }
 }

@@ -37,7 +37,7 @@ fn in_week(number: Int) -> Now {
 
 fn try_change(edit history: History, change: Change, week: Int) -> Bool {
   if not history.is_consistent() { panic("a change left the history inconsistent") }
-  history.apply(change, "ann", in_week(week)) catch _ { return false }
+  _ = history.apply(change, "ann", in_week(week)) catch _ { return false }
   true
 }
 

@@ -1,13 +1,13 @@
-// The songs and their moves in the database. Other modules may read the rows, but every write is
-// here, and goes through `History.apply`.
+// The songs, their moves and their plays in the database. Other modules may read the rows, but
+// every write is here, and goes through `History.apply`.
 import error
-import sql
+import sql { Row }
 import server/db { Tx }
 import server/db_group
 import server/http { SignedIn }
 import server/row_ids
 import server/tables
-import ./history { Change, History, Name }
+import ./history { Change, History, Name, Report }
 import ./rotation { Refusal }
 import ./station { Now }
 
@@ -22,8 +22,14 @@ pub Songs is row_ids.Table {
 pub type Moves {}
 Moves is tables.Shared { name = "move" }
 
+pub type Reports {}
+Reports is tables.Shared { name = "play_report" }
+
+data SongReport is Row { song_id: Int, report: Report }
+
 pub fn songs() -> sql.Rows<Songs> { Songs.rows().read_only() }
 pub fn moves() -> sql.Rows<Moves> { Moves.rows().read_only() }
+pub fn reports() -> sql.Rows<Reports> { Reports.rows().read_only() }
 
 // Returns the new song's id.
 pub fn add_song(edit tx: Tx, member: SignedIn<Text>, name: Name, now: Now) -> Int {
@@ -42,23 +48,45 @@ pub fn change_song(edit tx: Tx, member: SignedIn<Text>, id: Int, change: Change,
   // It's applied to the song that was asked for.
   claim before db_group.key(values) { values.size == 1 and values[0] == "{id}" }
 
-  // The only write is one update of the group, and a call that succeeds has made it.
-  claim never uses db.Db.write except [db_group.update]
+  // The only writes are one update of the group and its report, and a call that succeeds has made
+  // them.
+  claim never uses db.Db.write except [db_group.update, save_reports]
   claim db_group.update.calls.size <= 1
-  claim if succeeds { db_group.update returned _ }
+  claim save_reports.calls.size <= 1
+  claim if succeeds {
+    any db_group.update<History, Report?> returned (made, _) {
+      if made is some(report) {
+        any save_reports(_, saved) returned _ { saved == [SongReport { song_id: id, report }] }
+      } else {
+        save_reports never called
+      }
+    }
+  }
 
   key = db_group.key(["{id}"])
-  _ = db_group.update(edit tx, key, History {}, history_tables, History.is_consistent, stored => {
-    // It's given the history that was loaded, and what it leaves is what's saved.
-    claim before History.apply(given, _, _, _) { identical(given, old stored) }
-    claim if succeeds {
-      any History.apply(left, _, _, _) returned _ { identical(left, stored) }
-    }
+  (reported, _) = db_group.update(
+    edit tx,
+    key,
+    History {},
+    history_tables,
+    History.is_consistent,
+    stored => {
+      // It's given the history that was loaded, and what it leaves is what's saved.
+      claim before History.apply(given, _, _, _) { identical(given, old stored) }
+      claim if succeeds {
+        any History.apply(left, _, _, _) returned _ { identical(left, stored) }
+      }
 
-    if not stored.is_consistent() { fail error.other("song {id} doesn't agree with its moves") }
-    stored.apply(change, member.id, now) catch Refusal(reason) { fail explain(reason) }
-  })
+      if not stored.is_consistent() { fail error.other("song {id} doesn't agree with its moves") }
+      stored.apply(change, member.id, now) catch Refusal(reason) { fail explain(reason) }
+    },
+  )
+
+  if reported is some(report) { save_reports(edit tx, [SongReport { song_id: id, report }]) }
 }
+
+// The songs are locked by now, so each one's reports are saved in the order of their ids.
+fn save_reports(edit tx: Tx, made: [SongReport]) { _ = tx.insert_all(Reports.rows(), made) }
 
 fn explain(reason: Refusal) -> error.Error {
   match reason {

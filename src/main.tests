@@ -20,7 +20,8 @@ import server/test_db
 import server/two_worlds
 import ./helpers {
   add_song, move, pass_weeks, report_plays, try_move, try_add, hire, invite, join, log_in,
-  password_of, try_login, add_admin, id_of, manage, outcome, start_as, twin_of,
+  password_of, try_login, add_admin, id_of, manage, outcome, start_as, twin_of, lines_of,
+  reports_of,
 }
 
 with scenarios
@@ -888,6 +889,7 @@ test "reports that come at once all count, and a retry counts once" {
 
     expect statuses.all(status => status == 200)
     expect ann.get(song).int_at("plays") == 40
+    expect reports_of(ann, song) == List.filled(4, "10|power|null|ann")
   })
 }
 
@@ -920,6 +922,29 @@ test "a report that races a move is on that move's record, or else is refused" {
 
     expect ann.get("/moves").int_at("items.1.plays") == accepted
     expect ann.get(song).int_at("plays") == 0
+  })
+}
+
+test "each accepted report is listed with who sent it and when, a page at a time" {
+  with_server(() => {
+    (ann, bo) = (hire("ann"), hire("bo"))
+    (song, other) = (add_song(ann, "Night Bus"), add_song(ann, "Day Bus"))
+    _ = report_plays(ann, song, "power", 120)
+    expect report_plays(ann, song, "power", -121).status() == 409
+    _ = report_plays(bo, song, "power", -20)
+    expect move(ann, song, "current") == "current"
+    pass_weeks(1)
+    _ = report_plays(bo, song, "current", 0)
+
+    expect reports_of(ann, song) == ["120|power|null|ann", "-20|power|null|bo", "0|current|null|bo"]
+    expect reports_of(ann, other).is_empty()
+    expect ann.get("/songs/7/plays").status() == 404
+
+    first = ann.get("{song}/plays?limit=2")
+    expect lines_of(first, "items", ["count"]) == ["120", "-20"]
+    rest = ann.get("{song}/plays?after={first.text_at("next")}")
+    expect rest.int_at("items.size") == 1
+    expect rest.text_at("items.0.reported_at").starts_with("2027-03-08T09:00:")
   })
 }
 
@@ -1238,6 +1263,16 @@ test "the database refuses to rewrite the history, or to move a song without a r
     expect not try_by_hand("update move set plays = 1 where id = 3")
     expect not try_by_hand("delete from move where id = 3")
     expect not try_by_hand("update song set category = 'current' where id = 1")
+  })
+}
+
+test "the database refuses to change or lose a report of plays" {
+  with_server(() => {
+    ann = make_history()
+    expect not try_by_hand("update play_report set count = 1")
+    expect not try_by_hand("delete from play_report")
+    expect not try_by_hand("truncate play_report")
+    expect reports_of(ann, "/songs/1") == ["120|power|null|ann"]
   })
 }
 

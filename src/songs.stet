@@ -5,6 +5,7 @@ import sql { Row }
 import unicode
 import server/db { Page, Tx }
 import server/http { Created, SignedIn, Stream }
+import server/members_sql
 import server/owned
 import server/row_ids { Id }
 import server/verbs { Verbs }
@@ -18,6 +19,7 @@ import ./weeks { Week }
 pub fn add_routes(edit router: http.Router<Text>) {
   router.query("GET /songs", list_songs)
   router.query("GET /songs/:id", show_song)
+  router.query("GET /songs/:id/plays", list_reports)
   router.stream("GET /review", review)
   router.change("POST /songs", add_song)
   router.change("POST /songs/:id/moves", move_song)
@@ -160,4 +162,33 @@ fn report_plays(member: SignedIn<Text>, edit tx: Tx, id: Int, report: PlayReport
   now = station.now()
   ledger.change_song(edit tx, member, id, :add_plays(report.category, report.count), now)
   find_song(edit tx, id, now)
+}
+
+data ReportRow is Row { id: Int, view: ReportView }
+
+data ReportView is Row {
+  count: Int,
+  category: Category,
+  log_week: Week?,
+  member_name: Text,
+  reported_at: Moment,
+}
+
+ReportView is Json { writes_null = true }
+
+fn list_reports(
+  _: SignedIn<Text>,
+  edit tx: Tx,
+  id: Int,
+  paging: owned.Wanted<200>,
+) -> Page<ReportView> {
+  _ = error.found(tx.one<Int>("select id from {ledger.songs()} where id = {id}"))
+  rows: sql.Rows<ReportRow> = """
+    select play_report.id, count, category, log_week, member.name as member_name, reported_at
+    from {ledger.reports()}
+    join {members_sql.member_names()} member on member.id = member_id
+    where song_id = {id}
+    """
+  page = tx.page<ReportRow>(rows, "id", paging.page())
+  Page { items: page.items.map(row => row.view), next: page.next }
 }
