@@ -31,7 +31,13 @@ pub data Report is Row {
 // The moves are numbered from 1.
 pub data History { song: Song? = none, moves: Map<Int, Move> = Map() }
 
-pub type Change = add(Name) | move(to: Category) | add_plays(category: Category, count: Int)
+pub type Change =
+  | add(Name)
+  | move(to: Category)
+  | add_plays(category: Category, count: Int)
+
+  // These are the times of the song's plays in the week's earlier log, and in the new one.
+  | replace_log(week: Week, earlier: List<Moment>, later: List<Moment>)
 
 // Returns whether the moves are an unbroken chain that the rules allow, and the song stands where
 // they put it. The policy may have changed since a move, so this asks only what every policy does.
@@ -78,6 +84,15 @@ fn History.left_power_as_of(self, number: Int) -> Week? {
     :current => move.week
     :recurrent => @moves.get(number - 1)?.week
   }
+}
+
+// Returns none for a moment before the song was added. The very moment of a move comes after it.
+pub fn History.category_at(self, moment: Moment) -> Category? {
+  for number in reverse 1..@moves.size + 1 {
+    if @moves[number].moved_at <= moment { return @moves[number].to_category }
+  }
+
+  none
 }
 
 // What `is_consistent` has to mean, so that a slip which lets a bad history through fails a proof.
@@ -206,26 +221,54 @@ pub fn History.apply(edit self, change: Change, member_id: Str, now: Now) -> Rep
       == (category == before.standing.category and 0 <= before.standing.plays + count <= 1 << 56)
   }
 
-  // A song only moves when a member asks it to, so a report of plays never moves it.
+  // A song only moves when a member asks it to, so a report or a log never moves it.
   claim if change is not :move(_) and old @song is some(before) {
     @moves == old @moves
       and @song is some(after)
       and after.standing.category == before.standing.category
   }
 
-  // A song's plays start from zero in each category, and change only by what's reported for it.
+  // A log is accepted unless it would take the total out of that range.
+  claim if change is :replace_log(_, earlier, later) and old @song is some(before) {
+    succeeds
+      == (0
+        <= before.standing.plays
+          + since_last_move(old self, later)
+          - since_last_move(old self, earlier)
+        <= 1 << 56)
+  }
+
+  // A log that's sent again is accepted, and counts nothing twice.
+  claim if change is :replace_log(_, earlier, later)
+      and earlier == later
+      and old @song is not none {
+    succeeds and @song == old @song and result is none
+  }
+
+  // A song's plays start from zero in each category, and change only by what's reported or logged
+  // for it there.
   claim if succeeds and @song is some(after) {
     if change is :add_plays(category, count) {
       old @song is some(before)
         and category == before.standing.category
         and after.standing.plays == before.standing.plays + count
+    } else if change is :replace_log(_, earlier, later) {
+      old @song is some(before)
+        and after.standing.plays
+          == before.standing.plays + since_last_move(self, later) - since_last_move(self, earlier)
     } else {
       after.standing.plays == 0
     }
   }
 
-  // Every report by hand is recorded, and nothing else is.
-  claim if succeeds { (result is not none) == (change is :add_plays(_, _)) }
+  // Every report by hand is recorded, and so is a log that changes the plays. Nothing else is.
+  claim if succeeds {
+    (result is not none) == match change {
+      :add_plays(_, _) => true
+      :replace_log(_, _, _) => @song?.standing.plays != (old @song)?.standing.plays
+      :add(_) | :move(_) => false
+    }
+  }
 
   // The record says what happened to the song's plays, who did it and when.
   claim if succeeds and result is some(report) {
@@ -233,7 +276,7 @@ pub fn History.apply(edit self, change: Change, member_id: Str, now: Now) -> Rep
       and @song is some(after)
       and report.count == after.standing.plays - before.standing.plays
       and report.category == after.standing.category
-      and report.log_week is none
+      and report.log_week == if change is :replace_log(week, _, _) { some(week) } else { none }
       and report.member_id == member_id
       and report.reported_at == now.moment
   }
@@ -257,6 +300,14 @@ pub fn History.apply(edit self, change: Change, member_id: Str, now: Now) -> Rep
       song.standing.add_plays(category, count)
       Report { count, category, log_week: none, member_id, reported_at: now.moment }
     }
+    :replace_log(week, earlier, later) => {
+      edit song = @song else fail error.not_found()
+      (category, since) = (song.standing.category, @moves[song.move_count].moved_at)
+      count = later.count(play => play >= since) - earlier.count(play => play >= since)
+      if count == 0 { return none }
+      song.standing.add_plays(category, count)
+      Report { count, category, log_week: week, member_id, reported_at: now.moment }
+    }
   }
 }
 
@@ -271,6 +322,12 @@ fn Move.new(from: Standing?, to: Category, member_id: Str, now: Now) -> Move {
     moved_at: now.moment,
     member_id,
   }
+}
+
+// How many of these plays came at or after the song's last move.
+spec fn since_last_move(history: History, plays: [Moment]) -> Int {
+  last = history.moves.get(history.moves.size) else return 0
+  plays.count(played_at => played_at >= last.moved_at)
 }
 
 // Whether a whole cooldown has passed, by this week, since every recorded move out of power.

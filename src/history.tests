@@ -72,6 +72,49 @@ test "a song's history agrees with the model" (steps: List<Step>) {
   }
 }
 
+// ## Logs
+
+fn at_hour(hour: Int) -> Moment { in_week(0).moment + 1h * hour }
+
+// The song is added at hour 10, and moves to current at hour 20 with 4 plays.
+fn moved_at_hour_20() -> History {
+  var history = History {}
+  name = Name { artist: "Ida", title: "Hey", name_key: "" }
+  for (change, hour) in [
+    (Change.add(name), 10),
+    (:add_plays(:power, 4), 11),
+    (:move(:current), 20),
+  ] {
+    if not history.is_consistent() { panic("a change left the history inconsistent") }
+    _ = history.apply(change, "ann", Now { ..in_week(0), moment: at_hour(hour) })
+  }
+
+  history
+}
+
+test "a play is in the category of the last move that isn't after it" {
+  history = moved_at_hour_20()
+  expect history.category_at(at_hour(10) - 1us) is none
+  expect history.category_at(at_hour(10)) == :power
+  expect history.category_at(at_hour(20) - 1us) == :power
+  expect history.category_at(at_hour(20)) == :current
+}
+
+// Returns the count that's recorded for the new log.
+fn replace_log(edit history: History, earlier: [Int], later: [Int]) -> Int? {
+  if not history.is_consistent() { panic("a change left the history inconsistent") }
+  change = Change.replace_log(in_week(0).week, earlier.map(at_hour), later.map(at_hour))
+  history.apply(change, "ann", in_week(1))?.count
+}
+
+test "a log counts the plays since the last move, in place of the earlier log's" {
+  var history = moved_at_hour_20()
+  expect replace_log(edit history, [], [30, 9, 19, 20]) == 2
+  expect replace_log(edit history, [30, 9, 19, 20], [21, 22]) is none
+  expect replace_log(edit history, [21, 22], [15, 22]) == -1
+  expect history.song?.standing.plays == 1 and history.moves == moved_at_hour_20().moves
+}
+
 // ## Histories that were written by hand
 
 // A move's number, where it's from and to, and its week.
