@@ -194,5 +194,18 @@ pub Migrations is db.Schema {
     ),
     db_rules.on_update("play_report_is_never_changed", "play_report", "false"),
     db_rules.on_delete("play_report_is_never_deleted", "play_report", "false"),
+
+    // The plays of the ledger's songs in each week's latest log.
+    db.step(
+      "create_logged_play",
+      """
+        create table logged_play (
+          song_id bigint not null references song,
+          played_at timestamptz not null,
+          week date not null,
+          primary key (song_id, played_at, week));
+        create index logged_play_by_week on logged_play (week)
+        """,
+    ),
   ]
 }

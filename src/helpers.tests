@@ -1,8 +1,10 @@
 // Helpers for scenes, which run the real server beside an empty database, on a simulated network
 // and clock.
 import json
+import time
 import server/scenarios {
-  Reply, TestClient, anonymous, as_user, becomes_true, day, move_clock, start,
+  Reply, TestClient, anonymous, as_user, becomes_true, checkpoint, day, main_host, move_clock,
+  start,
 }
 
 pub fn password_of(name: Str) -> Text { "secret of {name}" }
@@ -106,6 +108,31 @@ pub fn lines_of(reply: Reply, list: Str, fields: [Str]) -> List<Text> {
 
 pub fn reports_of(by: TestClient, song: Str) -> List<Text> {
   lines_of(by.get("{song}/plays"), "items", ["count", "category", "log_week", "member_name"])
+}
+
+pub fn send_log(by: TestClient, week: Str, lines: [Text]) -> Reply {
+  by.with_header("content-type", "text/csv").put("/airplay/{week}", lines.join("\n") + "\n")
+}
+
+pub fn songs_in(summary: Reply) -> List<Text> {
+  lines_of(summary, "songs", ["song_id", "category", "count"])
+}
+
+pub fn unmatched_in(summary: Reply) -> List<Text> {
+  lines_of(summary, "unmatched", ["artist", "title", "count"])
+}
+
+// Returns every song's plays, in the order of their ids.
+pub fn all_plays(by: TestClient) -> List<Int> {
+  listed = by.get("/songs")
+  List.filled_by(listed.int_at("items.size"), at => listed.int_at("items.{at}.plays"))
+}
+
+// Stops the server's clock at this time in UTC, such as 2027-01-07 12:00:00. The simulation adds up
+// to a millisecond to each reading.
+pub fn set_clock(utc: Str) {
+  main_host().set_clock_speed(0)
+  move_clock((time.parse("{utc}Z") else panic("that's a time")) - Moment.from_ms(checkpoint().at))
 }
 
 // Everyone has to sign in again after 30 days.

@@ -10,6 +10,7 @@ import server/tables
 import ./history { Change, History, Name, Report }
 import ./rotation { Refusal }
 import ./station { Now }
+import ./weeks { Week }
 
 pub type Songs {}
 Songs is tables.Shared { name = "song" }
@@ -26,6 +27,12 @@ pub type Reports {}
 Reports is tables.Shared { name = "play_report" }
 
 data SongReport is Row { song_id: Int, report: Report }
+
+type LoggedPlays {}
+LoggedPlays is tables.Shared { name = "logged_play" }
+
+pub data LoggedPlay is Row { song_id: Int, played_at: Moment }
+data PlayInWeek is Row { week: Week, play: LoggedPlay }
 
 pub fn songs() -> sql.Rows<Songs> { Songs.rows().read_only() }
 pub fn moves() -> sql.Rows<Moves> { Moves.rows().read_only() }
@@ -77,7 +84,7 @@ pub fn change_song(edit tx: Tx, member: SignedIn<Text>, id: Int, change: Change,
         any History.apply(left, _, _, _) returned _ { identical(left, stored) }
       }
 
-      if not stored.is_consistent() { fail error.other("song {id} doesn't agree with its moves") }
+      if not stored.is_consistent() { fail damaged(id) }
       stored.apply(change, member.id, now) catch Refusal(reason) { fail explain(reason) }
     },
   )
@@ -85,8 +92,71 @@ pub fn change_song(edit tx: Tx, member: SignedIn<Text>, id: Int, change: Change,
   if reported is some(report) { save_reports(edit tx, [SongReport { song_id: id, report }]) }
 }
 
+// Makes these the week's logged plays, and changes each song that has any of them or had any
+// before. Returns those songs' histories, by id.
+pub fn replace_log(
+  edit tx: Tx,
+  member: SignedIn<Text>,
+  week: Week,
+  plays: [LoggedPlay],
+  now: Now,
+) -> Map<Int, History> {
+  // All that's applied is this week's log, under the name of the member who's signed in.
+  claim before History.apply(_, applied, member_id, at) {
+    applied is :replace_log(of_week, _, _)
+      and of_week == week
+      and member_id == member.id
+      and identical(at, now)
+  }
+
+  replaced = tx.execute_all<LoggedPlay>(
+    "delete from {LoggedPlays.rows()} where week = {week} returning song_id, played_at"
+  )
+
+  var times = Map<Int, (List<Moment>, List<Moment>)>()
+  for play in replaced {
+    times.get_or_insert(play.song_id, ([], [])).0.push(play.played_at)
+  }
+
+  for play in plays {
+    times.get_or_insert(play.song_id, ([], [])).1.push(play.played_at)
+  }
+
+  changed = db_group.update_each(
+    edit tx,
+    times.keys(),
+    History {},
+    (stored, groups, id) => {
+      groups.add(db_group.key(["{id}"]), edit stored, history_tables, History.is_consistent)
+    },
+    (stored, id) => {
+      if not stored.is_consistent() { fail damaged(id) }
+      (earlier, later) = times[id]
+      report = stored.apply(
+        :replace_log(week, earlier, later),
+        member.id,
+        now,
+      ) catch Refusal(reason) {
+        fail explain(reason)
+      }
+
+      (id, copy stored, report)
+    },
+  )
+
+  _ = tx.insert_all(LoggedPlays.rows(), plays.map(play => PlayInWeek { week, play }))
+  save_reports(edit tx, changed.filter_map(((song_id, _, report)) => SongReport {
+    song_id,
+    report: try report,
+  }))
+
+  Map.of(changed, ((id, history, _)) => (id, history))
+}
+
 // The songs are locked by now, so each one's reports are saved in the order of their ids.
 fn save_reports(edit tx: Tx, made: [SongReport]) { _ = tx.insert_all(Reports.rows(), made) }
+
+fn damaged(id: Int) -> error.Error { error.other("song {id} doesn't agree with its moves") }
 
 fn explain(reason: Refusal) -> error.Error {
   match reason {

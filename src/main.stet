@@ -8,6 +8,7 @@ import server/http
 import server/session
 import server/session_sql
 import ./accounts
+import ./airplay
 import ./database
 import ./ledger
 import ./moves
@@ -16,15 +17,18 @@ import ./songs
 import ./station
 
 // Apart from the library's own writes, such as those to accounts, and the keys of songs' names,
-// everything that's saved goes through `change_song`. A statement outside src/ledger.stet can't
-// write to a song or a move, so the claims on `History.apply` cover every route.
-claim never uses Db.write except [ledger.change_song, names.save_keys]
+// everything that's saved goes through `change_song` or `replace_log`. A statement outside
+// src/ledger.stet can't write to a song, a move or a play, so the claims on `History.apply` cover
+// every route.
+claim never uses Db.write except [ledger.change_song, ledger.replace_log, names.save_keys]
 
 // Only these handlers ask for a change, and their claims say which one.
 claim never uses ledger.change_song except [songs.add_song, songs.move_song, songs.report_plays]
+claim never uses ledger.replace_log except [airplay.send_log]
 
 // A change goes by the time and the policy that its own transaction read from the station.
 claim before ledger.change_song(_, _, _, _, now) inside db.change { last station.now returned now }
+claim before ledger.replace_log(_, _, _, _, now) inside db.change { last station.now returned now }
 
 fn add_routes(edit router: http.Router<Text>) {
   // Only signing in and joining are open to strangers.
@@ -33,6 +37,7 @@ fn add_routes(edit router: http.Router<Text>) {
   }
 
   accounts.add_routes(edit router)
+  airplay.add_routes(edit router)
   moves.add_routes(edit router)
   songs.add_routes(edit router)
   station.add_routes(edit router)

@@ -21,7 +21,7 @@ import server/two_worlds
 import ./helpers {
   add_song, move, pass_weeks, report_plays, try_move, try_add, hire, invite, join, log_in,
   password_of, try_login, add_admin, id_of, manage, outcome, start_as, twin_of, lines_of,
-  reports_of,
+  reports_of, send_log, songs_in, unmatched_in, all_plays, set_clock,
 }
 
 with scenarios
@@ -948,6 +948,217 @@ test "each accepted report is listed with who sent it and when, a page at a time
   })
 }
 
+// ## Airplay logs
+
+const log_l: [Text] = [
+  "title,played_at,artist,length",
+  "Don’t Stop,2027-01-04 08:00:00,IDA,3:10",
+  "Night Bus,2027-01-04 10:00:00,The Lanterns,3:41",
+  "Station ID,2027-01-04 10:03:41,,0:05",
+  "night bus,2027-01-05 10:00:00,the lanterns,3:41",
+  "Night Bus,2027-01-05 10:00:00,The Lanterns,3:41",
+  "Don't Stop,2027-01-05 11:00:00,Ida,3:10",
+  "Night Bus,2027-01-06 10:00:00,The Lanterns,3:41",
+]
+
+const header_alone: [Text] = log_l[..1]
+const first_week = "2027-01-04"
+
+fn night_bus_at(played_at: Str) -> Text { "Night Bus,{played_at},The Lanterns,3:41" }
+
+// Pat adds two songs on Monday at 09:00. The scene is given pat and ann, on Thursday at noon.
+fn with_two_songs(scene: fn(TestClient, TestClient)) {
+  test_db.run(main, database.Migrations.steps, settings: pat_first + ["POWER_PLAYS=3"], () => {
+    set_clock("2027-01-04 09:00:00")
+    pat = log_in("pat")
+    expect add_song(pat, "Night Bus") == "/songs/1"
+    expect try_add(pat, "Ida", "Don't Stop").int_at("id") == 2
+    expect join(invite(pat, "ann").text_at("code"), password_of("ann")).status() == 204
+    set_clock("2027-01-07 12:00:00")
+    scene(pat, log_in("ann"))
+  })
+}
+
+fn expect_only_log_l(member: TestClient) {
+  expect all_plays(member) == [3, 1] and due_titles(member) == ["Night Bus"]
+  expect reports_of(member, "/songs/1") == ["3|power|2027-01-04|ann"]
+  expect reports_of(member, "/songs/2") == ["1|power|2027-01-04|ann"]
+}
+
+test "a log counts each play once, in the category that its song was in" {
+  with_two_songs((_, ann) => {
+    summary = send_log(ann, first_week, log_l)
+    expect summary.status() == 200
+    expect summary.text_at("sent_at").starts_with("2027-01-07T12:00:00.000")
+    expect summary.body.replace(summary.text_at("sent_at"), "noon")
+      == `{"week":"2027-01-04","member_name":"ann","sent_at":"noon","songs":[`
+        + `{"song_id":1,"artist":"The Lanterns","title":"Night Bus","category":"power","count":3},`
+        + `{"song_id":2,"artist":"Ida","title":"Don't Stop","category":null,"count":1},`
+        + `{"song_id":2,"artist":"Ida","title":"Don't Stop","category":"power","count":1}],`
+        + `"unmatched":[{"artist":"","title":"Station ID","count":1}]}`
+    expect_only_log_l(ann)
+    expect ann.get("/songs/1/plays").text_at("items.0.reported_at") == summary.text_at("sent_at")
+  })
+}
+
+test "a log replaces the earlier one for its week" {
+  with_two_songs((pat, ann) => {
+    _ = send_log(ann, first_week, log_l)
+    expect send_log(pat, first_week, log_l).text_at("member_name") == "pat"
+    expect_only_log_l(ann)
+
+    _ = send_log(ann, first_week, log_l[..7])
+    expect all_plays(ann) == [2, 1] and due_titles(ann).is_empty()
+    expect reports_of(ann, "/songs/1") == ["3|power|2027-01-04|ann", "-1|power|2027-01-04|ann"]
+
+    emptied = send_log(ann, first_week, header_alone)
+    expect emptied.json_at("songs") == "[]" and emptied.json_at("unmatched") == "[]"
+    expect all_plays(ann) == [0, 0]
+  })
+}
+
+test "a late log counts only the plays since a move, and leaves the move as it was recorded" {
+  with_two_songs((_, ann) => {
+    _ = send_log(ann, first_week, log_l)
+    set_clock("2027-01-07 12:59:59.999")  // src/history.tests has a move at the very moment.
+    expect move(ann, "/songs/1", "current") == "current"
+    history = ann.get("/moves")
+    expect history.int_at("items.2.plays") == 3
+
+    set_clock("2027-01-11 09:00:00")
+    around_move = ["2027-01-07 12:59:59", "2027-01-07 13:00:00"].map(at => night_bus_at(at))
+    expect songs_in(send_log(ann, first_week, log_l + around_move))
+      == ["1|power|4", "2|null|1", "2|power|1", "1|current|1"]
+    expect all_plays(ann) == [1, 1] and ann.get("/moves").body == history.body
+    expect reports_of(ann, "/songs/1") == ["3|power|2027-01-04|ann", "1|current|2027-01-04|ann"]
+
+    _ = send_log(ann, first_week, header_alone)
+    expect all_plays(ann) == [0, 0] and ann.get("/moves").body == history.body
+    expect ann.get("/songs/1").text_at("category") == "current"
+  })
+}
+
+test "plays from an earlier stay in power don't count toward the next" {
+  with_two_songs((_, ann) => {
+    first = send_log(ann, first_week, log_l)
+    set_clock("2027-01-07 13:00:00")
+    expect move(ann, "/songs/1", "current") == "current"
+    set_clock("2027-02-15 09:00:00")
+    back = log_in("ann")
+    expect move(back, "/songs/1", "power") == "power"
+
+    again = send_log(back, first_week, log_l)
+    for list in ["songs", "unmatched"] { expect again.json_at(list) == first.json_at(list) }
+    expect all_plays(back) == [0, 1] and due_titles(back).is_empty()
+    expect reports_of(back, "/songs/1") == ["3|power|2027-01-04|ann"]
+  })
+}
+
+test "a log that's refused changes nothing" {
+  with_two_songs((pat, ann) => {
+    _ = send_log(ann, first_week, log_l)
+    for played_at in ["2027-01-03 23:59:59", "2027-01-07 12:00:01", "Wednesday"] {
+      refusal = send_log(pat, first_week, log_l[..7] + [night_bus_at(played_at)])
+      expect refusal.status() == 400 and refusal.text_at("error").contains("line 8:")
+    }
+
+    no_artist = send_log(pat, first_week, ["title,played_at,length"])
+    expect no_artist.status() == 400 and no_artist.text_at("error").contains("line 1:")
+    for week in ["2027-01-05", "2027-01-11", "0000-01-03", "this"] {
+      expect send_log(pat, week, header_alone).status() == 400
+    }
+
+    too_many = header_alone + List.filled(10_001, night_bus_at("2027-01-06 10:00:00"))
+    expect send_log(pat, first_week, too_many).status() == 413
+    expect send_log(anonymous(), first_week, log_l).status() == 401
+    expect_only_log_l(ann)
+  })
+}
+
+test "a log may have 2 MB, and other bodies still only 64 KiB" {
+  with_two_songs((_, ann) => {
+    header = "played_at,artist,title,"
+    expect send_log(ann, first_week, [header.pad_end(1_999_999, 'x')]).status() == 200
+    expect send_log(ann, first_week, [header.pad_end(2_000_000, 'x')]).status() == 413
+    expect ann.post("/songs", " ".repeat(65_537)).status() == 413
+  })
+}
+
+test "a log's times and its week go by the station's clocks" {
+  with_two_songs((_, _) => {
+    start(["STATION_ZONE=America/Chicago"])
+    set_clock("2027-03-15 17:00:00")
+    ann = log_in("ann")
+    for (week, played_at, status, plays) in [
+      ("2027-03-08", "2027-03-14 23:30:00", 200, 1),
+      ("2027-03-08", "2027-03-14 02:30:00", 400, 1),
+      ("2027-03-15", "2027-03-15 00:30:00", 200, 2),
+    ] {
+      expect send_log(ann, week, header_alone + [night_bus_at(played_at)]).status() == status
+      expect all_plays(ann) == [plays, 0]
+    }
+  })
+}
+
+test "a log may be for any earlier week" {
+  (week, station_zone) = (each("0001-01-01", "1969-12-29"), each("UTC", "Asia/Tokyo"))
+  with_two_songs((_, ann) => {
+    start(["STATION_ZONE={station_zone}"])
+    for _ in 0..2 {
+      summary = send_log(ann, week, header_alone + [night_bus_at("{week} 00:00:00")])
+      expect songs_in(summary) == ["1|null|1"]
+    }
+  })
+}
+
+test "other names are grouped as they'd match, and spelled as in their first rows" {
+  with_two_songs((_, ann) => {
+    long = "x".repeat(301)
+    summary = send_log(ann, first_week, [
+      "played_at,artist,title",
+      "2027-01-05 09:00:00,,",
+      "2027-01-05 08:00:00, Bo ,It’s\u{0} Late",
+      "2027-01-05 08:00:00,BO,it's late",
+      "2027-01-05 08:00:00,Ida,Dont Stop",
+      "2027-01-05 08:00:00,Ida,{long}",
+      "2027-01-05 07:00:00,Bo,It's  Late",
+    ])
+
+    expect unmatched_in(summary)
+      == [" Bo |It’s\u{0} Late|2", "||1", "Ida|Dont Stop|1", "Ida|{long}|1"]
+    expect all_plays(ann) == [0, 0]
+  })
+}
+
+test "a row belongs to the lowest of the songs that match, even if they have no keys yet" {
+  with_two_songs((_, ann) => {
+    set_clock("2027-03-02 09:00:00")
+    store_songs(:second, ["It’s Late", "It's Late"])
+    set_clock("2027-03-02 11:00:00")
+    late: [Text] = ["played_at,artist,title", "2027-03-02 10:00:00,Ida,It's Late"]
+    summary = send_log(log_in(ann.name), "2027-03-01", late)
+    expect lines_of(summary, "songs", ["song_id", "title", "category"]) == ["3|It’s Late|power"]
+  })
+}
+
+test "a log is refused whole if one of its songs can't take the plays" {
+  with_two_songs((_, ann) => {
+    _ = report_plays(ann, "/songs/2", "power", 1 << 56)
+    expect send_log(ann, first_week, log_l).text_at("code") == "plays_out_of_range"
+    expect all_plays(ann) == [0, 1 << 56] and reports_of(ann, "/songs/1").is_empty()
+  })
+}
+
+test "a retry under the same key doesn't undo a later log" {
+  with_two_songs((pat, ann) => {
+    retrying = ann.with_header("idempotency-key", "k")
+    first = send_log(retrying, first_week, log_l)
+    _ = send_log(pat, first_week, header_alone)
+    expect send_log(retrying, first_week, log_l).body == first.body
+    expect all_plays(ann) == [0, 0]
+  })
+}
+
 // ## The weekly review
 
 fn due_titles(member: TestClient) -> List<Text> {
@@ -1421,6 +1632,9 @@ test "a song that was damaged before the database refused it can't change, and o
       expect report_plays(ann, "/songs/{id}", category, 1).status() == 500
     }
 
+    played = ["Sound", "Skipped"].map(title => "{title},2027-03-01 08:30:00,Ida,3:00")
+    expect send_log(ann, "2027-03-01", header_alone + played).status() == 500
+
     expect ann.get("/songs").body == before
     expect twin_of(ann, "Ida", "Skipped") == 3
     expect move(ann, "/songs/5", "power") == "power"
@@ -1462,6 +1676,7 @@ test "no reply to a stranger or a disabled member depends on the rotation" {
     _ = join("not the code", "a stranger's password")
     for outsider in [anonymous(), cy] {
       _ = try_move(outsider, "/songs/1", "current")
+      _ = send_log(outsider, "2027-03-01", header_alone + ["Hey,2027-03-01 08:00:00,Ida,3:00"])
       for action in ["enable", "reset"] { _ = outsider.post("/members/{cy_id}/{action}", "") }
     }
   })

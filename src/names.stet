@@ -4,6 +4,7 @@ import sha256
 import sql { Row }
 import unicode
 import server/db { Tx }
+import server/row
 import ./history { Name }
 import ./ledger
 
@@ -60,17 +61,28 @@ pub fn save_keys(edit tx: Tx, songs: [NamedSong]) {
 }
 
 // Returns the lowest id of the songs that have this name, even if they were stored without keys.
-pub fn find(edit tx: Tx, name: Name) -> Int? {
+pub fn find(edit tx: Tx, name: Name) -> Int? { find_each(edit tx, [name])[0] }
+
+// Returns what `find` does for each of the names, in their order.
+pub fn find_each(edit tx: Tx, names: [Name]) -> List<Int?> {
   var after: Text? = none
   loop { after = fill_batch(edit tx, after) else break }
 
-  // A song that's renamed by hand still holds its unique `name_key`.
-  tx.one<Int>("""
-    select id from {ledger.songs()} join song_key on song_id = id
-    where key = {key_of(name.artist, name.title)}
-    union all select id from {ledger.songs()} where name_key = {name.name_key}
-    order by id limit 1
-    """)
+  // A song that's renamed by hand still holds its unique `name_key`. The inner limit keeps Postgres
+  // from scanning every song.
+  keys = names.map(name => key_of(name.artist, name.title))
+  row.required(tx.one<List<Int?>>("""
+    select array(
+      select (
+        select id from song_key
+        cross join lateral (select id from {ledger.songs()} where id = song_key.song_id limit 1) keyed
+        where key = wanted.key
+        union all select id from {ledger.songs()} where name_key = wanted.name_key
+        order by id limit 1)
+      from unnest({keys}::text[], {names.map(name => name.name_key)}::text[])
+        with ordinality wanted (key, name_key, place)
+      order by place)
+    """))
 }
 
 // Call this before serving, so that a request doesn't have to fill in the keys of a whole ledger.

@@ -43,6 +43,8 @@ pub fn now() -> Now {
   Now { moment, week: weeks.week_at(moment, station.zone), policy: station.policy }
 }
 
+pub fn time_zone() -> Zone { settings.Given<Station>.get().zone }
+
 pub fn add_routes(edit router: http.Router<Text>) { router.read("GET /station", show) }
 
 data StationView is Json { week: Week, policy: Policy }

@@ -5,6 +5,12 @@ import zone { Zone }
 // A week is named by the date of its Monday.
 pub type Week = Date where it.weekday() == 1, "has to be a Monday"
 
+// The database's calendar has no year 0.
+pub fn read(text: Str) -> Week? {
+  date = try Date.read(text)
+  if date.year == 0 { none } else { Week.of(date) }
+}
+
 pub fn week_at(moment: Moment, station_zone: Zone) -> Week {
   week_of(station_zone.to_local(moment).date)
 }
