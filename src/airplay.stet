@@ -16,6 +16,7 @@ import ./station
 import ./weeks { Week }
 
 pub fn add_routes(edit router: http.Router<Text>) {
+  router.query("GET /airplay/:week", show_log)
   router.with(http.Options { max_body: playout.max_bytes }, group => {
     group.change("PUT /airplay/:week", send_log)
   })
@@ -32,7 +33,7 @@ data Summary {
 data SongCount { song_id: Int, artist: Text, title: Text, category: Category?, count: Int }
 data NameCount { artist: Text, title: Text, count: Int }
 
-Summary is Json
+Summary is Json { is_saved = true }
 SongCount is Json { writes_null = true }
 
 // Songs and members are never removed, so a repeated reply can't show one that's gone.
@@ -40,6 +41,20 @@ Summary is row_ids.Searchable {
   skip member_name
   skip songs
   skip unmatched
+}
+
+fn show_log(_: SignedIn<Text>, edit tx: Tx, week: Str) -> Summary {
+  monday = error.found(weeks.read(week))
+  saved = error.found(tx.one<Text>("select summary from airplay_log where week = {monday}"))
+  json.decode<Summary>(saved) catch e { fail error.other("a log's reply is damaged: {e}") }
+}
+
+// A `json.AsText` would refuse a name that has a NUL in it.
+fn save_summary(edit tx: Tx, summary: Summary) {
+  tx.execute("""
+    insert into airplay_log (week, summary) values ({summary.week}, {json.encode(summary)})
+    on conflict (week) do update set summary = excluded.summary
+    """)
 }
 
 // The week is taken as text, since a path that doesn't fit its type would get 404.
@@ -55,13 +70,16 @@ fn send_log(member: SignedIn<Text>, edit tx: Tx, week: Str, file: http.Body) -> 
   (plays, unmatched) = match_rows(edit tx, rows)
   histories = ledger.replace_log(edit tx, member, monday, plays, now)
   sender = row.required(tx.find<members_sql.MemberName>(members_sql.member_names(), member.id))
-  Summary {
+  summary = Summary {
     week: monday,
     member_name: sender.name,
     sent_at: now.moment,
     songs: count_by_category(plays, histories).sorted_by(entry => -entry.count),
     unmatched: unmatched.sorted_by(entry => -entry.count),
   }
+
+  save_summary(edit tx, summary)
+  summary
 }
 
 type Subject = song(id: Int) | unmatched(key: Text)

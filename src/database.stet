@@ -207,5 +207,11 @@ pub Migrations is db.Schema {
         create index logged_play_by_week on logged_play (week)
         """,
     ),
+
+    // The reply to each week's latest log. It isn't jsonb, which can't hold every name in a file.
+    db.step(
+      "create_airplay_log",
+      "create table airplay_log (week date primary key, summary text not null)",
+    ),
   ]
 }

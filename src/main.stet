@@ -16,11 +16,16 @@ import ./names
 import ./songs
 import ./station
 
-// Apart from the library's own writes, such as those to accounts, and the keys of songs' names,
-// everything that's saved goes through `change_song` or `replace_log`. A statement outside
-// src/ledger.stet can't write to a song, a move or a play, so the claims on `History.apply` cover
-// every route.
-claim never uses Db.write except [ledger.change_song, ledger.replace_log, names.save_keys]
+// Apart from the library's own writes, such as those to accounts, the keys of songs' names and the
+// replies to logs, everything that's saved goes through `change_song` or `replace_log`. A statement
+// outside src/ledger.stet can't write to a song, a move or a play, so the claims on `History.apply`
+// cover every route.
+claim never uses Db.write except [
+  ledger.change_song,
+  ledger.replace_log,
+  names.save_keys,
+  airplay.save_summary,
+]
 
 // Only these handlers ask for a change, and their claims say which one.
 claim never uses ledger.change_song except [songs.add_song, songs.move_song, songs.report_plays]

@@ -980,6 +980,7 @@ fn with_two_songs(scene: fn(TestClient, TestClient)) {
 }
 
 fn expect_only_log_l(member: TestClient) {
+  expect songs_in(member.get("/airplay/2027-01-04")) == ["1|power|3", "2|null|1", "2|power|1"]
   expect all_plays(member) == [3, 1] and due_titles(member) == ["Night Bus"]
   expect reports_of(member, "/songs/1") == ["3|power|2027-01-04|ann"]
   expect reports_of(member, "/songs/2") == ["1|power|2027-01-04|ann"]
@@ -998,6 +999,11 @@ test "a log counts each play once, in the category that its song was in" {
         + `"unmatched":[{"artist":"","title":"Station ID","count":1}]}`
     expect_only_log_l(ann)
     expect ann.get("/songs/1/plays").text_at("items.0.reported_at") == summary.text_at("sent_at")
+
+    expect ann.get("/airplay/2027-01-04").body == summary.body
+    for week in ["2026-12-28", "2027-01-05", "2027-01-11", "0000-01-03", "this"] {
+      expect ann.get("/airplay/{week}").status() == 404
+    }
   })
 }
 
@@ -1005,6 +1011,7 @@ test "a log replaces the earlier one for its week" {
   with_two_songs((pat, ann) => {
     _ = send_log(ann, first_week, log_l)
     expect send_log(pat, first_week, log_l).text_at("member_name") == "pat"
+    expect ann.get("/airplay/2027-01-04").text_at("member_name") == "pat"
     expect_only_log_l(ann)
 
     _ = send_log(ann, first_week, log_l[..7])
@@ -1013,6 +1020,7 @@ test "a log replaces the earlier one for its week" {
 
     emptied = send_log(ann, first_week, header_alone)
     expect emptied.json_at("songs") == "[]" and emptied.json_at("unmatched") == "[]"
+    expect ann.get("/airplay/2027-01-04").body == emptied.body
     expect all_plays(ann) == [0, 0]
   })
 }
@@ -1056,7 +1064,7 @@ test "plays from an earlier stay in power don't count toward the next" {
 
 test "a log that's refused changes nothing" {
   with_two_songs((pat, ann) => {
-    _ = send_log(ann, first_week, log_l)
+    summary = send_log(ann, first_week, log_l)
     for played_at in ["2027-01-03 23:59:59", "2027-01-07 12:00:01", "Wednesday"] {
       refusal = send_log(pat, first_week, log_l[..7] + [night_bus_at(played_at)])
       expect refusal.status() == 400 and refusal.text_at("error").contains("line 8:")
@@ -1071,6 +1079,7 @@ test "a log that's refused changes nothing" {
     too_many = header_alone + List.filled(10_001, night_bus_at("2027-01-06 10:00:00"))
     expect send_log(pat, first_week, too_many).status() == 413
     expect send_log(anonymous(), first_week, log_l).status() == 401
+    expect ann.get("/airplay/2027-01-04").body == summary.body
     expect_only_log_l(ann)
   })
 }
@@ -1126,6 +1135,7 @@ test "other names are grouped as they'd match, and spelled as in their first row
 
     expect unmatched_in(summary)
       == [" Bo |It’s\u{0} Late|2", "||1", "Ida|Dont Stop|1", "Ida|{long}|1"]
+    expect ann.get("/airplay/2027-01-04").body == summary.body
     expect all_plays(ann) == [0, 0]
   })
 }
@@ -1146,6 +1156,7 @@ test "a log is refused whole if one of its songs can't take the plays" {
     _ = report_plays(ann, "/songs/2", "power", 1 << 56)
     expect send_log(ann, first_week, log_l).text_at("code") == "plays_out_of_range"
     expect all_plays(ann) == [0, 1 << 56] and reports_of(ann, "/songs/1").is_empty()
+    expect ann.get("/airplay/2027-01-04").status() == 404
   })
 }
 
@@ -1584,9 +1595,11 @@ test "whatever the database takes can be read, and can return to power a cooldow
 
     pass_weeks(3)
     admin = log_in("admin")
+    played = header_alone + ["Faded,2027-03-01 08:00:00,Ida,3:00"]
+    expect send_log(admin, "2027-03-01", played).status() == 200
     for (method, pattern) in scenarios.served_routes() {
       if method == "GET" {
-        expect admin.get(pattern.replace(":id", "3")).status() == 200
+        expect admin.get(pattern.replace(":id", "3").replace(":week", "2027-03-01")).status() == 200
       }
     }
 
@@ -1655,7 +1668,7 @@ test "strangers and disabled members get nothing, and only an admin manages acco
     expect log_in("admin").post("/members/{cy_id}/disable", "").status() == 204
 
     routes = scenarios.served_routes().filter(((_, path)) => path is not "/login" | "/join")
-    expect routes.size >= 16
+    expect routes.size >= 19
     for (method, pattern) in routes {
       path = pattern.replace(":id", "1")
       for outsider in [anonymous(), cy] { expect outsider.call(method, path, "").status() == 401 }
@@ -1676,6 +1689,7 @@ test "no reply to a stranger or a disabled member depends on the rotation" {
     _ = join("not the code", "a stranger's password")
     for outsider in [anonymous(), cy] {
       _ = try_move(outsider, "/songs/1", "current")
+      _ = outsider.get("/airplay/2027-03-01")
       _ = send_log(outsider, "2027-03-01", header_alone + ["Hey,2027-03-01 08:00:00,Ida,3:00"])
       for action in ["enable", "reset"] { _ = outsider.post("/members/{cy_id}/{action}", "") }
     }
