@@ -213,5 +213,18 @@ pub Migrations is db.Schema {
       "create_airplay_log",
       "create table airplay_log (week date primary key, summary text not null)",
     ),
+
+    // An earlier release that's still serving can't tell logged plays from reported ones. If it
+    // took them back, the next log would take them back again.
+    db_rules.on_update(
+      "song_keeps_its_logged_plays",
+      "song",
+      """
+        new.plays >= old.plays or new.plays >= (
+          select count(*) from logged_play
+          where song_id = new.id and played_at >= (
+            select moved_at from move where song_id = new.id order by number desc limit 1))
+        """,
+    ),
   ]
 }

@@ -34,7 +34,9 @@ pub data History { song: Song? = none, moves: Map<Int, Move> = Map() }
 pub type Change =
   | add(Name)
   | move(to: Category)
-  | add_plays(category: Category, count: Int)
+
+  // `logged` is how many of the song's plays are from logs, which a report can't take back.
+  | add_plays(category: Category, count: Int, logged: Size)
 
   // These are the times of the song's plays in the week's earlier log, and in the new one.
   | replace_log(week: Week, earlier: List<Moment>, later: List<Moment>)
@@ -214,11 +216,12 @@ pub fn History.apply(edit self, change: Change, member_id: Str, now: Now) -> Rep
   // Nothing else creates a song.
   claim if change is not :add(_) and old @song is none { fails }
 
-  // A report of plays is accepted if it's for the song's category, and leaves a total from 0 to
-  // 2^56.
-  claim if change is :add_plays(category, count) and old @song is some(before) {
+  // A report of plays is accepted if it's for the song's category, and leaves a total from its
+  // logged plays to 2^56.
+  claim if change is :add_plays(category, count, logged) and old @song is some(before) {
     succeeds
-      == (category == before.standing.category and 0 <= before.standing.plays + count <= 1 << 56)
+      == (category == before.standing.category
+        and logged <= before.standing.plays + count <= 1 << 56)
   }
 
   // A song only moves when a member asks it to, so a report or a log never moves it.
@@ -228,7 +231,7 @@ pub fn History.apply(edit self, change: Change, member_id: Str, now: Now) -> Rep
       and after.standing.category == before.standing.category
   }
 
-  // A log is accepted unless it would take the total out of that range.
+  // A log is accepted unless it would make the total negative, or more than 2^56.
   claim if change is :replace_log(_, earlier, later) and old @song is some(before) {
     succeeds
       == (0
@@ -248,7 +251,7 @@ pub fn History.apply(edit self, change: Change, member_id: Str, now: Now) -> Rep
   // A song's plays start from zero in each category, and change only by what's reported or logged
   // for it there.
   claim if succeeds and @song is some(after) {
-    if change is :add_plays(category, count) {
+    if change is :add_plays(category, count, _) {
       old @song is some(before)
         and category == before.standing.category
         and after.standing.plays == before.standing.plays + count
@@ -264,7 +267,7 @@ pub fn History.apply(edit self, change: Change, member_id: Str, now: Now) -> Rep
   // Every report by hand is recorded, and so is a log that changes the plays. Nothing else is.
   claim if succeeds {
     (result is not none) == match change {
-      :add_plays(_, _) => true
+      :add_plays(_, _, _) => true
       :replace_log(_, _, _) => @song?.standing.plays != (old @song)?.standing.plays
       :add(_) | :move(_) => false
     }
@@ -295,9 +298,9 @@ pub fn History.apply(edit self, change: Change, member_id: Str, now: Now) -> Rep
       @moves[song.move_count] = Move.new(before, to, member_id, now)
       none
     }
-    :add_plays(category, count) => {
+    :add_plays(category, count, logged) => {
       edit song = @song else fail error.not_found()
-      song.standing.add_plays(category, count)
+      song.standing.add_plays(category, count, least: logged)
       Report { count, category, log_week: none, member_id, reported_at: now.moment }
     }
     :replace_log(week, earlier, later) => {
@@ -305,7 +308,7 @@ pub fn History.apply(edit self, change: Change, member_id: Str, now: Now) -> Rep
       (category, since) = (song.standing.category, @moves[song.move_count].moved_at)
       count = later.count(play => play >= since) - earlier.count(play => play >= since)
       if count == 0 { return none }
-      song.standing.add_plays(category, count)
+      song.standing.add_plays(category, count, least: 0)
       Report { count, category, log_week: week, member_id, reported_at: now.moment }
     }
   }

@@ -51,7 +51,7 @@ test "a song's history agrees with the model" (steps: List<Step>) {
       :next_week => week += 1
       :play(count) => {
         edit stay = stays[stays.size - 1]
-        expect try_change(edit history, :add_plays(stay.category, count), week)
+        expect try_change(edit history, :add_plays(stay.category, count, 0), week)
         stay.plays += count
       }
       :move(to) => {
@@ -82,7 +82,7 @@ fn moved_at_hour_20() -> History {
   name = Name { artist: "Ida", title: "Hey", name_key: "" }
   for (change, hour) in [
     (Change.add(name), 10),
-    (:add_plays(:power, 4), 11),
+    (:add_plays(:power, 4, 0), 11),
     (:move(:current), 20),
   ] {
     if not history.is_consistent() { panic("a change left the history inconsistent") }

@@ -5,6 +5,7 @@ import sql { Row }
 import server/db { Tx }
 import server/db_group
 import server/http { SignedIn }
+import server/row
 import server/row_ids
 import server/tables
 import ./history { Change, History, Name, Report }
@@ -37,6 +38,16 @@ data PlayInWeek is Row { week: Week, play: LoggedPlay }
 pub fn songs() -> sql.Rows<Songs> { Songs.rows().read_only() }
 pub fn moves() -> sql.Rows<Moves> { Moves.rows().read_only() }
 pub fn reports() -> sql.Rows<Reports> { Reports.rows().read_only() }
+
+// Returns how many of a song's plays are from logs. The rest were reported by hand. This isn't kept
+// in the song's row, where an earlier release's move would leave it stale.
+pub fn logged_since_last_move(edit tx: Tx, id: Int) -> Size {
+  row.required(tx.one<Size>("""
+    select count(*) from {LoggedPlays.rows()}
+    where song_id = {id} and played_at >= (
+      select move.moved_at from {moves()} where move.song_id = {id} order by move.number desc limit 1)
+    """))
+}
 
 // Returns the new song's id.
 pub fn add_song(edit tx: Tx, member: SignedIn<Text>, name: Name, now: Now) -> Int {
@@ -173,7 +184,7 @@ fn explain(reason: Refusal) -> error.Error {
     :other_category =>
       error.conflict("The song isn't in that category now.", code: "other_category")
     :plays_out_of_range => error.conflict(
-      "That would make the song's plays negative, or too many to count.",
+      "That would take back more plays than were reported by hand, or make too many to count.",
       code: "plays_out_of_range",
     )
     :clock_is_behind => error.conflict(

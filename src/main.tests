@@ -44,11 +44,12 @@ fn with_server(scene: fn()) {
   test_db.run(main, database.Migrations.steps, settings: test_settings, scene)
 }
 
-// Each earlier release had this many of the migrations. Both gave every admin the same role, and
-// compared punctuation as it was typed. The first also compared invisible characters.
+// Each earlier release had this many of the migrations. The first two gave every admin the same
+// role, and compared punctuation as it was typed. The first also compared invisible characters.
 table Release | step_count: Size {
   first       | 11
   second      | 18
+  third       | 21
 }
 
 // Calls `fill` on that release's database, and then starts this release on it for the scene.
@@ -1059,6 +1060,57 @@ test "plays from an earlier stay in power don't count toward the next" {
     for list in ["songs", "unmatched"] { expect again.json_at(list) == first.json_at(list) }
     expect all_plays(back) == [0, 1] and due_titles(back).is_empty()
     expect reports_of(back, "/songs/1") == ["3|power|2027-01-04|ann"]
+  })
+}
+
+test "a report by hand adds to the logged plays, and can't take them back" {
+  with_two_songs((pat, ann) => {
+    _ = send_log(ann, first_week, log_l)
+    added = report_plays(pat, "/songs/2", "power", 2)
+    expect added.int_at("plays") == 3 and added.json_at("is_due") == "true"
+    too_many = report_plays(pat, "/songs/2", "power", -3)
+    expect too_many.status() == 409 and too_many.text_at("code") == "plays_out_of_range"
+    expect report_plays(pat, "/songs/2", "power", -2).int_at("plays") == 1
+    expect reports_of(ann, "/songs/2")
+      == ["1|power|2027-01-04|ann", "2|power|null|pat", "-2|power|null|pat"]
+
+    expect not try_by_hand("update song set plays = 0 where id = 2")
+  })
+}
+
+test "a play at the very moment of a move counts after it, and only a log takes it back" {
+  with_two_songs((_, ann) => {
+    expect try_faded_song_by_hand("2027-01-04", "2027-01-05 10:00Z", plays: 1)
+    played = ["09:59:59", "10:00:00"].map(at => "Faded,2027-01-05 {at},Ida,3:00")
+    expect songs_in(send_log(ann, first_week, header_alone + played)) == ["3|null|1", "3|current|1"]
+    expect report_plays(ann, "/songs/3", "current", -2).status() == 409
+    expect report_plays(ann, "/songs/3", "current", -1).int_at("plays") == 1
+    expect not try_by_hand("update song set plays = 0 where id = 3")
+  })
+}
+
+const songs_with_old_plays: [Sql] = [
+  "insert into st_member (id, name, stamp) values ('old', 'old', '')",
+  """
+    with added as (
+      insert into song (artist, title, name_key, category, since, plays, move_count)
+      values
+        ('The Lanterns', 'Night Bus', '1', 'power', '2027-01-04', 2, 1),
+        ('Ida', 'Don''t Stop', '2', 'power', '2027-01-04', 0, 1)
+      returning *)
+    insert into move (song_id, number, to_category, plays, week, moved_at, member_id)
+    select id, 1, 'power', 0, since, '2027-01-04 09:00Z', 'old' from added
+    """,
+]
+
+// test/airplay.py sends them to two copies of the server.
+test "plays that an earlier release stored count as reported by hand, beside eight logs at once" {
+  steps = database.Migrations.steps[..Release.third.step_count]
+  test_db.run(main, steps, settings: test_settings, inserts: songs_with_old_plays, () => {
+    ann = hire("ann")
+    expect tasks.map_index(8, _ => send_log(ann, first_week, log_l).status()) == List.filled(8, 200)
+    expect all_plays(ann) == [5, 1] and reports_of(ann, "/songs/1") == ["3|power|2027-01-04|ann"]
+    expect report_plays(ann, "/songs/1", "power", -2).int_at("plays") == 3
   })
 }
 

@@ -94,14 +94,16 @@ pub fn Standing.moved(self, to: Category, week: Week, policy: Policy) -> Standin
   Standing { category: to, since: week, plays: 0, left_power: @left_power else week }
 }
 
-// A negative count takes back plays that were reported by mistake. The report names the category
-// that they were in, so that one which comes after a move can't count toward the next move too.
-pub fn Standing.add_plays(edit self, category: Category, count: Int) {
-  claim succeeds == (category == old @category and 0 <= old @plays + count <= 1 << 56)
+// A negative count takes back plays that were reported by mistake, but has to leave `least` of
+// them. The report names the category that they were in, so that one which comes after a move can't
+// count toward the next move too.
+pub fn Standing.add_plays(edit self, category: Category, count: Int, least: Size) {
+  claim succeeds == (category == old @category and least <= old @plays + count <= 1 << 56)
   claim if succeeds { @plays == old @plays + count }
 
   if category != @category { fail Refusal.other_category }
   total = @plays.checked_add(count) else fail Refusal.plays_out_of_range
+  if total < least { fail Refusal.plays_out_of_range }
   @plays = Size.of(total) else fail Refusal.plays_out_of_range
 }
 

@@ -153,14 +153,17 @@ data PlayReport is Json { category: Category, count: Int }
 
 fn report_plays(member: SignedIn<Text>, edit tx: Tx, id: Int, report: PlayReport) -> SongView {
   claim before ledger.change_song(_, _, song_id, change, _) {
-    song_id == id and change == :add_plays(report.category, report.count)
+    song_id == id
+      and last ledger.logged_since_last_move(_, id) returned logged
+      and change == :add_plays(report.category, report.count, logged)
   }
 
   claim ledger.change_song.calls.size <= 1
   claim if succeeds { ledger.change_song returned _ }
 
   now = station.now()
-  ledger.change_song(edit tx, member, id, :add_plays(report.category, report.count), now)
+  logged = ledger.logged_since_last_move(edit tx, id)
+  ledger.change_song(edit tx, member, id, :add_plays(report.category, report.count, logged), now)
   find_song(edit tx, id, now)
 }
 
