@@ -33,7 +33,10 @@ pub data History { song: Song? = none, moves: Map<Int, Move> = Map() }
 
 pub type Change =
   | add(Name)
-  | move(to: Category)
+
+  // `logged` is how many plays are already logged for this moment or later, as when the clock is
+  // behind the one that took their log. They count in the new category.
+  | move(to: Category, logged: Size)
 
   // `logged` is how many of the song's plays are from logs, which a report can't take back.
   | add_plays(category: Category, count: Int, logged: Size)
@@ -190,7 +193,7 @@ pub fn History.apply(edit self, change: Change, member_id: Str, now: Now) -> Rep
 
   // Going only by the recorded moves, a song that's out of power may return once it has had that
   // rest, unless the clock is behind its last move.
-  claim if change is :move(:power)
+  claim if change is :move(:power, _)
       and old @song is some(before)
       and (old @moves).get(before.move_count) is some(last)
       and last.to_category != :power
@@ -200,7 +203,7 @@ pub fn History.apply(edit self, change: Change, member_id: Str, now: Now) -> Rep
   }
 
   // A move that the rules allow is never refused, and goes where it was asked to.
-  claim if change is :move(to) and old @song is some(before) {
+  claim if change is :move(to, _) and old @song is some(before) {
     if rotation.is_allowed(before.standing, to, now.week, now.policy) {
       succeeds and @song is some(after) and after.standing.category == to
     } else {
@@ -225,7 +228,7 @@ pub fn History.apply(edit self, change: Change, member_id: Str, now: Now) -> Rep
   }
 
   // A song only moves when a member asks it to, so a report or a log never moves it.
-  claim if change is not :move(_) and old @song is some(before) {
+  claim if change is not :move(_, _) and old @song is some(before) {
     @moves == old @moves
       and @song is some(after)
       and after.standing.category == before.standing.category
@@ -248,8 +251,8 @@ pub fn History.apply(edit self, change: Change, member_id: Str, now: Now) -> Rep
     succeeds and @song == old @song and result is none
   }
 
-  // A song's plays start from zero in each category, and change only by what's reported or logged
-  // for it there.
+  // A song enters a category with no plays but those logged from then on, and they change only by
+  // what's reported or logged for it there.
   claim if succeeds and @song is some(after) {
     if change is :add_plays(category, count, _) {
       old @song is some(before)
@@ -259,6 +262,8 @@ pub fn History.apply(edit self, change: Change, member_id: Str, now: Now) -> Rep
       old @song is some(before)
         and after.standing.plays
           == before.standing.plays + since_last_move(self, later) - since_last_move(self, earlier)
+    } else if change is :move(_, logged) {
+      after.standing.plays == logged
     } else {
       after.standing.plays == 0
     }
@@ -269,7 +274,7 @@ pub fn History.apply(edit self, change: Change, member_id: Str, now: Now) -> Rep
     (result is not none) == match change {
       :add_plays(_, _, _) => true
       :replace_log(_, _, _) => @song?.standing.plays != (old @song)?.standing.plays
-      :add(_) | :move(_) => false
+      :add(_) | :move(_, _) => false
     }
   }
 
@@ -291,9 +296,10 @@ pub fn History.apply(edit self, change: Change, member_id: Str, now: Now) -> Rep
       @moves[1] = Move.new(none, :power, member_id, now)
       none
     }
-    :move(to) => {
+    :move(to, logged) => {
       edit song = @song else fail error.not_found()
       before = replace(edit song.standing, song.standing.moved(to, now.week, now.policy))
+      song.standing.plays = logged
       song.move_count += 1
       @moves[song.move_count] = Move.new(before, to, member_id, now)
       none

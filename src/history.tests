@@ -56,7 +56,7 @@ test "a song's history agrees with the model" (steps: List<Step>) {
       }
       :move(to) => {
         is_allowed = model_allows(stays, to, week)
-        expect try_change(edit history, :move(to), week) == is_allowed
+        expect try_change(edit history, :move(to, 0), week) == is_allowed
         if is_allowed { stays.push(Stay { category: to, first_week: week }) }
       }
     }
@@ -83,7 +83,7 @@ fn moved_at_hour_20() -> History {
   for (change, hour) in [
     (Change.add(name), 10),
     (:add_plays(:power, 4, 0), 11),
-    (:move(:current), 20),
+    (:move(:current, 0), 20),
   ] {
     if not history.is_consistent() { panic("a change left the history inconsistent") }
     _ = history.apply(change, "ann", Now { ..in_week(0), moment: at_hour(hour) })

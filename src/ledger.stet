@@ -42,11 +42,21 @@ pub fn reports() -> sql.Rows<Reports> { Reports.rows().read_only() }
 // Returns how many of a song's plays are from logs. The rest were reported by hand. This isn't kept
 // in the song's row, where an earlier release's move would leave it stale.
 pub fn logged_since_last_move(edit tx: Tx, id: Int) -> Size {
-  row.required(tx.one<Size>("""
-    select count(*) from {LoggedPlays.rows()}
-    where song_id = {id} and played_at >= (
-      select move.moved_at from {moves()} where move.song_id = {id} order by move.number desc limit 1)
-    """))
+  moved_at = error.found(
+    tx.one<Moment>(
+      "select moved_at from {moves()} where song_id = {id} order by number desc limit 1"
+    )
+  )
+  logged_since(edit tx, id, moved_at)
+}
+
+// Counts a song's logged plays at this moment or later.
+pub fn logged_since(edit tx: Tx, id: Int, since: Moment) -> Size {
+  row.required(
+    tx.one<Size>(
+      "select count(*) from {LoggedPlays.rows()} where song_id = {id} and played_at >= {since}"
+    )
+  )
 }
 
 // Returns the new song's id.

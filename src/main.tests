@@ -1089,6 +1089,23 @@ test "a play at the very moment of a move counts after it, and only a log takes 
   })
 }
 
+test "a logged play counts after a move that's dated before it by a slower clock" {
+  with_two_songs((_, ann) => {
+    late = ["2027-01-07 11:59:58", "2027-01-07 12:00:00"].map(at => night_bus_at(at))
+    _ = send_log(ann, first_week, log_l + late)
+    set_clock("2027-01-07 11:59:59")
+    expect try_move(ann, "/songs/1", "current").int_at("plays") == 1
+    expect ann.get("/moves").int_at("items.2.plays") == 5
+    expect report_plays(ann, "/songs/1", "current", -1).status() == 409
+
+    set_clock("2027-01-07 12:00:00")
+    expect songs_in(send_log(ann, first_week, log_l + late)).has("1|current|1")
+    expect all_plays(ann) == [1, 1]
+    _ = send_log(ann, first_week, header_alone)
+    expect all_plays(ann) == [0, 0]
+  })
+}
+
 const songs_with_old_plays: [Sql] = [
   "insert into st_member (id, name, stamp) values ('old', 'old', '')",
   """

@@ -135,15 +135,18 @@ fn add_song(member: SignedIn<Text>, edit tx: Tx, new: NewSong) -> Created<SongVi
 data NewMove is Json { to: Category }
 
 fn move_song(member: SignedIn<Text>, edit tx: Tx, id: Int, move: NewMove) -> Created<SongView> {
-  claim before ledger.change_song(_, _, song_id, change, _) {
-    song_id == id and change == :move(move.to)
+  claim before ledger.change_song(_, _, song_id, change, now) {
+    song_id == id
+      and last ledger.logged_since(_, id, now.moment) returned logged
+      and change == :move(move.to, logged)
   }
 
   claim ledger.change_song.calls.size <= 1
   claim if succeeds { ledger.change_song returned _ }
 
   now = station.now()
-  ledger.change_song(edit tx, member, id, :move(move.to), now)
+  logged = ledger.logged_since(edit tx, id, now.moment)
+  ledger.change_song(edit tx, member, id, :move(move.to, logged), now)
   Created(find_song(edit tx, id, now))
 }
 
