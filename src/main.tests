@@ -10,6 +10,7 @@ import sql
 import tasks
 import time { Date }
 import unicode
+import zone
 import server/db { Schema }
 import server/members
 import server/members_sql
@@ -1229,6 +1230,80 @@ test "a log is refused whole if one of its songs can't take the plays" {
   })
 }
 
+// Returns a log for the week 2027-03-01, with this many plays of each title on its Tuesday.
+fn tuesday_log(titles: [Str], count: Int) -> List<Text> {
+  header_alone + titles.flat_map(title => {
+    List.filled_by(count, at => "{title},2027-03-02 10:0{at}:00,The Lanterns,3:41")
+  })
+}
+
+test "however logs race, the plays and their records are those of the log that's shown" {
+  set_time_limit(5m)
+  with_server(() => {
+    staff = [hire("ann"), hire("bo")]
+    songs = ["One", "Two", "Three"].map(title => add_song(staff[0], title))
+    pass_weeks(1)
+    logs = [tuesday_log(["One", "Two"], 1), tuesday_log(["Three", "Two"], 2)]
+    replies =
+      simulate(only: [], () => tasks.map_index(2, i => send_log(staff[i], "2027-03-01", logs[i])))
+    expect replies.all(reply => reply.status() == 200)
+
+    shown = staff[0].get("/airplay/2027-03-01").body
+    is_anns = shown == replies[0].body
+    expect is_anns or shown == replies[1].body
+    expect all_plays(staff[0]) == if is_anns { [1, 1, 0] } else { [0, 2, 2] }
+    expect reports_of(staff[0], songs[1])
+      == if is_anns {
+        ["2|power|2027-03-01|bo", "-1|power|2027-03-01|ann"]
+      } else {
+        ["1|power|2027-03-01|ann", "1|power|2027-03-01|bo"]
+      }
+  })
+}
+
+test "a log that races a move and a report is on that move's record, or else counts for nothing" {
+  set_time_limit(5m)
+  with_server(() => {
+    (ann, bo) = (hire("ann"), hire("bo"))
+    song = add_song(ann, "One")
+    pass_weeks(2)
+    replies = simulate(only: [], () => tasks.map_index(3, i => match i {
+      0 => send_log(bo, "2027-03-01", tuesday_log(["One"], 3))
+      1 => try_move(ann, song, "current")
+      else => report_plays(bo, song, "power", 10)
+    }))
+
+    expect songs_in(replies[0]) == ["1|power|3"] and replies[1].status() == 201
+    counts = lines_of(ann.get("{song}/plays"), "items", ["count"])
+    expect counts.has("10") == (replies[2].status() == 200)
+    expect ann.get("/moves").int_at("items.1.plays")
+      == counts.sum(count => count.to_int() else panic("it's a number"))
+    _ = send_log(bo, "2027-03-01", header_alone)
+    expect all_plays(ann) == [0]
+  })
+}
+
+test "a log is saved with its records or not at all, whatever fails, and counts once if it's resent" {
+  set_time_limit(5m)
+  with_server(() => {
+    ann = hire("ann")
+    (one, two) = (add_song(ann, "One"), add_song(ann, "Two"))
+    pass_weeks(1)
+    _ = send_log(ann, "2027-03-01", tuesday_log(["One"], 1))
+    reply = simulate(() => send_log(ann, "2027-03-01", tuesday_log(["Two"], 2)))
+    expect becomes_true(1m, () => ann.get(one).end is :status(200))
+
+    is_saved = songs_in(ann.get("/airplay/2027-03-01")) == ["2|power|2"]
+    expect is_saved or reply.end is not :status(200)
+    expect all_plays(ann) == if is_saved { [0, 2] } else { [1, 0] }
+    expect reports_of(ann, two).size == if is_saved { 1 } else { 0 }
+
+    _ = send_log(ann, "2027-03-01", tuesday_log(["Two"], 2))
+    expect all_plays(ann) == [0, 2] and reports_of(ann, two) == ["2|power|2027-03-01|ann"]
+    expect reports_of(ann, one) == ["1|power|2027-03-01|ann", "-1|power|2027-03-01|ann"]
+  })
+}
+
 test "a retry under the same key doesn't undo a later log" {
   with_two_songs((pat, ann) => {
     retrying = ann.with_header("idempotency-key", "k")
@@ -1359,27 +1434,35 @@ test "whatever fails, an export or a review that looks complete is" {
 
 // ## The whole server against a model
 // The model is a list of the moves so far, with weeks as plain numbers. It works out everything
-// that the routes show from that list and the songs' plays, and calls none of the program's code.
+// that the routes show from that list, the reports by hand and the latest logs, and calls none of
+// the program's code. Each action has a turn of ten minutes, and plays are just before a turn
+// begins.
 
 type Who = ann | bo
 type SongId = Int where 1 <= it <= 2
 type Place = power | current | recurrent
 type Report = few | many | taken_back
+type WeeksAgo = Int where 0 <= it <= 2
 
 type Action =
   | next_week
   | report(SongId, Place, Report)
+  | send_log(Who, WeeksAgo, seed: u8)
   | move(Who, SongId, Place)
   | restart(has_long_cooldown: Bool)
 
 type Actions = List<Action> where it.size <= 20
 
-data ModelMove { song: Int, from: Place?, to: Place, plays: Int, week: Int, by: Who }
+data ModelMove { song: Int, from: Place?, to: Place, plays: Int, week: Int, turn: Int, by: Who }
+data ModelPlay { song: Int, turn: Int }
 
 data Model {
   moves: List<ModelMove> = [],
-  plays: Map<Int, Int> = Map(),
+  by_hand: Map<Int, Int> = Map(),
+  logs: Map<Int, List<ModelPlay>> = Map(),
+  reports: List<(Int, Text)> = [],
   week: Int = 0,
+  turn_weeks: List<Int> = [0],
   cooldown: Int = 3,
 }
 
@@ -1391,11 +1474,60 @@ fn Model.last_move(self, song: Int) -> ModelMove {
   @moves.last_where(made => made.song == song) else panic("it was added")
 }
 
+fn Model.turn(self) -> Int { @turn_weeks.size - 1 }
+
+fn Model.plays(self, song: Int) -> Int {
+  @by_hand[song] + @logs.values()
+    .sum(log => log.count(play => play.song == song and play.turn > @last_move(song).turn))
+}
+
+fn Model.add_report(edit self, song: Int, count: Int, log_week: Str, by: Who) {
+  @reports.push((song, "{count}|{@last_move(song).to.name}|{log_week}|{by.name}"))
+}
+
+// Returns some plays from the week's turns, in no order, and with some of them repeated.
+fn Model.draw_rows(self, week: Int, seed: u8) -> List<ModelPlay> {
+  turns = List.filled_by(@turn_weeks.size, turn => turn).filter(turn => @turn_weeks[turn] == week)
+  if turns.is_empty() { return [] }
+  var rng = random.new(seed)
+  List.filled_by(rng.below(12), _ => ModelPlay {
+    song: 1 + rng.below(2),
+    turn: turns[rng.below(turns.size)],
+  })
+}
+
+// Returns the entries of the reply's `songs`.
+fn Model.take_log(edit self, by: Who, week: Int, rows: [ModelPlay]) -> List<Text> {
+  (plays, before) = (Set.of(rows).keys(), [1, 2].map(song => @plays(song)))
+  @logs[week] = plays
+  for song in 1..=2 {
+    difference = @plays(song) - before[song - 1]
+    if difference != 0 { @add_report(song, difference, monday(week), by) }
+  }
+
+  entries = plays.map(play => {
+    stay = @moves.last_where(made => made.song == play.song and made.turn < play.turn)
+    "{play.song}|{stay?.to.name else "null"}"
+  })
+
+  Set.of(entries)
+    .keys()
+    .sorted_by(entry => (-entries.count(other => other == entry), entries.find(entry) else 0))
+    .map(entry => "{entry}|{entries.count(other => other == entry)}")
+}
+
+fn log_of(week: Int, rows: [ModelPlay]) -> List<Text> {
+  nine = time.parse("{monday(week)}T09:00:00Z") else panic("that's a time")
+  header_alone + rows.map(play => {
+    "Song {play.song},{zone.format("%F %T", nine + 10m * play.turn - 1s)},The Lanterns,3:41"
+  })
+}
+
 fn Model.is_due(self, song: Int) -> Bool {
   last = @last_move(song)
   match last.to {
-    :power => @week - last.week >= 2 or @plays[song] >= 100
-    :current => @week - last.week >= 1 or @plays[song] >= 50
+    :power => @week - last.week >= 2 or @plays(song) >= 100
+    :current => @week - last.week >= 1 or @plays(song) >= 50
     :recurrent => false
   }
 }
@@ -1417,8 +1549,8 @@ fn Model.move(edit self, by: Who, song: Int, to: Place) -> Text {
     else => return "out_of_order"
   }
 
-  @moves.push(ModelMove { song, from, to, plays: @plays[song], week: @week, by })
-  @plays[song] = 0
+  @moves.push(ModelMove { song, from, to, plays: @plays(song), week: @week, turn: @turn(), by })
+  @by_hand[song] = 0
   to.name
 }
 
@@ -1431,7 +1563,7 @@ fn Model.song_json(self, song: Int) -> Text {
     .put("category", last.to.name)
     .put("since", monday(last.week))
     .put("weeks", @week - last.week)
-    .put("plays", @plays[song])
+    .put("plays", @plays(song))
     .put("is_due", @is_due(song))
     .put("may_return_from", @return_week(song).map(week => monday(week)))
     .finish()
@@ -1456,9 +1588,14 @@ fn Model.expect_history(self, member: TestClient) {
   exported = csv.rows(member.get("/moves.csv").body, ',')[1..]
     .map(row => [row[1], row[3], row[5], row[6], row[7], row[8], row[10]].join("|"))
   expect exported == @moves.map(made => {
-    ModelMove { song, from, to, plays, week, by } = made
+    ModelMove { song, from, to, plays, week, by, .. } = made
     "{monday(week)}|{song}|Song {song}|{from?.name else ""}|{to.name}|{plays}|{by.name}"
   })
+
+  for song in 1..=2 {
+    expect reports_of(member, "/songs/{song}")
+      == @reports.filter(report => report.0 == song).map(report => report.1)
+  }
 }
 
 // Takes each action in both the server and the model, and returns the model.
@@ -1466,11 +1603,22 @@ fn compare_with_model(actions: [Action]) -> Model {
   var staff = [hire("ann"), hire("bo")], model = Model {}
   for song in 1..=2 {
     expect add_song(staff[0], "Song {song}") == "/songs/{song}"
-    model.moves.push(ModelMove { song, from: none, to: :power, plays: 0, week: 0, by: :ann })
-    model.plays[song] = 0
+    model.moves.push(ModelMove {
+      song,
+      from: none,
+      to: :power,
+      plays: 0,
+      week: 0,
+      turn: 0,
+      by: :ann,
+    })
+
+    model.by_hand[song] = 0
   }
 
   for action in actions {
+    move_clock(10m)
+    model.turn_weeks.push(model.week)
     match action {
       :next_week => {
         pass_weeks(1)
@@ -1487,12 +1635,19 @@ fn compare_with_model(actions: [Action]) -> Model {
         reply = report_plays(staff[1], "/songs/{song}", place.name, count)
         if place != model.last_move(song).to {
           expect reply.text_at("code") == "other_category"
-        } else if model.plays[song] + count < 0 {
+        } else if model.by_hand[song] + count < 0 {
           expect reply.text_at("code") == "plays_out_of_range"
         } else {
-          model.plays[song] += count
+          model.by_hand[song] += count
+          model.add_report(song, count, "null", :bo)
           expect reply.body == model.song_json(song)
         }
+      }
+      :send_log(by, weeks_ago, seed) => {
+        week = model.week - weeks_ago
+        rows = model.draw_rows(week, seed)
+        reply = send_log(staff[Int(by)], monday(week), log_of(week, rows))
+        expect songs_in(reply) == model.take_log(by, week, rows)
       }
       :move(by, song, to) => {
         expect move(staff[Int(by)], "/songs/{song}", to.name) == model.move(by, song, to)
@@ -1520,18 +1675,20 @@ test "the server agrees with the model" (actions: Actions) {
 test "the server agrees with the model over a long run, which has every kind of move" {
   set_time_limit(120s)
   var rng = random.new(1)
-  actions = List.filled_by(300, _ => {
+  actions = List.filled_by(400, _ => {
     (song, place) = (1 + rng.below(2), Place.all[rng.below(3)])
-    match rng.below(20) {
+    match rng.below(26) {
       0 => Action.restart(rng.below(2) == 0)
       1..=2 => :next_week
       3..=11 => :report(song, place, Report.all[rng.below(3)])
+      12..=17 => :send_log(Who.all[rng.below(2)], rng.below(3), u8(rng.below(256)))
       else => :move(Who.all[rng.below(2)], song, place)
     }
   })
 
   with_server(() => {
-    moves = compare_with_model(actions).moves
+    Model { moves, reports, .. } = compare_with_model(actions)
+    expect reports.count(((_, line)) => line.starts_with("-") and not line.contains("null")) > 2
     expect Set.of(moves.map(made => (made.from, made.to))).size == 5
     expect moves.count(made => made.song == 1 and made.from == :power) > 2
   })
