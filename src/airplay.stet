@@ -17,7 +17,9 @@ import ./weeks { Week }
 
 pub fn add_routes(edit router: http.Router<Text>) {
   router.query("GET /airplay/:week", show_log)
-  router.with(http.Options { max_body: playout.max_bytes }, group => {
+
+  // The largest logs compute for a quarter of a second at a time, or take 15 s in the database.
+  router.with(http.Options { max_body: playout.max_bytes, cpu: 2s, time_limit: 2m }, group => {
     group.change("PUT /airplay/:week", send_log)
   })
 }

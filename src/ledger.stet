@@ -130,6 +130,12 @@ pub fn replace_log(
       and identical(at, now)
   }
 
+  // The songs are loaded by one long statement for each batch. Until Postgres has analyzed a large
+  // ledger, it would spend seconds compiling those and starting workers for them.
+  tx.execute("""
+    select set_config('jit', 'off', true), set_config('max_parallel_workers_per_gather', '0', true)
+    """)
+
   replaced = tx.execute_all<LoggedPlay>(
     "delete from {LoggedPlays.rows()} where week = {week} returning song_id, played_at"
   )
