@@ -93,6 +93,18 @@ fn History.left_power_as_of(self, number: Int) -> Week? {
 
 // Returns none for a moment before the song was added. The very moment of a move comes after it.
 pub fn History.category_at(self, moment: Moment) -> Category? {
+  claim if @is_consistent() {
+    if result is some(category) {
+      any number, move in @moves {
+        move.to_category == category
+          and move.moved_at <= moment
+          and every later, next in @moves { later <= number or moment < next.moved_at }
+      }
+    } else {
+      every _, move in @moves { moment < move.moved_at }
+    }
+  }
+
   for number in reverse 1..@moves.size + 1 {
     if @moves[number].moved_at <= moment { return @moves[number].to_category }
   }

@@ -130,16 +130,23 @@ pub fn replace_log(
       and identical(at, now)
   }
 
-  // The songs are loaded by one long statement for each batch. Until Postgres has analyzed a large
-  // ledger, it would spend seconds compiling those and starting workers for them.
-  tx.execute("""
-    select set_config('jit', 'off', true), set_config('max_parallel_workers_per_gather', '0', true)
-    """)
+  // It has no other way to write, and a call that succeeds has saved each song's report.
+  claim never uses db.Db.write except [
+    db_group.update_each,
+    take_logged_plays,
+    save_logged_plays,
+    save_reports,
+    plan_simply,
+  ]
+  claim save_reports.calls.size <= 1
+  claim if succeeds {
+    any db_group.update_each<Int, History, ChangedSong> returned changed {
+      any save_reports(_, saved) returned _ { saved == changed.filter_map(song => song.report) }
+    }
+  }
 
-  replaced = tx.execute_all<LoggedPlay>(
-    "delete from {LoggedPlays.rows()} where week = {week} returning song_id, played_at"
-  )
-
+  plan_simply(edit tx)
+  replaced = take_logged_plays(edit tx, week)
   var times = Map<Int, (List<Moment>, List<Moment>)>()
   for play in replaced {
     times.get_or_insert(play.song_id, ([], [])).0.push(play.played_at)
@@ -157,9 +164,18 @@ pub fn replace_log(
       groups.add(db_group.key(["{id}"]), edit stored, history_tables, History.is_consistent)
     },
     (stored, id) => {
+      // It's given the history that was loaded, and what it leaves and reports is what's saved.
+      claim before History.apply(given, _, _, _) { identical(given, old stored) }
+      claim if succeeds {
+        any History.apply(left, _, _, _) returned made {
+          identical(left, stored)
+            and result.report == made.map(report => SongReport { song_id: id, report })
+        }
+      }
+
       if not stored.is_consistent() { fail damaged(id) }
       (earlier, later) = times[id]
-      report = stored.apply(
+      made = stored.apply(
         :replace_log(week, earlier, later),
         member.id,
         now,
@@ -167,17 +183,37 @@ pub fn replace_log(
         fail explain(reason)
       }
 
-      (id, copy stored, report)
+      ChangedSong {
+        id,
+        history: stored,
+        report: made.map(report => SongReport { song_id: id, report }),
+      }
     },
   )
 
-  _ = tx.insert_all(LoggedPlays.rows(), plays.map(play => PlayInWeek { week, play }))
-  save_reports(edit tx, changed.filter_map(((song_id, _, report)) => SongReport {
-    song_id,
-    report: try report,
-  }))
+  save_logged_plays(edit tx, week, plays)
+  save_reports(edit tx, changed.filter_map(song => song.report))
+  Map.of(changed, song => (song.id, song.history))
+}
 
-  Map.of(changed, ((id, history, _)) => (id, history))
+data ChangedSong { id: Int, history: History, report: SongReport? }
+
+// Songs are loaded by one long statement for each batch. Until Postgres has analyzed a large
+// ledger, it would spend seconds compiling those and starting workers for them.
+fn plan_simply(edit tx: Tx) {
+  tx.execute("""
+    select set_config('jit', 'off', true), set_config('max_parallel_workers_per_gather', '0', true)
+    """)
+}
+
+fn take_logged_plays(edit tx: Tx, week: Week) -> List<LoggedPlay> {
+  tx.execute_all<LoggedPlay>(
+    "delete from {LoggedPlays.rows()} where week = {week} returning song_id, played_at"
+  )
+}
+
+fn save_logged_plays(edit tx: Tx, week: Week, plays: [LoggedPlay]) {
+  _ = tx.insert_all(LoggedPlays.rows(), plays.map(play => PlayInWeek { week, play }))
 }
 
 // The songs are locked by now, so each one's reports are saved in the order of their ids.
