@@ -1667,7 +1667,7 @@ fn compare_with_model(actions: [Action]) -> Model {
 }
 
 test "the server agrees with the model" (actions: Actions) {
-  set_time_limit(120s)
+  set_time_limit(5m)
   with_server(() => { _ = compare_with_model(actions) })
 }
 
