@@ -1,5 +1,9 @@
 # Notes
 
+## Open questions
+- What should a correction do when another song already has that name, as when "Night Bus" was added beside "Nigth Bus"? The ticket doesn't say. For now it gets 409 `duplicate_song`, as an addition would. Otherwise one song could be in two categories, or in power during its cooldown, and a log would count it for just one of them. Nothing merges two songs.
+- Should a song's old name stay reserved, or a correction be recorded? For now the old name is free at once, since it may be another song's real name, and nothing records who changed it. So a member could rename a song that's cooling down, and add its old name to power as a new song.
+
 ## Rules that must always hold
 1. A song only moves from power to current, from current to recurrent, or back to power.
 2. A song that left power in week w is never back in power before week w plus the cooldown, and may return from then on.
@@ -9,10 +13,12 @@
 6. Only a signed-in member of staff can see or change the rotation.
 7. A disabled admin can see and change nothing, and an admin's old password and tokens never work after a reset.
 8. No request, or race of requests, can shut out the newest admin.
-9. A song is never added when one with a matching name is stored, whenever that one was stored.
+9. A song is never added when one with a matching name is stored, whenever that one was stored. Nor does a correction ever make a song match one that it didn't match before.
 10. A song's `plays` are always exactly those reported by hand since its last move, plus its plays since that move in each week's latest log, whatever is repeated, late or sent at once.
 11. A log is taken whole or not at all, and never moves a song or changes a recorded move.
 12. Whatever a report or a log does to a song's plays is recorded with who sent it and when, and that record is never changed or lost.
+13. A correction by itself changes only the song's name. It keeps its id, category, weeks and plays, and gains no move or report.
+14. A correction that's refused changes nothing.
 
 ## Other rules that a user would notice
 - A broadcast week begins at midnight at the start of Monday, in the station's time zone.
@@ -21,8 +27,9 @@
 - A song may return to power from current as well as from recurrent, once its cooldown is over.
 - Every song starts in power, so a back catalog can't be loaded straight into current or recurrent.
 - An artist or a title is 1 to 300 characters, of which one has to be visible, and extra spaces are dropped.
-- Stored songs whose names match all stay, each with its own history, and can be moved like any other. The refusal of one more copy names the lowest of their ids.
-- A song can't be renamed or removed, and a move can't be undone.
+- Stored songs whose names match all stay, each with its own history, and can be moved like any other. The refusal of one more copy names the lowest of their ids. Each may be corrected to another spelling of that name, and a log's rows still go to the lowest id.
+- A song can't be removed, and a move can't be undone.
+- In a correction, an `artist` or a `title` that's null gets 400, as when a song is added.
 - Adding a song is recorded as its first move, from no category.
 - A move is always dated now. It's refused if the server's clock shows a week before the song's last move. It fails with 500 if the server's clock is more than a day ahead of the database's, or in a week that's more than a day away by that.
 - The cooldown runs from the move out of power. Moving on to recurrent doesn't start it again.
@@ -30,13 +37,13 @@
 - A report by hand is refused once the song has left the category that it names, so report plays before moving a song. A report of 0 plays is recorded like any other.
 - A week that's written as anything but a Monday's date, from the year 1 on, gets 400 when a log is sent and 404 when one is asked for.
 - A log that would give a song more than 2^56 plays gets 409 `plays_out_of_range`.
-- A log's rows are matched when it's sent. A song that's added later stays among its `unmatched` until the log is sent again.
+- A log's rows are matched when it's sent. A song that's added or corrected later stays among its `unmatched` until the log is sent again. Plays that were counted under a song's old name stay until then too.
 - If a song moves at the very moment of a play that's already logged, or by a clock that's behind that play, the play counts in its new category. The move still records the `plays` that the song had, and adds no item to its list of plays.
 - In a log, the three column names have to be spelled exactly and come once each, a time has no spaces around it, and every row has as many cells as the header. Blank lines are skipped, and aren't rows.
 - A log's error counts lines as an editor does, and names the one on which the bad row starts. A log with a bad line among its first 10,000 rows gets 400, even if it has too many rows.
 - A song whose stored history breaks the rules is still shown, but every change to it fails with 500 until someone repairs it in the database. So does a log that has it, or replaces one that did. If its own row makes no sense, as in current with no week of leaving power, the lists that have it fail too. Only an earlier release's database took such a row.
 - Ids go up, but may have gaps.
-- An export has no move that's made after it begins. A review reads 1,000 songs at a time, so a song that changes during a longer one may be shown as it was, as it is, or both.
+- An export has no move that's made after it begins, but a song that's corrected during a long one may be in it under both names. A review reads 1,000 songs at a time, so a song that changes during a longer one may be shown as it was, as it is, or both.
 - If the database fails, the server stops or the member's session ends during a long export or review, the download breaks off with an error.
 - In the export, a name that a spreadsheet would run as a formula, or change as a number, has a ' before it.
 - Every member may move songs and read the whole history. Program directors have no rights of their own.
