@@ -33,6 +33,7 @@ pub data History { song: Song? = none, moves: Map<Int, Move> = Map() }
 
 pub type Change =
   | add(Name)
+  | rename(Name)
 
   // `logged` is how many plays are already logged for this moment or later, as when the clock is
   // behind the one that took their log. They count in the new category.
@@ -169,9 +170,14 @@ pub fn History.apply(edit self, change: Change, member_id: Str, now: Now) -> Rep
     if succeeds and (old @moves).get(number) is some(move) { @moves.get(number) == some(move) }
   }
 
-  // A song keeps its name.
-  claim if succeeds and old @song is some(before) {
+  // A song keeps its name, unless a member corrects it.
+  claim if succeeds and change is not :rename(_) and old @song is some(before) {
     @song is some(after) and after.name == before.name
+  }
+
+  // A correction gives the song the name that was asked for, and changes nothing else.
+  claim if change is :rename(name) and old @song is some(before) {
+    succeeds and @song == some(Song { ..before, name }) and @moves == old @moves and result is none
   }
 
   // A song stays as it was, or makes one move that the rules allow and that's recorded truly.
@@ -239,7 +245,7 @@ pub fn History.apply(edit self, change: Change, member_id: Str, now: Now) -> Rep
         and logged <= before.standing.plays + count <= 1 << 56)
   }
 
-  // A song only moves when a member asks it to, so a report or a log never moves it.
+  // A song only moves when a member asks it to, so a report, a log or a correction never moves it.
   claim if change is not :move(_, _) and old @song is some(before) {
     @moves == old @moves
       and @song is some(after)
@@ -276,6 +282,8 @@ pub fn History.apply(edit self, change: Change, member_id: Str, now: Now) -> Rep
           == before.standing.plays + since_last_move(self, later) - since_last_move(self, earlier)
     } else if change is :move(_, logged) {
       after.standing.plays == logged
+    } else if change is :rename(_) {
+      old @song is some(before) and after.standing.plays == before.standing.plays
     } else {
       after.standing.plays == 0
     }
@@ -286,7 +294,7 @@ pub fn History.apply(edit self, change: Change, member_id: Str, now: Now) -> Rep
     (result is not none) == match change {
       :add_plays(_, _, _) => true
       :replace_log(_, _, _) => @song?.standing.plays != (old @song)?.standing.plays
-      :add(_) | :move(_, _) => false
+      :add(_) | :rename(_) | :move(_, _) => false
     }
   }
 
@@ -306,6 +314,11 @@ pub fn History.apply(edit self, change: Change, member_id: Str, now: Now) -> Rep
       if @song is not none { id_is_taken() }
       @song = Song { name, standing: Standing.entering_power(now.week), move_count: 1 }
       @moves[1] = Move.new(none, :power, member_id, now)
+      none
+    }
+    :rename(name) => {
+      edit song = @song else fail error.not_found()
+      song.name = name
       none
     }
     :move(to, logged) => {

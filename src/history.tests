@@ -115,6 +115,28 @@ test "a log counts the plays since the last move, in place of the earlier log's"
   expect history.song?.standing.plays == 1 and history.moves == moved_at_hour_20().moves
 }
 
+// ## Corrections
+
+test "a correction changes only the name, even by a clock that's behind the last move" {
+  name = Name { artist: "Ida Mae", title: "Hey You", name_key: "new" }
+  var history = moved_at_hour_20()
+  _ = replace_log(edit history, [], [21, 22])
+  before = history.song else panic("it was added")
+
+  expect try_change(edit history, :rename(name), each(-1, 0, 9))
+  expect history == History { song: Song { ..before, name }, moves: moved_at_hour_20().moves }
+}
+
+test "a correction doesn't create a song" {
+  var history = History {}
+  expect not try_change(
+    edit history,
+    :rename(Name { artist: "Ida", title: "Hey", name_key: "" }),
+    0,
+  )
+  expect history == History {}
+}
+
 // ## Histories that were written by hand
 
 // A move's number, where it's from and to, and its week.
