@@ -68,7 +68,10 @@ pub fn try_add(by: TestClient, artist: Str, title: Str) -> Reply {
 // Tries to add a song. Returns the id that it's refused as a duplicate of, or none if it's added.
 pub fn twin_of(by: TestClient, artist: Str, title: Str) -> Int? {
   reply = try_add(by, artist, title)
-  if reply.status() == 201 { return none }
+  if reply.status() == 201 { none } else { twin_in(reply) }
+}
+
+pub fn twin_in(reply: Reply) -> Int {
   expect reply.status() == 409 and reply.text_at("code") == "duplicate_song"
   id = reply.text_at("error").trim_prefix("That's already in the ledger, as song ").trim_suffix(".")
   id.to_int() else panic("the refusal names a song")
@@ -78,6 +81,12 @@ pub fn twin_of(by: TestClient, artist: Str, title: Str) -> Int? {
 pub fn add_song(by: TestClient, title: Str) -> Text {
   "/songs/{try_add(by, "The Lanterns", title).int_at("id")}"
 }
+
+pub fn retitle(by: TestClient, song: Str, title: Str) -> Reply {
+  by.patch(song, json.object().put("title", title).finish())
+}
+
+pub fn name_in(song: Reply) -> Text { "{song.text_at("artist")}|{song.text_at("title")}" }
 
 pub fn try_move(by: TestClient, song: Str, to: Str) -> Reply {
   by.post("{song}/moves", json.object().put("to", to).finish())

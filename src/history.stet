@@ -6,7 +6,7 @@ import ./rotation { Category, Policy, Standing }
 import ./station { Now }
 import ./weeks { Week }
 
-pub data Name { artist: Text, title: Text, name_key: Text }
+pub data Name is Row { artist: Text, title: Text, name_key: Text }
 pub data Song is Row { name: Name, standing: Standing, move_count: Size }
 
 // A song's first move is its addition, which is from no category.

@@ -28,7 +28,13 @@ claim never uses Db.write except [
 ]
 
 // Only these handlers ask for a change, and their claims say which one.
-claim never uses ledger.change_song except [songs.add_song, songs.move_song, songs.report_plays]
+claim never uses ledger.change_song except [
+  songs.add_song,
+  songs.correct_song,
+  songs.move_song,
+  songs.report_plays,
+]
+
 claim never uses ledger.replace_log except [airplay.send_log]
 
 // A change goes by the time and the policy that its own transaction read from the station.

@@ -22,7 +22,7 @@ import server/two_worlds
 import ./helpers {
   add_song, move, pass_weeks, report_plays, try_move, try_add, hire, invite, join, log_in,
   password_of, try_login, add_admin, id_of, manage, outcome, start_as, twin_of, lines_of,
-  reports_of, send_log, songs_in, unmatched_in, all_plays, set_clock,
+  reports_of, send_log, songs_in, unmatched_in, all_plays, set_clock, retitle, name_in, twin_in,
 }
 
 with scenarios
@@ -970,11 +970,15 @@ fn night_bus_at(played_at: Str) -> Text { "Night Bus,{played_at},The Lanterns,3:
 
 // Pat adds two songs on Monday at 09:00. The scene is given pat and ann, on Thursday at noon.
 fn with_two_songs(scene: fn(TestClient, TestClient)) {
+  with_titles("Night Bus", "Don't Stop", scene)
+}
+
+fn with_titles(by_lanterns: Str, by_ida: Str, scene: fn(TestClient, TestClient)) {
   test_db.run(main, database.Migrations.steps, settings: pat_first + ["POWER_PLAYS=3"], () => {
     set_clock("2027-01-04 09:00:00")
     pat = log_in("pat")
-    expect add_song(pat, "Night Bus") == "/songs/1"
-    expect try_add(pat, "Ida", "Don't Stop").int_at("id") == 2
+    expect add_song(pat, by_lanterns) == "/songs/1"
+    expect try_add(pat, "Ida", by_ida).int_at("id") == 2
     expect join(invite(pat, "ann").text_at("code"), password_of("ann")).status() == 204
     set_clock("2027-01-07 12:00:00")
     scene(pat, log_in("ann"))
@@ -1311,6 +1315,196 @@ test "a retry under the same key doesn't undo a later log" {
     _ = send_log(pat, first_week, header_alone)
     expect send_log(retrying, first_week, log_l).body == first.body
     expect all_plays(ann) == [0, 0]
+  })
+}
+
+// ## Correcting names
+
+// The scene is given ann.
+fn with_typos(scene: fn(TestClient)) {
+  with_titles("Nigth Bus", "don't stop", (_, ann) => scene(ann))
+}
+
+fn three_plays_of(title: Str) -> List<Text> {
+  header_alone + [4, 5, 6].map(date => "{title},2027-01-0{date} 10:00:00,The Lanterns,3:41")
+}
+
+fn stored_rows() -> List<List<Text?>> {
+  test_db.rows("""
+    select song::text from song union all select song_key::text from song_key
+    union all select move::text from move union all select play_report::text from play_report
+    order by 1
+    """)
+}
+
+test "a corrected title is shown in the lists, the moves and the export" {
+  with_typos(ann => {
+    (other, moves) = (ann.get("/songs/2").body, ann.get("/moves?song_id=1").body)
+    corrected = retitle(ann, "/songs/1", "Night Bus")
+    expect corrected.status() == 200
+    expect corrected.body
+      == `{"id":1,"artist":"The Lanterns","title":"Night Bus","category":"power",`
+        + `"since":"2027-01-04","weeks":0,"plays":0,"is_due":false,"may_return_from":null}`
+    expect ann.get("/songs/1").body == corrected.body
+    expect ann.get("/songs").json_at("items") == "[{corrected.body},{other}]"
+
+    listed = ann.get("/moves?song_id=1")
+    expect listed.body == moves.replace("Nigth", "Night")
+    expect lines_of(listed, "items", ["title", "member_name"]) == ["Night Bus|pat"]
+    moved_at = listed.text_at("items.0.moved_at")
+    expect moved_at.starts_with("2027-01-04T09:00:00")
+    exported = csv.rows(ann.get("/moves.csv").body, ',').filter(row => row[3] == "1")
+    expect exported.map(row => "{row[2]}|{row[5]}|{row[10]}") == ["{moved_at}|Night Bus|pat"]
+
+    before = stored_rows()
+    again = retitle(ann, "/songs/1", "Night Bus")
+    expect again.status() == 200 and again.body == corrected.body and stored_rows() == before
+  })
+}
+
+test "an earlier log counts for a corrected name only when it's sent again" {
+  with_typos(ann => {
+    first = send_log(ann, first_week, three_plays_of("Night Bus"))
+    expect songs_in(first).is_empty() and unmatched_in(first) == ["The Lanterns|Night Bus|3"]
+
+    expect retitle(ann, "/songs/1", "Night Bus").int_at("plays") == 0
+    expect reports_of(ann, "/songs/1").is_empty()
+    expect ann.get("/airplay/2027-01-04").body == first.body
+
+    again = send_log(ann, first_week, three_plays_of("Night Bus"))
+    expect songs_in(again) == ["1|power|3"] and unmatched_in(again).is_empty()
+    expect all_plays(ann) == [3, 0] and due_titles(ann) == ["Night Bus"]
+  })
+}
+
+test "plays that were logged under the old name stay until that log is sent again" {
+  with_typos(ann => {
+    first = send_log(ann, first_week, three_plays_of("Nigth Bus"))
+    expect retitle(ann, "/songs/1", "Night Bus").int_at("plays") == 3
+    expect ann.get("/airplay/2027-01-04").body == first.body
+
+    _ = send_log(ann, first_week, three_plays_of("Night Bus"))
+    expect all_plays(ann) == [3, 0] and reports_of(ann, "/songs/1") == ["3|power|2027-01-04|ann"]
+    expect unmatched_in(send_log(ann, first_week, three_plays_of("Nigth Bus")))
+      == ["The Lanterns|Nigth Bus|3"]
+    expect all_plays(ann) == [0, 0]
+  })
+}
+
+test "a correction may be only of capitals and marks, and leaves the part that isn't sent" {
+  with_typos(ann => {
+    both = ann.patch("/songs/2", `{"artist":"  IDA ","title":"Don’t   Stop"}`)
+    expect both.status() == 200 and name_in(both) == "IDA|Don’t Stop"
+    one = ann.patch("/songs/2", `{"artist":"Ida"}`)
+    expect one.status() == 200 and name_in(one) == "Ida|Don’t Stop"
+
+    expect try_by_hand("update song set artist = ' Ida  Mae' where id = 2")
+    expect name_in(retitle(ann, "/songs/2", "Stop")) == " Ida  Mae|Stop"
+  })
+}
+
+test "a corrected song keeps its category, its cooldown, its plays and its records" {
+  with_typos(ann => {
+    _ = report_plays(ann, "/songs/1", "power", 3)
+    expect move(ann, "/songs/1", "current") == "current"
+    _ = report_plays(ann, "/songs/1", "current", 2)
+
+    expect retitle(ann, "/songs/1", "Night Bus").body
+      == `{"id":1,"artist":"The Lanterns","title":"Night Bus","category":"current",`
+        + `"since":"2027-01-04","weeks":0,"plays":2,"is_due":false,"may_return_from":"2027-02-15"}`
+    expect lines_of(ann.get("/moves?song_id=1"), "items", ["plays"]) == ["0", "3"]
+    expect reports_of(ann, "/songs/1") == ["3|power|null|ann", "2|current|null|ann"]
+    expect report_plays(ann, "/songs/1", "current", -2).int_at("plays") == 0
+  })
+}
+
+test "a correction that's refused changes nothing" {
+  with_typos(ann => {
+    before = stored_rows()
+    for bad in [`" "`, `""`, `"\u200b"`, `"a\u0000b"`, json.quote("x".repeat(301)), "null", "7"] {
+      for (field, other) in [("artist", "title"), ("title", "artist")] {
+        refusal = ann.patch("/songs/1", "\{\"{other}\":\"Lanterns\",\"{field}\":{bad}\}")
+        expect refusal.status() == 400 and refusal.text_at("field") == field
+      }
+    }
+
+    for body in [`{}`, "", `{"title":"Night Bus","category":"current"}`] {
+      expect ann.patch("/songs/1", body).status() == 400
+    }
+
+    expect retitle(anonymous(), "/songs/1", "Night Bus").status() == 401
+    expect retitle(ann, "/songs/99", "Night Bus").status() == 404
+    expect name_in(ann.get("/songs/1")) == "The Lanterns|Nigth Bus" and stored_rows() == before
+  })
+}
+
+test "a correction can't make a second copy of a song, in any spelling" {
+  with_typos(ann => {
+    before = stored_rows()
+    for title in ["don't stop", "DON’T\u{200b}  STOP"] {
+      body = json.object().put("artist", "Ida").put("title", title).finish()
+      expect twin_in(ann.patch("/songs/1", body)) == 2
+    }
+
+    expect stored_rows() == before
+
+    // The part that's left out is compared too.
+    expect retitle(ann, "/songs/1", "Don’t Stop").status() == 200
+    expect twin_in(ann.patch("/songs/1", `{"artist":"Ida"}`)) == 2
+    expect twin_in(ann.patch("/songs/2", `{"artist":"The Lanterns"}`)) == 1
+  })
+}
+
+test "a corrected name can't be added again, and the old one can" {
+  with_typos(ann => {
+    for title in ["Nigth bus", "Night’s Bus"] {
+      expect retitle(ann, "/songs/1", title).status() == 200
+    }
+
+    expect twin_of(ann, "The Lanterns", "Night's Bus") == 1
+    expect twin_of(ann, "The Lanterns", "Nigth Bus") is none
+  })
+}
+
+test "stored songs that match can be respelled or parted, and no other can join them" {
+  release = each(Release.all)
+  after_upgrade(
+    release,
+    () => store_songs(release, ["It’s Late", "It's Late", "Its Late"]),
+    () => {
+      (pat, before) = (log_in("pat"), stored_rows())
+      expect retitle(pat, "/songs/2", "It's Late").status() == 200
+      expect twin_in(retitle(pat, "/songs/3", "Itʼs Late")) == 1
+      expect stored_rows() == before
+
+      expect name_in(retitle(pat, "/songs/1", "It's Late")) == "Ida|It's Late"
+      expect name_in(retitle(pat, "/songs/2", "IT’S LATE")) == "Ida|IT’S LATE"
+
+      expect retitle(pat, "/songs/1", "It's Late (Live)").status() == 200
+      expect twin_in(retitle(pat, "/songs/1", "It’s Late")) == 2
+      expect twin_of(pat, "Ida", "It’s Late") == 2
+    },
+  )
+}
+
+test "a song that was renamed by hand can have its name back, unless another has taken it" {
+  is_taken = each(false, true)
+  with_typos(ann => {
+    expect try_by_hand("update song set title = 'Go' where id = 2")
+    if is_taken { expect twin_of(ann, "Ida", "Don’t Stop") is none }
+    reply = retitle(ann, "/songs/2", "Don't Stop")
+    expect if is_taken { twin_in(reply) == 3 } else { name_in(reply) == "Ida|Don't Stop" }
+  })
+}
+
+test "an artist and a title that are corrected at once are both kept" {
+  set_time_limit(120s)
+  with_typos(ann => {
+    bodies = [`{"title":"Night Bus"}`, `{"artist":"Lanterns"}`]
+    statuses =
+      simulate(only: [], () => tasks.map_index(2, i => ann.patch("/songs/1", bodies[i]).status()))
+    expect statuses == [200, 200] and name_in(ann.get("/songs/1")) == "Lanterns|Night Bus"
+    expect twin_of(ann, "Lanterns", "Night Bus") == 1
   })
 }
 
@@ -1869,6 +2063,7 @@ test "a song that was damaged before the database refused it can't change, and o
       category = ann.get("/songs/{id}").text_at("category")
       expect try_move(ann, "/songs/{id}", "power").status() == 500
       expect report_plays(ann, "/songs/{id}", category, 1).status() == 500
+      expect retitle(ann, "/songs/{id}", "Mended").status() == 500
     }
 
     played = ["Sound", "Skipped"].map(title => "{title},2027-03-01 08:30:00,Ida,3:00")
@@ -1894,7 +2089,7 @@ test "strangers and disabled members get nothing, and only an admin manages acco
     expect log_in("admin").post("/members/{cy_id}/disable", "").status() == 204
 
     routes = scenarios.served_routes().filter(((_, path)) => path is not "/login" | "/join")
-    expect routes.size >= 19
+    expect routes.size >= 20
     for (method, pattern) in routes {
       path = pattern.replace(":id", "1")
       for outsider in [anonymous(), cy] { expect outsider.call(method, path, "").status() == 401 }
@@ -1915,6 +2110,7 @@ test "no reply to a stranger or a disabled member depends on the rotation" {
     _ = join("not the code", "a stranger's password")
     for outsider in [anonymous(), cy] {
       _ = try_move(outsider, "/songs/1", "current")
+      _ = retitle(outsider, "/songs/1", "Hey")
       _ = outsider.get("/airplay/2027-03-01")
       _ = send_log(outsider, "2027-03-01", header_alone + ["Hey,2027-03-01 08:00:00,Ida,3:00"])
       for action in ["enable", "reset"] { _ = outsider.post("/members/{cy_id}/{action}", "") }

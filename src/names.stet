@@ -14,6 +14,18 @@ pub fn new(artist: Str, title: Str) -> Name {
   Name { artist: tidy(artist), title: tidy(title), name_key: hash(letters_of(artist, title)) }
 }
 
+// A part that's left out stays just as it's stored. Another spelling of the same name keeps its
+// `name_key`, which is unique, since a stored song that matches may have that spelling's.
+pub fn corrected(stored: Name, artist: Str?, title: Str?) -> Name {
+  var name = stored
+  if artist is some(typed) { name.artist = tidy(typed) }
+  if title is some(typed) { name.title = tidy(typed) }
+  if not are_same(name, stored) { name.name_key = hash(letters_of(name.artist, name.title)) }
+  name
+}
+
+pub fn are_same(a: Name, b: Name) -> Bool { key_of(a.artist, a.title) == key_of(b.artist, b.title) }
+
 // Two songs are the same if they have the same key. If that rule changes, add a migration like
 // "stored_songs_need_keys".
 pub fn key_of(artist: Str, title: Str) -> Text {
@@ -63,8 +75,13 @@ pub fn save_keys(edit tx: Tx, songs: [NamedSong]) {
 // Returns the lowest id of the songs that have this name, even if they were stored without keys.
 pub fn find(edit tx: Tx, name: Name) -> Int? { find_each(edit tx, [name])[0] }
 
+// Returns what `find` would if the song with this id weren't there.
+pub fn find_other(edit tx: Tx, name: Name, id: Int) -> Int? {
+  find_each(edit tx, [name], other_than: id)[0]
+}
+
 // Returns what `find` does for each of the names, in their order.
-pub fn find_each(edit tx: Tx, names: [Name]) -> List<Int?> {
+pub fn find_each(edit tx: Tx, names: [Name], other_than: Int? = none) -> List<Int?> {
   var after: Text? = none
   loop { after = fill_batch(edit tx, after) else break }
 
@@ -76,8 +93,9 @@ pub fn find_each(edit tx: Tx, names: [Name]) -> List<Int?> {
       select (
         select id from song_key
         cross join lateral (select id from {ledger.songs()} where id = song_key.song_id limit 1) keyed
-        where key = wanted.key
-        union all select id from {ledger.songs()} where name_key = wanted.name_key
+        where key = wanted.key and song_id is distinct from {other_than}
+        union all select id from {ledger.songs()}
+        where name_key = wanted.name_key and id is distinct from {other_than}
         order by id limit 1)
       from unnest({keys}::text[], {names.map(name => name.name_key)}::text[])
         with ordinality wanted (key, name_key, place)

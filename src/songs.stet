@@ -10,6 +10,7 @@ import server/owned
 import server/row_ids { Id }
 import server/verbs { Verbs }
 import ./batches
+import ./history { Name }
 import ./ledger { Songs }
 import ./names
 import ./rotation { Category, Standing }
@@ -22,6 +23,7 @@ pub fn add_routes(edit router: http.Router<Text>) {
   router.query("GET /songs/:id/plays", list_reports)
   router.stream("GET /review", review)
   router.change("POST /songs", add_song)
+  router.change("PATCH /songs/:id", correct_song)
   router.change("POST /songs/:id/moves", move_song)
   router.change("POST /songs/:id/plays", report_plays)
 }
@@ -121,13 +123,49 @@ fn add_song(member: SignedIn<Text>, edit tx: Tx, new: NewSong) -> Created<SongVi
   }
 
   (name, now) = (names.new(new.artist, new.title), station.now())
-  if names.find(edit tx, name) is some(twin) {
-    fail error.conflict("That's already in the ledger, as song {twin}.", code: "duplicate_song")
-  }
+  if names.find(edit tx, name) is some(twin) { fail duplicate_of(twin) }
 
   id = ledger.add_song(edit tx, member, name, now)
   names.save_keys(edit tx, [names.NamedSong { id, artist: name.artist, title: name.title }])
   Created(find_song(edit tx, id, now))
+}
+
+fn duplicate_of(twin: Int) -> error.Error {
+  error.conflict("That's already in the ledger, as song {twin}.", code: "duplicate_song")
+}
+
+// ## Correcting
+
+// The database would refuse a NUL too, but without naming the field.
+type StorableWords = Words where not it.contains("\u{0}"), "can't have a NUL in it"
+
+data Correction { artist: StorableWords?, title: StorableWords? }
+Correction is Json { null_is_none = false }
+
+fn correct_song(member: SignedIn<Text>, edit tx: Tx, id: Int, correction: Correction) -> SongView {
+  claim before ledger.change_song(_, _, song_id, change, _) {
+    song_id == id and change is :rename(_)
+  }
+
+  claim ledger.change_song.calls.size <= 1
+  claim if succeeds { ledger.change_song returned _ }
+
+  if correction.artist is none and correction.title is none {
+    fail error.bad_request("Send an artist, a title or both.")
+  }
+
+  stored = error.found(tx.one<Name>("select * from {ledger.songs()} where id = {id}"))
+  name = names.corrected(stored, correction.artist, correction.title)
+
+  // This mustn't make a second copy of a song. One that's already stored may still be respelled.
+  if not names.are_same(name, stored) and names.find_other(edit tx, name, id) is some(twin) {
+    fail duplicate_of(twin)
+  }
+
+  now = station.now()
+  ledger.change_song(edit tx, member, id, :rename(name), now)
+  names.save_keys(edit tx, [names.NamedSong { id, artist: name.artist, title: name.title }])
+  find_song(edit tx, id, now)
 }
 
 // ## Moving
