@@ -1508,6 +1508,80 @@ test "an artist and a title that are corrected at once are both kept" {
   })
 }
 
+test "when corrections and an addition race for one name, one song gets it" {
+  set_time_limit(5m)
+  with_server(() => {
+    ann = hire("ann")
+    songs = ["One", "Two"].map(title => add_song(ann, title))
+    titles = ["Don't Stop", "Don’t Stop", "Don‘t Stop"]
+    replies = simulate(only: [], () => tasks.map_index(3, i => {
+      if i < 2 {
+        retitle(ann, songs[i], titles[i])
+      } else {
+        try_add(ann, "The Lanterns", titles[i])
+      }
+    }))
+
+    winner = replies.find_where(reply => reply.status() is 200 | 201) else panic("one did")
+    for i, reply in replies {
+      if i != winner { expect twin_in(reply) == replies[winner].int_at("id") }
+    }
+
+    expect lines_of(ann.get("/songs"), "items", ["title"]) == match winner {
+      0 => [titles[0], "Two"]
+      1 => ["One", titles[1]]
+      else => ["One", "Two", titles[2]]
+    }
+  })
+}
+
+test "a correction that races a log and a report loses no plays, and the log has one of the names" {
+  set_time_limit(5m)
+  with_server(() => {
+    ann = hire("ann")
+    song = add_song(ann, "Old")
+    pass_weeks(1)
+    log = tuesday_log(["Old"], 1) + tuesday_log(["New"], 2)[1..]
+    replies = simulate(only: [], () => tasks.map_index(3, i => match i {
+      0 => send_log(ann, "2027-03-01", log)
+      1 => retitle(ann, song, "New")
+      else => report_plays(ann, song, "power", 10)
+    }))
+
+    expect replies.all(reply => reply.status() == 200)
+    counted = lines_of(replies[0], "songs", ["title", "count"])
+    expect counted == ["Old|1"] or counted == ["New|2"]
+    expect all_plays(ann) == [if counted == ["Old|1"] { 11 } else { 12 }]
+    expect ann.get(song).text_at("title") == "New"
+  })
+}
+
+test "a correction is saved whole or not at all, whatever fails" {
+  set_time_limit(5m)
+  with_server(() => {
+    ann = hire("ann")
+    song = add_song(ann, "It’s Old")
+    reply = simulate(() => ann.patch(song, `{"artist":"Ida","title":"It’s New"}`))
+    expect becomes_true(1m, () => ann.get(song).end is :status(200))
+
+    is_saved = name_in(ann.get(song)) == "Ida|It’s New"
+    expect is_saved
+      or (reply.end is not :status(200) and name_in(ann.get(song)) == "The Lanterns|It’s Old")
+    expect (twin_of(ann, "Ida", "It's New") == 1) == is_saved
+    expect (twin_of(ann, "The Lanterns", "It's Old") is none) == is_saved
+  })
+}
+
+test "a retry under the same key doesn't undo a later correction" {
+  with_typos(ann => {
+    retrying = ann.with_header("idempotency-key", "k")
+    first = retitle(retrying, "/songs/1", "Night Bsu")
+    _ = retitle(ann, "/songs/1", "Night Bus")
+    expect retitle(retrying, "/songs/1", "Night Bsu").body == first.body
+    expect ann.get("/songs/1").text_at("title") == "Night Bus"
+  })
+}
+
 // ## The weekly review
 
 fn due_titles(member: TestClient) -> List<Text> {
@@ -1628,30 +1702,34 @@ test "whatever fails, an export or a review that looks complete is" {
 
 // ## The whole server against a model
 // The model is a list of the moves so far, with weeks as plain numbers. It works out everything
-// that the routes show from that list, the reports by hand and the latest logs, and calls none of
-// the program's code. Each action has a turn of ten minutes, and plays are just before a turn
-// begins.
+// that the routes show from that list, the titles, the reports by hand and the latest logs, and
+// calls none of the program's code. Each action has a turn of ten minutes, and plays are just
+// before a turn begins.
 
 type Who = ann | bo
 type SongId = Int where 1 <= it <= 2
 type Place = power | current | recurrent
 type Report = few | many | taken_back
 type WeeksAgo = Int where 0 <= it <= 2
+type TitleNumber = Int where 1 <= it <= 3
 
 type Action =
   | next_week
   | report(SongId, Place, Report)
   | send_log(Who, WeeksAgo, seed: u8)
   | move(Who, SongId, Place)
+  | retitle(Who, SongId, TitleNumber, in_capitals: Bool)
   | restart(has_long_cooldown: Bool)
 
 type Actions = List<Action> where it.size <= 20
 
 data ModelMove { song: Int, from: Place?, to: Place, plays: Int, week: Int, turn: Int, by: Who }
 data ModelPlay { song: Int, turn: Int }
+data ModelRow { title: Text, turn: Int }
 
 data Model {
   moves: List<ModelMove> = [],
+  titles: List<Text> = ["Song 1", "Song 2"],
   by_hand: Map<Int, Int> = Map(),
   logs: Map<Int, List<ModelPlay>> = Map(),
   reports: List<(Int, Text)> = [],
@@ -1679,20 +1757,26 @@ fn Model.add_report(edit self, song: Int, count: Int, log_week: Str, by: Who) {
   @reports.push((song, "{count}|{@last_move(song).to.name}|{log_week}|{by.name}"))
 }
 
+fn Model.song_called(self, title: Str) -> Int? {
+  @titles.find_where(stored => stored.lower_ascii() == title.lower_ascii()).map(at => at + 1)
+}
+
 // Returns some plays from the week's turns, in no order, and with some of them repeated.
-fn Model.draw_rows(self, week: Int, seed: u8) -> List<ModelPlay> {
+fn Model.draw_rows(self, week: Int, seed: u8) -> List<ModelRow> {
   turns = List.filled_by(@turn_weeks.size, turn => turn).filter(turn => @turn_weeks[turn] == week)
   if turns.is_empty() { return [] }
   var rng = random.new(seed)
-  List.filled_by(rng.below(12), _ => ModelPlay {
-    song: 1 + rng.below(2),
+  List.filled_by(rng.below(18), _ => ModelRow {
+    title: "Song {1 + rng.below(3)}",
     turn: turns[rng.below(turns.size)],
   })
 }
 
 // Returns the entries of the reply's `songs`.
-fn Model.take_log(edit self, by: Who, week: Int, rows: [ModelPlay]) -> List<Text> {
-  (plays, before) = (Set.of(rows).keys(), [1, 2].map(song => @plays(song)))
+fn Model.take_log(edit self, by: Who, week: Int, rows: [ModelRow]) -> List<Text> {
+  matched =
+    rows.filter_map(row => @song_called(row.title).map(song => ModelPlay { song, turn: row.turn }))
+  (plays, before) = (Set.of(matched).keys(), [1, 2].map(song => @plays(song)))
   @logs[week] = plays
   for song in 1..=2 {
     difference = @plays(song) - before[song - 1]
@@ -1710,10 +1794,10 @@ fn Model.take_log(edit self, by: Who, week: Int, rows: [ModelPlay]) -> List<Text
     .map(entry => "{entry}|{entries.count(other => other == entry)}")
 }
 
-fn log_of(week: Int, rows: [ModelPlay]) -> List<Text> {
+fn log_of(week: Int, rows: [ModelRow]) -> List<Text> {
   nine = time.parse("{monday(week)}T09:00:00Z") else panic("that's a time")
-  header_alone + rows.map(play => {
-    "Song {play.song},{zone.format("%F %T", nine + 10m * play.turn - 1s)},The Lanterns,3:41"
+  header_alone + rows.map(row => {
+    "{row.title},{zone.format("%F %T", nine + 10m * row.turn - 1s)},The Lanterns,3:41"
   })
 }
 
@@ -1753,7 +1837,7 @@ fn Model.song_json(self, song: Int) -> Text {
   json.object()
     .put("id", song)
     .put("artist", "The Lanterns")
-    .put("title", "Song {song}")
+    .put("title", @titles[song - 1])
     .put("category", last.to.name)
     .put("since", monday(last.week))
     .put("weeks", @week - last.week)
@@ -1783,7 +1867,7 @@ fn Model.expect_history(self, member: TestClient) {
     .map(row => [row[1], row[3], row[5], row[6], row[7], row[8], row[10]].join("|"))
   expect exported == @moves.map(made => {
     ModelMove { song, from, to, plays, week, by, .. } = made
-    "{monday(week)}|{song}|Song {song}|{from?.name else ""}|{to.name}|{plays}|{by.name}"
+    "{monday(week)}|{song}|{@titles[song - 1]}|{from?.name else ""}|{to.name}|{plays}|{by.name}"
   })
 
   for song in 1..=2 {
@@ -1846,6 +1930,16 @@ fn compare_with_model(actions: [Action]) -> Model {
       :move(by, song, to) => {
         expect move(staff[Int(by)], "/songs/{song}", to.name) == model.move(by, song, to)
       }
+      :retitle(by, song, number, in_capitals) => {
+        title = if in_capitals { "SONG {number}" } else { "Song {number}" }
+        reply = retitle(staff[Int(by)], "/songs/{song}", title)
+        if model.song_called(title) is some(twin) and twin != song {
+          expect twin_in(reply) == twin
+        } else {
+          model.titles[song - 1] = title
+          expect reply.body == model.song_json(song)
+        }
+      }
       :restart(has_long_cooldown) => {
         model.cooldown = if has_long_cooldown { 3 } else { 1 }
         kill()
@@ -1869,13 +1963,14 @@ test "the server agrees with the model" (actions: Actions) {
 test "the server agrees with the model over a long run, which has every kind of move" {
   set_time_limit(120s)
   var rng = random.new(1)
-  actions = List.filled_by(400, _ => {
+  actions = List.filled_by(450, _ => {
     (song, place) = (1 + rng.below(2), Place.all[rng.below(3)])
-    match rng.below(26) {
+    match rng.below(29) {
       0 => Action.restart(rng.below(2) == 0)
       1..=2 => :next_week
       3..=11 => :report(song, place, Report.all[rng.below(3)])
       12..=17 => :send_log(Who.all[rng.below(2)], rng.below(3), u8(rng.below(256)))
+      18..=20 => :retitle(Who.all[rng.below(2)], song, 1 + rng.below(3), rng.below(2) == 0)
       else => :move(Who.all[rng.below(2)], song, place)
     }
   })

@@ -132,6 +132,27 @@ def check_adding_to_large_ledger():
     assert statuses == {201: 1, 409: 19}, statuses
 
 
+def check_correcting_in_large_ledger():
+    began = time.monotonic()
+    for number in range(1, MANY_SONGS, 2000):
+        path = f"/songs/{1000 + number}"
+        status, body = call("PATCH", path, {"title": f"SONG NUMBER {number + 1}"})
+        assert status == 409 and body["error"].endswith(f"song {1001 + number}."), body
+        assert call("PATCH", path, {"title": f"Tune number {number}"}, copy=1)[0] == 200
+    print(f"PATCH /songs/:id: 100 in {time.monotonic() - began:.2f} s")
+
+    # The longest name goes to the song with the longest history.
+    path, longest = f"/songs/{1000 + MANY_SONGS}", {"artist": "🎵" * 300, "title": "🎶" * 300}
+    expected = {**get(path), **longest}
+    assert call("PATCH", path, longest) == (200, expected)
+
+    titles = [f"We{apostrophe}re Late{dash}ish" for apostrophe in "'‘’ʼ" for dash in "-‐–—−"]
+    with ThreadPoolExecutor(20) as pool:
+        statuses = Counter(pool.map(
+            lambda i: call("PATCH", f"/songs/{1100 + i}", {"title": titles[i]}, copy=i)[0], range(20)))
+    assert statuses == {200: 1, 409: 19}, statuses
+
+
 try:
     for port in PORTS:
         start(port)
@@ -140,6 +161,7 @@ try:
     check_large_ledger()
     check_admins_added_at_once()
     check_adding_to_large_ledger()
+    check_correcting_in_large_ledger()
 finally:
     for server in servers:
         server.kill()
