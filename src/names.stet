@@ -17,6 +17,9 @@ pub fn new(artist: Str, title: Str) -> Name {
 // A part that's left out stays just as it's stored. Another spelling of the same name keeps its
 // `name_key`, which is unique, since a stored song that matches may have that spelling's.
 pub fn corrected(stored: Name, artist: Str?, title: Str?) -> Name {
+  claim if artist is none { result.artist == stored.artist }
+  claim if title is none { result.title == stored.title }
+
   var name = stored
   if artist is some(typed) { name.artist = tidy(typed) }
   if title is some(typed) { name.title = tidy(typed) }

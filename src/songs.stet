@@ -143,8 +143,12 @@ data Correction { artist: StorableWords?, title: StorableWords? }
 Correction is Json { null_is_none = false }
 
 fn correct_song(member: SignedIn<Text>, edit tx: Tx, id: Int, correction: Correction) -> SongView {
+  // The new name is another spelling of the one that was read, or no other song was found with it.
   claim before ledger.change_song(_, _, song_id, change, _) {
-    song_id == id and change is :rename(_)
+    song_id == id
+      and change is :rename(renamed)
+      and ((last names.find_other(_, renamed, id) returned none)
+        or any Tx.one<Name> returned some(was) { names.are_same(renamed, was) })
   }
 
   claim ledger.change_song.calls.size <= 1
