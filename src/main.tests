@@ -970,15 +970,16 @@ fn night_bus_at(played_at: Str) -> Text { "Night Bus,{played_at},The Lanterns,3:
 
 // Pat adds two songs on Monday at 09:00. The scene is given pat and ann, on Thursday at noon.
 fn with_two_songs(scene: fn(TestClient, TestClient)) {
-  with_titles("Night Bus", "Don't Stop", scene)
+  with_names("Night Bus", "Ida", "Don't Stop", scene)
 }
 
-fn with_titles(by_lanterns: Str, by_ida: Str, scene: fn(TestClient, TestClient)) {
+// The first song is by The Lanterns, and the second has this artist and title.
+fn with_names(by_lanterns: Str, artist: Str, title: Str, scene: fn(TestClient, TestClient)) {
   test_db.run(main, database.Migrations.steps, settings: pat_first + ["POWER_PLAYS=3"], () => {
     set_clock("2027-01-04 09:00:00")
     pat = log_in("pat")
     expect add_song(pat, by_lanterns) == "/songs/1"
-    expect try_add(pat, "Ida", by_ida).int_at("id") == 2
+    expect try_add(pat, artist, title).int_at("id") == 2
     expect join(invite(pat, "ann").text_at("code"), password_of("ann")).status() == 204
     set_clock("2027-01-07 12:00:00")
     scene(pat, log_in("ann"))
@@ -1322,7 +1323,7 @@ test "a retry under the same key doesn't undo a later log" {
 
 // The scene is given ann.
 fn with_typos(scene: fn(TestClient)) {
-  with_titles("Nigth Bus", "don't stop", (_, ann) => scene(ann))
+  with_names("Nigth Bus", "Ida", "don't stop", (_, ann) => scene(ann))
 }
 
 fn three_plays_of(title: Str) -> List<Text> {
@@ -1579,6 +1580,30 @@ test "a retry under the same key doesn't undo a later correction" {
     _ = retitle(ann, "/songs/1", "Night Bus")
     expect retitle(retrying, "/songs/1", "Night Bsu").body == first.body
     expect ann.get("/songs/1").text_at("title") == "Night Bus"
+  })
+}
+
+// ## Matching names
+
+fn with_night_buses(scene: fn(TestClient, TestClient)) {
+  with_names("Night Bus", "The Lanterns", "Night Buss", scene)
+}
+
+test "a Turkish name matches itself in capitals, and is shown as it was typed" {
+  with_night_buses((_, ann) => {
+    expect ann.patch("/songs/1", `{"artist":"Yıldız Tilbe","title":"Delikanlım"}`).status() == 200
+    summary = send_log(ann, first_week, [
+      "played_at,artist,title",
+      "2027-01-04 10:00:00,YILDIZ TİLBE,DELİKANLIM",
+      "2027-01-05 10:00:00,YILDIZ TILBE,DELIKANLIM",
+    ])
+
+    expect all_plays(ann) == [2, 0] and unmatched_in(summary).is_empty()
+    for capital in ["İ", "I", "I\u{307}"] {
+      expect twin_of(ann, "YILDIZ T{capital}LBE", "DEL{capital}KANLIM") == 1
+    }
+
+    expect name_in(ann.get("/songs/1")) == "Yıldız Tilbe|Delikanlım"
   })
 }
 
