@@ -47,10 +47,12 @@ fn with_server(scene: fn()) {
 
 // Each earlier release had this many of the migrations. The first two gave every admin the same
 // role, and compared punctuation as it was typed. The first also compared invisible characters.
+// All of them told a Turkish i from its capital.
 table Release | step_count: Size {
   first       | 11
   second      | 18
   third       | 21
+  fourth      | 27
 }
 
 // Calls `fill` on that release's database, and then starts this release on it for the scene.
@@ -641,6 +643,25 @@ fn store_songs(release: Release, titles: [Text]) {
     insert into move (song_id, number, to_category, plays, week, moved_at, member_id)
     select id, 1, 'power', 0, since, now(), 'old' from added
     """)
+  if release is :third | :fourth { store_song_keys(titles) }
+}
+
+// Those releases also keyed each song with its marks made plain.
+fn store_song_keys(titles: [Text]) {
+  keys = titles.map(title => {
+    var plain = unicode.name_key(unicode.words(title.replace("\u{200b}", "")).join(" "))
+    for (marks, meaning) in [("’ʼ", "'"), ("“”", "\""), ("–−", "-"), ("…", "...")] {
+      for mark in marks.chars { plain = plain.replace("{mark}", meaning) }
+    }
+
+    codec.hex(sha256.sha256("ida\n{plain}"))
+  })
+
+  expect try_by_hand("""
+    with done as (delete from unkeyed_song)
+    insert into song_key
+    select id, key from song join unnest({titles}::text[], {keys}::text[]) old (title, key) using (title)
+    """)
 }
 
 test "stored songs that now match all stay, and one more copy is refused for the lowest id" {
@@ -674,7 +695,7 @@ test "a song that the first release stored with an invisible character matches i
 
 const spellings: [Str] = [
   `"It's Late-ish..." at the Café`,
-  "“It’s Late–ish…” at the Café",
+  "“İt’s Late–ısh…” at the Café",
   "\u{200b}\"ITʼS LATE−ISH...” AT \u{200b} THE CAFE\u{301}",
 ]
 

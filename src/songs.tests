@@ -56,16 +56,45 @@ test "every spelling of a mark is the same, anywhere in an artist or a title" {
   expect key_of("Ida", "\u{149} Lied") == key_of("Ida", "\u{2bc}n Lied")
 }
 
+test "every character matches its capital and its small letter" {
+  for code in 0..=0x1ffff {
+    char = Char.of(u32(code)) else continue
+    typed = "Hey{char}"
+    for other in [unicode.upper(typed), unicode.lower(typed), unicode.nfd(typed)] {
+      if other != typed { expect key_of("Ida", other) == key_of("Ida", typed) }
+    }
+  }
+}
+
+// Turkish pairs I with ı, and İ with i. Other languages give İ the last of these as its small
+// letter.
+const kinds_of_i: List<Text> = ["i", "I", "ı", "İ", "I\u{307}", "i\u{307}"]
+
+test "every kind of i is one letter, which an accent still makes another" {
+  accents = ["", "\u{301}", "\u{323}", "\u{328}\u{301}"]
+  var all_keys = Set<Text>()
+  for accent in accents {
+    names_typed = kinds_of_i.flat_map(i => ["{i}{accent}", unicode.nfc("{i}{accent}")])
+    keys = names_typed.map(letter => key_of("{letter}da", "H{letter}{letter} {letter}"))
+    expect Set.of(keys).size == 1
+    all_keys.extend(keys)
+  }
+
+  expect all_keys.size == accents.size
+  expect key_of("Ida", "Liżbona") != key_of("Ida", "Lizbona")
+}
+
 test "no two visible characters are the same, unless they're one letter or one mark" {
   hidden = Set.of(invisible_chars())
   var seen = Map<Text, Text>()
-  for spellings in marks { seen[key_of("Ida", "Hey{spellings[0]}")] = spellings[0] }
+  alike = marks + [kinds_of_i]
+  for spellings in alike { seen[key_of("Ida", "Hey{spellings[0]}")] = spellings[0] }
 
   for code in 0..=0xffff {
     char = Char.of(u32(code)) else continue
     if char.is_space() or hidden.has(char) { continue }
-    mark = marks.first_where(spellings => spellings.has("{char}"))
-    meaning = if mark is some(spellings) { spellings[0] } else { unicode.name_key("{char}") }
+    listed = alike.first_where(spellings => spellings.has("{char}"))
+    meaning = if listed is some(spellings) { spellings[0] } else { unicode.name_key("{char}") }
     expect seen.get_or_insert(key_of("Ida", "Hey{char}"), meaning) == meaning
   }
 }
