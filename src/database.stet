@@ -226,5 +226,35 @@ pub Migrations is db.Schema {
             select moved_at from move where song_id = new.id order by number desc limit 1))
         """,
     ),
+
+    // These take the place of song_key and unkeyed_song, for a new rule of which names match. An
+    // earlier release that's still serving, or is gone back to, keeps its own rule's keys in those.
+    // A song that's already waiting has its row updated, so that a server which has just read its
+    // old name can't take it off the list.
+    db.step(
+      "create_song_key_2",
+      """
+        create table song_key_2 (song_id bigint primary key, key text collate "C" not null);
+        create index song_key_2_by_key on song_key_2 (key);
+        create table unkeyed_song_2 (song_id bigint primary key);
+
+        create function ask_for_song_key_2() returns trigger language plpgsql set search_path from current as $$
+        begin
+          if tg_op = 'UPDATE' or not exists (select 1 from song_key_2 where song_id = new.id) then
+            insert into unkeyed_song_2 values (new.id) on conflict (song_id) do update set song_id = new.id;
+          end if;
+          return null;
+        end $$;
+        create constraint trigger new_song_needs_key_2 after insert on song deferrable initially deferred
+        for each row execute function ask_for_song_key_2();
+        create trigger renamed_song_needs_key_2 after update on song
+        for each row when ((old.artist, old.title) <> (new.artist, new.title))
+        execute function ask_for_song_key_2()
+        """,
+    ).ignorable(),
+    db.step(
+      "stored_songs_need_keys_2",
+      "insert into unkeyed_song_2 select id from song order by id on conflict do nothing",
+    ).ignorable(),
   ]
 }

@@ -1353,7 +1353,7 @@ fn three_plays_of(title: Str) -> List<Text> {
 
 fn stored_rows() -> List<List<Text?>> {
   test_db.rows("""
-    select song::text from song union all select song_key::text from song_key
+    select song::text from song union all select song_key_2::text from song_key_2
     union all select move::text from move union all select play_report::text from play_report
     order by 1
     """)

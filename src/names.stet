@@ -29,11 +29,11 @@ pub fn corrected(stored: Name, artist: Str?, title: Str?) -> Name {
 
 pub fn are_same(a: Name, b: Name) -> Bool { key_of(a.artist, a.title) == key_of(b.artist, b.title) }
 
-// Two songs are the same if they have the same key. If that rule changes, add a migration like
-// "stored_songs_need_keys".
+// Two songs are the same if they have the same key. If that rule changes, add migrations like
+// "create_song_key_2" and the one after it.
 pub fn key_of(artist: Str, title: Str) -> Text {
   var plain = ""
-  for char in letters_of(artist, title).chars {
+  for char in with_plain_i(letters_of(artist, title)).chars {
     match char {
       '\u{2018}' | '\u{2019}' | '\u{2bc}' => plain.add("'")
       '\u{201c}' | '\u{201d}' => plain.add("\"")
@@ -44,6 +44,22 @@ pub fn key_of(artist: Str, title: Str) -> Text {
   }
 
   hash(plain)
+}
+
+// Turkish pairs I with ı and İ with i, so all four are one letter. In small letters, an İ is an i
+// with a dot above, which may come after another of its accents.
+fn with_plain_i(small_letters: Str) -> Text {
+  var plain = "", is_on_i = false
+  for char in unicode.nfd(small_letters).chars {
+    if unicode.category(char) != :nonspacing_mark { is_on_i = char is 'i' | 'ı' }
+    match char {
+      'ı' => plain.add("i")
+      '\u{307}' if is_on_i => {}
+      else => plain.push_char(char)
+    }
+  }
+
+  plain
 }
 
 // Ignores case, extra spaces and invisible characters.
@@ -69,8 +85,8 @@ pub data NamedSong is Row { id: Int, artist: Text, title: Text }
 pub fn save_keys(edit tx: Tx, songs: [NamedSong]) {
   (ids, keys) = (songs.map(song => song.id), songs.map(song => key_of(song.artist, song.title)))
   tx.execute("""
-    with done as (delete from unkeyed_song where song_id = any({ids}))
-    insert into song_key select * from unnest({ids}::bigint[], {keys}::text[])
+    with done as (delete from unkeyed_song_2 where song_id = any({ids}))
+    insert into song_key_2 select * from unnest({ids}::bigint[], {keys}::text[])
     on conflict (song_id) do update set key = excluded.key
     """)
 }
@@ -94,8 +110,8 @@ pub fn find_each(edit tx: Tx, names: [Name], other_than: Int? = none) -> List<In
   row.required(tx.one<List<Int?>>("""
     select array(
       select (
-        select id from song_key
-        cross join lateral (select id from {ledger.songs()} where id = song_key.song_id limit 1) keyed
+        select id from song_key_2
+        cross join lateral (select id from {ledger.songs()} where id = song_key_2.song_id limit 1) keyed
         where key = wanted.key and song_id is distinct from {other_than}
         union all select id from {ledger.songs()}
         where name_key = wanted.name_key and id is distinct from {other_than}
@@ -118,9 +134,9 @@ pub fn fill_keys() {
 fn fill_batch(edit tx: Tx, after: Text?) -> Text? {
   // The limit keeps Postgres from planning this join as a scan of every song.
   rows: sql.Rows<NamedSong> = """
-    select song_id as id, artist, title from unkeyed_song
+    select song_id as id, artist, title from unkeyed_song_2
     cross join lateral (
-      select artist, title from {ledger.songs()} where id = unkeyed_song.song_id limit 1) named
+      select artist, title from {ledger.songs()} where id = unkeyed_song_2.song_id limit 1) named
     """
   page = tx.page<NamedSong>(rows, "id", db.PageRequest { after, limit: 1_000 })
   if not page.items.is_empty() { save_keys(edit tx, page.items) }

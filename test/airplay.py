@@ -67,7 +67,7 @@ def fill_ledger():
         select n, 'The Lanterns', 'Song ' || n, n, 'power', '2020-01-06', 2, 1 from generate_series(1, {SONG_COUNT}) n;
         insert into move (song_id, number, to_category, plays, week, moved_at, member_id)
         select id, 1, 'power', 0, since, since, (select id from st_member) from song;
-        insert into unkeyed_song select id from song;
+        insert into unkeyed_song_2 select id from song;
         alter table song enable trigger user;
         alter table move enable trigger user
         """)

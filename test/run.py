@@ -59,6 +59,11 @@ def race(count, path, body):
         return Counter(pool.map(lambda i: call("POST", path, body, copy=i)[0], range(count)))
 
 
+def psql(statements):
+    command = ["psql", "-q", "-1", "-v", "ON_ERROR_STOP=1", os.environ["DATABASE_URL"]]
+    subprocess.run(command, check=True, text=True, input=statements)
+
+
 def check_races():
     statuses = race(20, "/songs", {"artist": "Ida", "title": "Night Bus"})
     assert statuses == {201: 1, 409: 19}, statuses
@@ -74,6 +79,33 @@ def check_races():
     start(PORTS[0])
     moves = [(move["to_category"], move["plays"]) for move in get("/moves")["items"]]
     assert moves == [("power", 0), ("current", 100)], moves
+
+
+def until_keys_have_lock(condition):
+    """Returns SQL that waits for such a lock on the table of keys."""
+    return f"""
+        set statement_timeout = '30s';
+        do $$ begin
+          while not exists (select from pg_locks where relation = 'song_key_2'::regclass and {condition}) loop
+            perform pg_sleep(0.01);
+          end loop;
+        end $$;
+        """
+
+
+def check_rename_by_hand_while_keying():
+    """The song is renamed again after the server has read its name, and before that name's key is saved."""
+    psql("update song set title = 'Hello'")
+    with ThreadPoolExecutor(1) as pool:
+        renaming = pool.submit(psql, f"""
+            lock song_key_2 in exclusive mode;
+            {until_keys_have_lock("not granted")}
+            update song set title = 'Skyfall'
+            """)
+        psql(until_keys_have_lock("mode = 'ExclusiveLock'"))
+        status, body = call("POST", "/songs", {"artist": "Ida", "title": "Skyfall"})
+        renaming.result()
+    assert status == 409 and body["code"] == "duplicate_song", body
 
 
 def restart_both(settings_of):
@@ -94,7 +126,7 @@ def check_admins_added_at_once():
 
 def check_large_ledger():
     """Every song that's added here is due. The last has gone in and out of power for 20 years."""
-    subprocess.run(["psql", "-q", "-1", "-v", "ON_ERROR_STOP=1", os.environ["DATABASE_URL"]], check=True, text=True, input=f"""
+    psql(f"""
         insert into song (id, artist, title, name_key, category, since, plays, move_count)
         select 1000 + n, 'The Lanterns', 'Song number ' || n, n, 'power', '2020-01-06', 0,
           case when n = {MANY_SONGS} then 1001 else 1 end
@@ -158,6 +190,7 @@ try:
         start(port)
     token = call("POST", "/login", {"name": "admin", "password": "secret of admin"})[1]["token"]
     check_races()
+    check_rename_by_hand_while_keying()
     check_large_ledger()
     check_admins_added_at_once()
     check_adding_to_large_ledger()
