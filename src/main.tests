@@ -1628,6 +1628,22 @@ test "a Turkish name matches itself in capitals, and is shown as it was typed" {
   })
 }
 
+test "a blank Braille cell is a space in a name, and isn't a name by itself" {
+  with_night_buses((_, ann) => {
+    for title in ["Night Bus\u{2800}", "Night\u{2800}Bus"] {
+      expect twin_of(ann, "The Lanterns", title) == 1
+    }
+
+    expect_bad_title(ann, "\u{2800}")
+  })
+}
+
+fn expect_bad_title(member: TestClient, title: Str) {
+  for refusal in [try_add(member, "The Lanterns", title), retitle(member, "/songs/1", title)] {
+    expect refusal.status() == 400 and refusal.text_at("field") == "title"
+  }
+}
+
 // ## The weekly review
 
 fn due_titles(member: TestClient) -> List<Text> {
