@@ -47,7 +47,7 @@ fn with_server(scene: fn()) {
 
 // Each earlier release had this many of the migrations. The first two gave every admin the same
 // role, and compared punctuation as it was typed. The first also compared invisible characters.
-// All of them told a Turkish i from its capital.
+// All of them told a Turkish i from its capital, and U+2800 from a space.
 table Release | step_count: Size {
   first       | 11
   second      | 18
@@ -696,7 +696,7 @@ test "a song that the first release stored with an invisible character matches i
 const spellings: [Str] = [
   `"It's Late-ish..." at the Café`,
   "“İt’s Late–ısh…” at the Café",
-  "\u{200b}\"ITʼS LATE−ISH...” AT \u{200b} THE CAFE\u{301}",
+  "\u{200b}\"ITʼS LATE−ISH...” AT \u{200b} THE\u{2800}CAFE\u{301}",
 ]
 
 // An earlier release may still be serving beside this one, or be gone back to for a while.
@@ -1642,6 +1642,28 @@ fn expect_bad_title(member: TestClient, title: Str) {
   for refusal in [try_add(member, "The Lanterns", title), retitle(member, "/songs/1", title)] {
     expect refusal.status() == 400 and refusal.text_at("field") == "title"
   }
+}
+
+test "songs that the last release told apart all stay, and can be moved and corrected" {
+  titles: [Text] = ["Night Bus", "Night Buss", "NıGHT BUS", "Night Bus\u{2800}", "\u{2800}"]
+  after_upgrade(
+    :fourth,
+    () => store_songs(:fourth, titles),
+    () => {
+      pass_weeks(1)
+      pat = log_in("pat")
+      expect lines_of(pat.get("/songs"), "items", ["title"]) == titles
+
+      log = tuesday_log(["Night Bus"], 3).map(line => line.replace("The Lanterns", "Ida"))
+      expect songs_in(send_log(pat, "2027-03-01", log)) == ["1|power|3"]
+
+      _ = report_plays(pat, "/songs/4", "power", 500)
+      expect move(pat, "/songs/4", "current") == "current"
+      expect name_in(retitle(pat, "/songs/3", "NIGHT BUS")) == "Ida|NIGHT BUS"
+      expect name_in(retitle(pat, "/songs/5", "Dawn")) == "Ida|Dawn"
+      expect twin_in(retitle(pat, "/songs/5", "Night Bus\u{2800}")) == 1
+    },
+  )
 }
 
 // ## The weekly review

@@ -14,6 +14,9 @@ fn invisible_chars() -> List<Char> {
   chars
 }
 
+// Whether it's drawn as empty space. Unicode calls the Braille cell with no dots a symbol.
+fn is_blank(char: Char) -> Bool { char.is_space() or char == '\u{2800}' }
+
 fn key_of(artist: Words, title: Words) -> Text { names.key_of(artist, title) }
 
 test "no invisible character makes a name another song's, or keeps it from being blank" {
@@ -25,12 +28,22 @@ test "no invisible character makes a name another song's, or keeps it from being
   }
 }
 
+test "every blank character is a space, and doesn't keep a name from being blank" {
+  plain = key_of("Ida Mae", "Café Lights")
+  for code in 0..=0x10ffff {
+    char = Char.of(u32(code)) else continue
+    if not is_blank(char) { continue }
+    expect key_of("{char}Ida{char}Mae{char}", "Café {char}\u{200b}{char}Lights") == plain
+    expect Words.of("{char}") is none and Words.of("{char} \u{200b}{char}") is none
+  }
+}
+
 test "any visible character makes a name another song's" {
   hidden = Set.of(invisible_chars())
   plain = key_of("Ida", "Hey")
   for code in 0..=0xffff {
     char = Char.of(u32(code)) else continue
-    if not char.is_space() and not hidden.has(char) { expect key_of("Ida", "Hey{char}") != plain }
+    if not is_blank(char) and not hidden.has(char) { expect key_of("Ida", "Hey{char}") != plain }
   }
 }
 
@@ -92,14 +105,14 @@ test "no two visible characters are the same, unless they're one letter or one m
 
   for code in 0..=0xffff {
     char = Char.of(u32(code)) else continue
-    if char.is_space() or hidden.has(char) { continue }
+    if is_blank(char) or hidden.has(char) { continue }
     listed = alike.first_where(spellings => spellings.has("{char}"))
     meaning = if listed is some(spellings) { spellings[0] } else { unicode.name_key("{char}") }
     expect seen.get_or_insert(key_of("Ida", "Hey{char}"), meaning) == meaning
   }
 }
 
-test "a name keeps its joiners, which change how it's drawn" {
-  title: Words = "👩\u{200d}🎤 می\u{200c}روم"
+test "a name keeps its joiners and its blank cells, which change how it's drawn" {
+  title: Words = "👩\u{200d}🎤 می\u{200c}روم ⠁\u{2800}⠃"
   expect names.new("Ida", title).title == title
 }
