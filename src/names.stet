@@ -70,7 +70,10 @@ fn letters_of(artist: Str, title: Str) -> Text {
 // A long name may not fit in an index.
 fn hash(text: Str) -> Text { codec.hex(sha256.sha256(text)) }
 
-pub fn visible_part(text: Str) -> Text { unicode.split_where(text, is_invisible).join("") }
+// The Braille cell with no dots is drawn as a space, though Unicode calls it a symbol.
+pub fn visible_part(text: Str) -> Text {
+  unicode.split_where(text, is_invisible).join("").replace("\u{2800}", " ")
+}
 
 fn is_invisible(char: Char) -> Bool {
   unicode.is_default_ignorable(char) or (unicode.category(char) == :control and not char.is_space())
