@@ -601,7 +601,12 @@ test "a name has to be 1 to 300 characters" {
   with_server(() => {
     ann = hire("ann")
     for bad in ["", " \u{a0}", "a\u{0}b", "x".repeat(301)] {
-      expect try_add(ann, "Ida", bad).status() == 400 and try_add(ann, bad, "Hey").status() == 400
+      for (field, refusal) in [
+        ("title", try_add(ann, "Ida", bad)),
+        ("artist", try_add(ann, bad, "Hey")),
+      ] {
+        expect refusal.status() == 400 and refusal.text_at("field") == field
+      }
     }
 
     expect try_add(ann, "🎵".repeat(300), "🎶".repeat(300)).status() == 201
