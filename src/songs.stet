@@ -109,9 +109,11 @@ fn review(_: SignedIn<Text>, edit out: Stream) {
 
 // ## Adding
 
+// An artist or a title. The database would refuse a NUL too, but without naming the field.
 type Words = Text
   where it.char_count() <= 300 and not unicode.trim(names.visible_part(it)).is_empty(),
-    "has to be 1 to 300 characters, and not blank"
+    "has to be 1 to 300 characters, and not blank",
+    not it.contains("\u{0}"), "can't have a NUL in it"
 
 data NewSong is Json { artist: Words, title: Words }
 
@@ -136,10 +138,7 @@ fn duplicate_of(twin: Int) -> error.Error {
 
 // ## Correcting
 
-// The database would refuse a NUL too, but without naming the field.
-type StorableWords = Words where not it.contains("\u{0}"), "can't have a NUL in it"
-
-data Correction { artist: StorableWords?, title: StorableWords? }
+data Correction { artist: Words?, title: Words? }
 Correction is Json { null_is_none = false }
 
 fn correct_song(member: SignedIn<Text>, edit tx: Tx, id: Int, correction: Correction) -> SongView {

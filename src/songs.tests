@@ -17,7 +17,7 @@ fn invisible_chars() -> List<Char> {
 // Whether it's drawn as empty space. Unicode calls the Braille cell with no dots a symbol.
 fn is_blank(char: Char) -> Bool { char.is_space() or char == '\u{2800}' }
 
-fn key_of(artist: Words, title: Words) -> Text { names.key_of(artist, title) }
+fn key_of(artist: Str, title: Str) -> Text { names.key_of(artist, title) }
 
 test "no invisible character makes a name another song's, or keeps it from being blank" {
   plain = key_of("Ida", "Café Lights")
