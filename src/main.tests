@@ -1671,6 +1671,25 @@ test "songs that the last release told apart all stay, and can be moved and corr
   )
 }
 
+// Song 1 was called "Night Bus", and is now "Skyfall". The log has three rows for its old name.
+fn expect_old_name_is_free(member: TestClient, artist: Str, week: Str, log: [Text]) {
+  summary = send_log(member, week, log)
+  expect songs_in(summary).is_empty() and unmatched_in(summary) == ["{artist}|Night Bus|3"]
+  expect twin_of(member, artist, "Skyfall") == 1
+  if each(true, false) {
+    expect twin_of(member, artist, "Night Bus") is none
+  } else {
+    expect retitle(member, "/songs/2", "Night Bus").status() == 200
+  }
+}
+
+test "a song that was renamed by hand no longer answers to its old name" {
+  with_night_buses((_, ann) => {
+    expect try_by_hand("update song set title = 'Skyfall' where id = 1")
+    expect_old_name_is_free(ann, "The Lanterns", first_week, three_plays_of("Night Bus"))
+  })
+}
+
 // ## The weekly review
 
 fn due_titles(member: TestClient) -> List<Text> {
