@@ -1649,6 +1649,10 @@ fn expect_bad_title(member: TestClient, title: Str) {
   }
 }
 
+fn idas_night_bus_log() -> List<Text> {
+  tuesday_log(["Night Bus"], 3).map(line => line.replace("The Lanterns", "Ida"))
+}
+
 test "songs that the last release told apart all stay, and can be moved and corrected" {
   titles: [Text] = ["Night Bus", "Night Buss", "NıGHT BUS", "Night Bus\u{2800}", "\u{2800}"]
   after_upgrade(
@@ -1659,8 +1663,7 @@ test "songs that the last release told apart all stay, and can be moved and corr
       pat = log_in("pat")
       expect lines_of(pat.get("/songs"), "items", ["title"]) == titles
 
-      log = tuesday_log(["Night Bus"], 3).map(line => line.replace("The Lanterns", "Ida"))
-      expect songs_in(send_log(pat, "2027-03-01", log)) == ["1|power|3"]
+      expect songs_in(send_log(pat, "2027-03-01", idas_night_bus_log())) == ["1|power|3"]
 
       _ = report_plays(pat, "/songs/4", "power", 500)
       expect move(pat, "/songs/4", "current") == "current"
@@ -1688,6 +1691,22 @@ test "a song that was renamed by hand no longer answers to its old name" {
     expect try_by_hand("update song set title = 'Skyfall' where id = 1")
     expect_old_name_is_free(ann, "The Lanterns", first_week, three_plays_of("Night Bus"))
   })
+}
+
+test "nor does one that was renamed by hand before the upgrade, whichever release stored it" {
+  set_time_limit(120s)
+  release = each(Release.all)
+  after_upgrade(
+    release,
+    () => {
+      store_songs(release, ["Night Bus", "Night Buss"])
+      expect try_by_hand("update song set title = 'Skyfall' where id = 1")
+    },
+    () => {
+      pass_weeks(1)
+      expect_old_name_is_free(log_in("pat"), "Ida", "2027-03-01", idas_night_bus_log())
+    },
+  )
 }
 
 // ## The weekly review
@@ -1827,6 +1846,7 @@ type Action =
   | send_log(Who, WeeksAgo, seed: u8)
   | move(Who, SongId, Place)
   | retitle(Who, SongId, TitleNumber, in_capitals: Bool)
+  | retitle_by_hand(SongId, TitleNumber)
   | restart(has_long_cooldown: Bool)
 
 type Actions = List<Action> where it.size <= 20
@@ -2041,12 +2061,18 @@ fn compare_with_model(actions: [Action]) -> Model {
       :retitle(by, song, number, in_capitals) => {
         title = if in_capitals { "SONG {number}" } else { "Song {number}" }
         reply = retitle(staff[Int(by)], "/songs/{song}", title)
-        if model.song_called(title) is some(twin) and twin != song {
+        is_respelling = model.titles[song - 1].lower_ascii() == title.lower_ascii()
+        if not is_respelling and model.song_called(title) is some(twin) {
           expect twin_in(reply) == twin
         } else {
           model.titles[song - 1] = title
           expect reply.body == model.song_json(song)
         }
+      }
+      :retitle_by_hand(song, number) => {
+        title = "Song {number}"
+        expect try_by_hand("update song set title = {title} where id = {song}")
+        model.titles[song - 1] = title
       }
       :restart(has_long_cooldown) => {
         model.cooldown = if has_long_cooldown { 3 } else { 1 }
@@ -2073,12 +2099,13 @@ test "the server agrees with the model over a long run, which has every kind of 
   var rng = random.new(1)
   actions = List.filled_by(450, _ => {
     (song, place) = (1 + rng.below(2), Place.all[rng.below(3)])
-    match rng.below(29) {
+    match rng.below(30) {
       0 => Action.restart(rng.below(2) == 0)
       1..=2 => :next_week
       3..=11 => :report(song, place, Report.all[rng.below(3)])
       12..=17 => :send_log(Who.all[rng.below(2)], rng.below(3), u8(rng.below(256)))
       18..=20 => :retitle(Who.all[rng.below(2)], song, 1 + rng.below(3), rng.below(2) == 0)
+      21 => :retitle_by_hand(song, 1 + rng.below(3))
       else => :move(Who.all[rng.below(2)], song, place)
     }
   })
