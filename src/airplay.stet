@@ -108,14 +108,11 @@ fn match_rows(edit tx: Tx, rows: [Play]) -> (List<LoggedPlay>, List<NameCount>) 
 // Returns what each artist and title in the file stands for.
 fn find_subjects(edit tx: Tx, rows: [Play]) -> Map<(Text, Text), Subject> {
   spellings = Set.of(rows.map(play => (play.artist, play.title))).keys()
-  ids = names.find_each(edit tx, spellings.map(((artist, title)) => names.new(artist, title)))
+  keys = spellings.map(((artist, title)) => names.key_of(artist, title))
+  ids = names.find_each(edit tx, keys)
   var subjects = Map<(Text, Text), Subject>()
-  for at, (artist, title) in spellings {
-    subjects[(artist, title)] = if ids[at] is some(id) {
-      :song(id)
-    } else {
-      :unmatched(names.key_of(artist, title))
-    }
+  for at, spelling in spellings {
+    subjects[spelling] = if ids[at] is some(id) { :song(id) } else { :unmatched(keys[at]) }
   }
 
   subjects

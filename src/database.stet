@@ -256,5 +256,14 @@ pub Migrations is db.Schema {
       "stored_songs_need_keys_2",
       "insert into unkeyed_song_2 select id from song order by id on conflict do nothing",
     ).ignorable(),
+
+    // A song that's renamed by hand keeps its `name_key`, which mustn't stop another song from
+    // having that name. Earlier releases still search by it.
+    db.step(
+      "index_song_by_name_key",
+      "create index concurrently if not exists song_by_name_key on song (name_key)",
+    ),
+    db.step("name_key_may_repeat", "alter table song drop constraint song_name_key_key")
+      .ignorable(),
   ]
 }

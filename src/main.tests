@@ -2097,18 +2097,21 @@ test "the server agrees with the model" (actions: Actions) {
 test "the server agrees with the model over a long run, which has every kind of move" {
   set_time_limit(120s)
   var rng = random.new(1)
-  actions = List.filled_by(450, _ => {
+  var actions = List.filled_by(450, _ => {
     (song, place) = (1 + rng.below(2), Place.all[rng.below(3)])
-    match rng.below(30) {
+    match rng.below(29) {
       0 => Action.restart(rng.below(2) == 0)
       1..=2 => :next_week
       3..=11 => :report(song, place, Report.all[rng.below(3)])
       12..=17 => :send_log(Who.all[rng.below(2)], rng.below(3), u8(rng.below(256)))
       18..=20 => :retitle(Who.all[rng.below(2)], song, 1 + rng.below(3), rng.below(2) == 0)
-      21 => :retitle_by_hand(song, 1 + rng.below(3))
       else => :move(Who.all[rng.below(2)], song, place)
     }
   })
+
+  for _ in 0..15 {
+    actions.insert(rng.below(actions.size), :retitle_by_hand(1 + rng.below(2), 1 + rng.below(3)))
+  }
 
   with_server(() => {
     Model { moves, reports, .. } = compare_with_model(actions)

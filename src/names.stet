@@ -9,13 +9,12 @@ import ./history { Name }
 import ./ledger
 
 // The name keeps its invisible characters, since emoji and some scripts need their joiners. Its
-// `name_key` is the one that the last release looks for, which tells spellings of a mark apart.
+// `name_key` is only for earlier releases. Never search by it, as a rename by hand leaves it stale.
 pub fn new(artist: Str, title: Str) -> Name {
   Name { artist: tidy(artist), title: tidy(title), name_key: hash(letters_of(artist, title)) }
 }
 
-// A part that's left out stays just as it's stored. Another spelling of the same name keeps its
-// `name_key`, which is unique, since a stored song that matches may have that spelling's.
+// A part that's left out stays just as it's stored.
 pub fn corrected(stored: Name, artist: Str?, title: Str?) -> Name {
   claim if artist is none { result.artist == stored.artist }
   claim if title is none { result.title == stored.title }
@@ -23,7 +22,7 @@ pub fn corrected(stored: Name, artist: Str?, title: Str?) -> Name {
   var name = stored
   if artist is some(typed) { name.artist = tidy(typed) }
   if title is some(typed) { name.title = tidy(typed) }
-  if not are_same(name, stored) { name.name_key = hash(letters_of(name.artist, name.title)) }
+  name.name_key = hash(letters_of(name.artist, name.title))
   name
 }
 
@@ -95,32 +94,29 @@ pub fn save_keys(edit tx: Tx, songs: [NamedSong]) {
 }
 
 // Returns the lowest id of the songs that have this name, even if they were stored without keys.
-pub fn find(edit tx: Tx, name: Name) -> Int? { find_each(edit tx, [name])[0] }
+pub fn find(edit tx: Tx, name: Name) -> Int? {
+  find_each(edit tx, [key_of(name.artist, name.title)])[0]
+}
 
 // Returns what `find` would if the song with this id weren't there.
 pub fn find_other(edit tx: Tx, name: Name, id: Int) -> Int? {
-  find_each(edit tx, [name], other_than: id)[0]
+  find_each(edit tx, [key_of(name.artist, name.title)], other_than: id)[0]
 }
 
-// Returns what `find` does for each of the names, in their order.
-pub fn find_each(edit tx: Tx, names: [Name], other_than: Int? = none) -> List<Int?> {
+// Returns what `find` does for the name that has each of these keys, in their order.
+pub fn find_each(edit tx: Tx, keys: [Text], other_than: Int? = none) -> List<Int?> {
   var after: Text? = none
   loop { after = fill_batch(edit tx, after) else break }
 
-  // A song that's renamed by hand still holds its unique `name_key`. The inner limit keeps Postgres
-  // from scanning every song.
-  keys = names.map(name => key_of(name.artist, name.title))
+  // The inner limit keeps Postgres from scanning every song.
   row.required(tx.one<List<Int?>>("""
     select array(
       select (
         select id from song_key_2
         cross join lateral (select id from {ledger.songs()} where id = song_key_2.song_id limit 1) keyed
         where key = wanted.key and song_id is distinct from {other_than}
-        union all select id from {ledger.songs()}
-        where name_key = wanted.name_key and id is distinct from {other_than}
         order by id limit 1)
-      from unnest({keys}::text[], {names.map(name => name.name_key)}::text[])
-        with ordinality wanted (key, name_key, place)
+      from unnest({keys}::text[]) with ordinality wanted (key, place)
       order by place)
     """))
 }
