@@ -1709,6 +1709,43 @@ test "nor does one that was renamed by hand before the upgrade, whichever releas
   )
 }
 
+// ## Logs with no rows
+
+const export: [Text] = [
+  "played_at,artist,title,duration",
+  "2027-01-04 10:00:00,The Lanterns,Night Bus,180",
+  "2027-01-05 10:00:00,The Lanterns,Night Bus,180",
+  "2027-01-06 10:00:00,The Lanterns,Night Bus,180",
+]
+
+fn put_log(by: TestClient, file: Str, query: Str = "") -> scenarios.Reply {
+  by.with_header("content-type", "text/csv").put("/airplay/2027-01-04{query}", file)
+}
+
+fn expect_no_rows(reply: scenarios.Reply) {
+  expect reply.status() == 400
+  expect reply.contains("No rows were found") and reply.contains("allow_empty=true")
+}
+
+test "a log that lost its line breaks, or has no rows, only empties its week if that's asked for" {
+  with_night_buses((_, ann) => {
+    expect_no_rows(put_log(ann, export.join("")))
+    expect ann.get("/airplay/2027-01-04").status() == 404
+
+    summary = send_log(ann, first_week, export)
+    for file in [export.join(""), export[0] + "\n"] { expect_no_rows(put_log(ann, file)) }
+    expect all_plays(ann) == [3, 0] and reports_of(ann, "/songs/1") == ["3|power|2027-01-04|ann"]
+    expect ann.get("/airplay/2027-01-04").body == summary.body
+
+    expect put_log(ann, export[0] + "\n", "?allow_empty=true").status() == 200
+    expect all_plays(ann) == [0, 0]
+    expect reports_of(ann, "/songs/1") == ["3|power|2027-01-04|ann", "-3|power|2027-01-04|ann"]
+
+    expect put_log(ann, export.join("\n"), "?allow_empty=true").status() == 200
+    expect all_plays(ann) == [3, 0]
+  })
+}
+
 // ## The weekly review
 
 fn due_titles(member: TestClient) -> List<Text> {
