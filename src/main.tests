@@ -1746,6 +1746,30 @@ test "a log that lost its line breaks, or has no rows, only empties its week if 
   })
 }
 
+test "whatever becomes of a log's line breaks, it's counted in full or changes nothing" {
+  set_time_limit(120s)
+  with_night_buses((_, ann) => {
+    _ = send_log(ann, first_week, export)
+    for first in 0..4 {
+      // Each column takes a turn at being last.
+      lines = export.map(line => {
+        cells = line.split(',').list()
+        (cells[first..] + cells[..first]).join(",")
+      })
+
+      for between in ["\n", "\r\n", "\n\n", "", " ", ",", "\r", "\t", `\n`, "%0A", "\u{2028}"] {
+        for ending in ["", "\n", "\r\n\r\n"] {
+          reply = put_log(ann, lines.join(between) + ending)
+          expect reply.status() == if between.has('\n') { 200 } else { 400 }
+          expect songs_in(ann.get("/airplay/2027-01-04")) == ["1|power|3"]
+        }
+      }
+    }
+
+    expect all_plays(ann) == [3, 0] and reports_of(ann, "/songs/1") == ["3|power|2027-01-04|ann"]
+  })
+}
+
 // ## The weekly review
 
 fn due_titles(member: TestClient) -> List<Text> {
