@@ -36,6 +36,7 @@
 - A changed setting applies to every song at once, including one that's already cooling down.
 - A report by hand is refused once the song has left the category that it names, so report plays before moving a song. A report of 0 plays is recorded like any other.
 - A week that's written as anything but a Monday's date, from the year 1 on, gets 400 when a log is sent and 404 when one is asked for.
+- A log whose header is bad or missing gets that error, even if it has no rows, and whatever `allow_empty` says. Any value of that but `true` is ignored. A log whose rows are all unmatched isn't empty.
 - A log that would give a song more than 2^56 plays gets 409 `plays_out_of_range`.
 - A log's rows are matched when it's sent. A song that's added or corrected later stays among its `unmatched` until the log is sent again. Plays that were counted under a song's old name stay until then too.
 - If a song moves at the very moment of a play that's already logged, or by a clock that's behind that play, the play counts in its new category. The move still records the `plays` that the song had, and adds no item to its list of plays.

@@ -59,8 +59,22 @@ fn save_summary(edit tx: Tx, summary: Summary) {
     """)
 }
 
+// Only "true" allows it. A Bool would take other words too.
+data LogOptions is http.Query { allow_empty: Text = "" }
+
 // The week is taken as text, since a path that doesn't fit its type would get 404.
-fn send_log(member: SignedIn<Text>, edit tx: Tx, week: Str, file: http.Body) -> Summary {
+fn send_log(
+  member: SignedIn<Text>,
+  edit tx: Tx,
+  week: Str,
+  options: LogOptions,
+  file: http.Body,
+) -> Summary {
+  // A week is only left with no rows if the sender asked for that.
+  claim before ledger.replace_log(_, _, _, _, _) {
+    options.allow_empty == "true" or (last playout.read returned found and found.size > 0)
+  }
+
   claim ledger.replace_log.calls.size <= 1
   claim if succeeds { ledger.replace_log returned _ }
 
@@ -69,6 +83,14 @@ fn send_log(member: SignedIn<Text>, edit tx: Tx, week: Str, file: http.Body) -> 
   if monday > now.week { fail error.bad_request("That week is still to come.") }
 
   rows = playout.read(file.bytes, monday, station.time_zone(), now.moment)
+
+  // A file that has lost its line breaks may read as a header alone.
+  if rows.is_empty() and options.allow_empty != "true" {
+    fail error.bad_request(
+      "In this log, no rows were found. If the week had no plays, send it with ?allow_empty=true."
+    )
+  }
+
   (plays, unmatched) = match_rows(edit tx, rows)
   histories = ledger.replace_log(edit tx, member, monday, plays, now)
   sender = row.required(tx.find<members_sql.MemberName>(members_sql.member_names(), member.id))

@@ -119,8 +119,9 @@ pub fn reports_of(by: TestClient, song: Str) -> List<Text> {
   lines_of(by.get("{song}/plays"), "items", ["count", "category", "log_week", "member_name"])
 }
 
-pub fn send_log(by: TestClient, week: Str, lines: [Text]) -> Reply {
-  by.with_header("content-type", "text/csv").put("/airplay/{week}", lines.join("\n") + "\n")
+pub fn send_log(by: TestClient, week: Str, lines: [Text], allow_empty: Bool = false) -> Reply {
+  path = if allow_empty { "/airplay/{week}?allow_empty=true" } else { "/airplay/{week}" }
+  by.with_header("content-type", "text/csv").put(path, lines.join("\n") + "\n")
 }
 
 pub fn songs_in(summary: Reply) -> List<Text> {

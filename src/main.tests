@@ -1051,7 +1051,7 @@ test "a log replaces the earlier one for its week" {
     expect all_plays(ann) == [2, 1] and due_titles(ann).is_empty()
     expect reports_of(ann, "/songs/1") == ["3|power|2027-01-04|ann", "-1|power|2027-01-04|ann"]
 
-    emptied = send_log(ann, first_week, header_alone)
+    emptied = send_log(ann, first_week, header_alone, allow_empty: true)
     expect emptied.json_at("songs") == "[]" and emptied.json_at("unmatched") == "[]"
     expect ann.get("/airplay/2027-01-04").body == emptied.body
     expect all_plays(ann) == [0, 0]
@@ -1073,7 +1073,7 @@ test "a late log counts only the plays since a move, and leaves the move as it w
     expect all_plays(ann) == [1, 1] and ann.get("/moves").body == history.body
     expect reports_of(ann, "/songs/1") == ["3|power|2027-01-04|ann", "1|current|2027-01-04|ann"]
 
-    _ = send_log(ann, first_week, header_alone)
+    _ = send_log(ann, first_week, header_alone, allow_empty: true)
     expect all_plays(ann) == [0, 0] and ann.get("/moves").body == history.body
     expect ann.get("/songs/1").text_at("category") == "current"
   })
@@ -1133,7 +1133,7 @@ test "a logged play counts after a move that's dated before it by a slower clock
     set_clock("2027-01-07 12:00:00")
     expect songs_in(send_log(ann, first_week, log_l + late)).has("1|current|1")
     expect all_plays(ann) == [1, 1]
-    _ = send_log(ann, first_week, header_alone)
+    _ = send_log(ann, first_week, header_alone, allow_empty: true)
     expect all_plays(ann) == [0, 0]
   })
 }
@@ -1174,7 +1174,7 @@ test "a log that's refused changes nothing" {
     no_artist = send_log(pat, first_week, ["title,played_at,length"])
     expect no_artist.status() == 400 and no_artist.text_at("error").contains("line 1:")
     for week in ["2027-01-05", "2027-01-11", "0000-01-03", "this"] {
-      expect send_log(pat, week, header_alone).status() == 400
+      expect send_log(pat, week, header_alone, allow_empty: true).status() == 400
     }
 
     too_many = header_alone + List.filled(10_001, night_bus_at("2027-01-06 10:00:00"))
@@ -1188,7 +1188,8 @@ test "a log that's refused changes nothing" {
 test "a log may have 2 MB, and other bodies still only 64 KiB" {
   with_two_songs((_, ann) => {
     header = "played_at,artist,title,"
-    expect send_log(ann, first_week, [header.pad_end(1_999_999, 'x')]).status() == 200
+    expect send_log(ann, first_week, [header.pad_end(1_999_999, 'x')], allow_empty: true).status()
+      == 200
     expect send_log(ann, first_week, [header.pad_end(2_000_000, 'x')]).status() == 413
     expect ann.post("/songs", " ".repeat(65_537)).status() == 413
   })
@@ -1309,7 +1310,7 @@ test "a log that races a move and a report is on that move's record, or else cou
     expect counts.has("10") == (replies[2].status() == 200)
     expect ann.get("/moves").int_at("items.1.plays")
       == counts.sum(count => count.to_int() else panic("it's a number"))
-    _ = send_log(bo, "2027-03-01", header_alone)
+    _ = send_log(bo, "2027-03-01", header_alone, allow_empty: true)
     expect all_plays(ann) == [0]
   })
 }
@@ -1339,7 +1340,7 @@ test "a retry under the same key doesn't undo a later log" {
   with_two_songs((pat, ann) => {
     retrying = ann.with_header("idempotency-key", "k")
     first = send_log(retrying, first_week, log_l)
-    _ = send_log(pat, first_week, header_alone)
+    _ = send_log(pat, first_week, header_alone, allow_empty: true)
     expect send_log(retrying, first_week, log_l).body == first.body
     expect all_plays(ann) == [0, 0]
   })
@@ -1724,7 +1725,7 @@ fn put_log(by: TestClient, file: Str, query: Str = "") -> scenarios.Reply {
 
 fn expect_no_rows(reply: scenarios.Reply) {
   expect reply.status() == 400
-  expect reply.contains("No rows were found") and reply.contains("allow_empty=true")
+  expect reply.contains("no rows were found") and reply.contains("allow_empty=true")
 }
 
 test "a log that lost its line breaks, or has no rows, only empties its week if that's asked for" {
@@ -1737,12 +1738,39 @@ test "a log that lost its line breaks, or has no rows, only empties its week if 
     expect all_plays(ann) == [3, 0] and reports_of(ann, "/songs/1") == ["3|power|2027-01-04|ann"]
     expect ann.get("/airplay/2027-01-04").body == summary.body
 
-    expect put_log(ann, export[0] + "\n", "?allow_empty=true").status() == 200
+    expect send_log(ann, first_week, export[..1], allow_empty: true).status() == 200
     expect all_plays(ann) == [0, 0]
     expect reports_of(ann, "/songs/1") == ["3|power|2027-01-04|ann", "-3|power|2027-01-04|ann"]
 
-    expect put_log(ann, export.join("\n"), "?allow_empty=true").status() == 200
+    expect send_log(ann, first_week, export, allow_empty: true).status() == 200
     expect all_plays(ann) == [3, 0]
+  })
+}
+
+test "only true allows an empty log, and it allows no other fault" {
+  with_night_buses((_, ann) => {
+    retrying = ann.with_header("idempotency-key", "k")
+    for query in [
+      "", "?allow_empty=false", "?allow_empty=", "?allow_empty=no", "?allow_empty=1",
+      "?allow_empty=on", "?allow_empty",
+    ] {
+      expect put_log(retrying, export[0], query).status() == 400
+    }
+
+    for file in ["", "played_at,title", "{export[0]}\nWednesday,Ida,Hey,180"] {
+      expect put_log(ann, file, "?allow_empty=true").status() == 400
+    }
+
+    expect ann.get("/airplay/2027-01-04").status() == 404
+    expect put_log(retrying, export[0], "?allow_empty=true").status() == 200
+  })
+}
+
+test "a log whose rows are all unmatched isn't empty" {
+  with_night_buses((_, ann) => {
+    _ = send_log(ann, first_week, export)
+    expect send_log(ann, first_week, three_plays_of("Station ID")).status() == 200
+    expect all_plays(ann) == [0, 0]
   })
 }
 
@@ -2113,8 +2141,13 @@ fn compare_with_model(actions: [Action]) -> Model {
       :send_log(by, weeks_ago, seed) => {
         week = model.week - weeks_ago
         rows = model.draw_rows(week, seed)
-        reply = send_log(staff[Int(by)], monday(week), log_of(week, rows))
-        expect songs_in(reply) == model.take_log(by, week, rows)
+        allow_empty = seed % 2 == 0
+        reply = send_log(staff[Int(by)], monday(week), log_of(week, rows), allow_empty)
+        if rows.is_empty() and not allow_empty {
+          expect_no_rows(reply)
+        } else {
+          expect songs_in(reply) == model.take_log(by, week, rows)
+        }
       }
       :move(by, song, to) => {
         expect move(staff[Int(by)], "/songs/{song}", to.name) == model.move(by, song, to)

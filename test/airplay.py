@@ -82,9 +82,9 @@ def songs(ids):
     return [f"Song {id}" for id in ids]
 
 
-def send_timed(what, week, log):
+def send_timed(what, week, log, query=""):
     began = time.monotonic()
-    reply = call("PUT", f"/airplay/{week}", log)
+    reply = call("PUT", f"/airplay/{week}{query}", log)
     took = time.monotonic() - began
     print(f"{what}: {took:.2f} s")
     assert call("GET", f"/airplay/{week}", copy=1) == reply
@@ -149,7 +149,7 @@ def check_largest_logs():
         assert 1_990_000 < len(log.encode()) <= 2_000_000
         reply, _ = send_timed(what, week, log)
         assert [name["title"] for name in reply["unmatched"]] == titles
-    send_timed("2 million columns", week, HEADER.strip() + "," * 1_999_900)
+    send_timed("2 million columns", week, HEADER.strip() + "," * 1_999_900, "?allow_empty=true")
 
 
 try:
