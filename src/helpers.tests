@@ -119,6 +119,11 @@ pub fn reports_of(by: TestClient, song: Str) -> List<Text> {
   lines_of(by.get("{song}/plays"), "items", ["count", "category", "log_week", "member_name"])
 }
 
+pub fn corrections_of(by: TestClient, song: Str) -> List<Text> {
+  fields: [Str] = ["old_artist", "old_title", "artist", "title", "member_name"]
+  lines_of(by.get("{song}/corrections"), "items", fields)
+}
+
 pub fn send_log(by: TestClient, week: Str, lines: [Text], allow_empty: Bool = false) -> Reply {
   path = if allow_empty { "/airplay/{week}?allow_empty=true" } else { "/airplay/{week}" }
   by.with_header("content-type", "text/csv").put(path, lines.join("\n") + "\n")

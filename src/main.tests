@@ -23,6 +23,7 @@ import ./helpers {
   add_song, move, pass_weeks, report_plays, try_move, try_add, hire, invite, join, log_in,
   password_of, try_login, add_admin, id_of, manage, outcome, start_as, twin_of, lines_of,
   reports_of, send_log, songs_in, unmatched_in, all_plays, set_clock, retitle, name_in, twin_in,
+  corrections_of,
 }
 
 with scenarios
@@ -1607,6 +1608,45 @@ test "a retry under the same key doesn't undo a later correction" {
     _ = retitle(ann, "/songs/1", "Night Bus")
     expect retitle(retrying, "/songs/1", "Night Bsu").body == first.body
     expect ann.get("/songs/1").text_at("title") == "Night Bus"
+  })
+}
+
+// ## The record of corrections
+
+test "each correction that changes a name is listed with who made it and when, a page at a time" {
+  with_night_buses((pat, ann) => {
+    for (title, status) in [("Night Train", 200), ("Night Train", 200), (" ", 400)] {
+      expect retitle(ann, "/songs/2", title).status() == status
+    }
+
+    set_clock("2027-01-07 12:05:00")
+    expect pat.patch("/songs/2", `{"artist":"THE LANTERNS"}`).status() == 200
+
+    expect corrections_of(ann, "/songs/2") == [
+      "The Lanterns|Night Buss|The Lanterns|Night Train|ann",
+      "The Lanterns|Night Train|THE LANTERNS|Night Train|pat",
+    ]
+    listed = ann.get("/songs/2/corrections")
+    expect lines_of(listed, "items", ["corrected_at"]).map(time => time.cut('.').0)
+      == ["2027-01-07T12:00:00", "2027-01-07T12:05:00"]
+    expect listed.json_at("items.0").replace(listed.text_at("items.0.corrected_at"), "noon")
+      == `{"old_artist":"The Lanterns","old_title":"Night Buss","artist":"The Lanterns",`
+        + `"title":"Night Train","member_name":"ann","corrected_at":"noon"}`
+
+    first = ann.get("/songs/2/corrections?limit=1")
+    rest = ann.get("/songs/2/corrections?after={first.text_at("next")}")
+    for at, page in [first, rest] {
+      expect page.json_at("items") == "[{listed.json_at("items.{at}")}]"
+    }
+
+    kill()
+    start([])
+    expect ann.get("/songs/2/corrections").body == listed.body
+    expect move_ids(ann, "song_id=2") == [2] and reports_of(ann, "/songs/2").is_empty()
+
+    expect corrections_of(ann, "/songs/1").is_empty()
+    expect ann.get("/songs/99/corrections").status() == 404
+    expect anonymous().get("/songs/2/corrections").status() == 401
   })
 }
 
