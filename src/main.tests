@@ -1534,6 +1534,12 @@ test "an artist and a title that are corrected at once are both kept" {
       simulate(only: [], () => tasks.map_index(2, i => ann.patch("/songs/1", bodies[i]).status()))
     expect statuses == [200, 200] and name_in(ann.get("/songs/1")) == "Lanterns|Night Bus"
     expect twin_of(ann, "Lanterns", "Night Bus") == 1
+
+    // The second record begins where the first one ended.
+    expect ["The Lanterns|Night Bus", "Lanterns|Nigth Bus"].any(between => {
+      corrections_of(ann, "/songs/1")
+        == ["The Lanterns|Nigth Bus|{between}|ann", "{between}|Lanterns|Night Bus|ann"]
+    })
   })
 }
 
@@ -1596,6 +1602,7 @@ test "a correction is saved whole or not at all, whatever fails" {
     is_saved = name_in(ann.get(song)) == "Ida|It’s New"
     expect is_saved
       or (reply.end is not :status(200) and name_in(ann.get(song)) == "The Lanterns|It’s Old")
+    expect corrections_of(ann, song).size == if is_saved { 1 } else { 0 }
     expect (twin_of(ann, "Ida", "It's New") == 1) == is_saved
     expect (twin_of(ann, "The Lanterns", "It's Old") is none) == is_saved
   })
@@ -1608,6 +1615,7 @@ test "a retry under the same key doesn't undo a later correction" {
     _ = retitle(ann, "/songs/1", "Night Bus")
     expect retitle(retrying, "/songs/1", "Night Bsu").body == first.body
     expect ann.get("/songs/1").text_at("title") == "Night Bus"
+    expect corrections_of(ann, "/songs/1").size == 2
   })
 }
 
@@ -1982,6 +1990,7 @@ type Actions = List<Action> where it.size <= 20
 
 data ModelMove { song: Int, from: Place?, to: Place, plays: Int, week: Int, turn: Int, by: Who }
 data ModelPlay { song: Int, turn: Int }
+data ModelCorrection { song: Int, old_title: Text, title: Text, by: Who }
 data ModelRow { title: Text, turn: Int }
 
 data Model {
@@ -1990,6 +1999,7 @@ data Model {
   by_hand: Map<Int, Int> = Map(),
   logs: Map<Int, List<ModelPlay>> = Map(),
   reports: List<(Int, Text)> = [],
+  corrections: List<ModelCorrection> = [],
   week: Int = 0,
   turn_weeks: List<Int> = [0],
   cooldown: Int = 3,
@@ -2016,6 +2026,13 @@ fn Model.add_report(edit self, song: Int, count: Int, log_week: Str, by: Who) {
 
 fn Model.song_called(self, title: Str) -> Int? {
   @titles.find_where(stored => stored.lower_ascii() == title.lower_ascii()).map(at => at + 1)
+}
+
+fn Model.correct(edit self, by: Who, song: Int, title: Str) {
+  old_title = replace(edit @titles[song - 1], title)
+  if old_title != title {
+    @corrections.push(ModelCorrection { song, old_title, title, by })
+  }
 }
 
 // Returns some plays from the week's turns, in no order, and with some of them repeated.
@@ -2130,6 +2147,10 @@ fn Model.expect_history(self, member: TestClient) {
   for song in 1..=2 {
     expect reports_of(member, "/songs/{song}")
       == @reports.filter(report => report.0 == song).map(report => report.1)
+    expect corrections_of(member, "/songs/{song}")
+      == @corrections.filter(made => made.song == song).map(made => {
+        "The Lanterns|{made.old_title}|The Lanterns|{made.title}|{made.by.name}"
+      })
   }
 }
 
@@ -2199,7 +2220,7 @@ fn compare_with_model(actions: [Action]) -> Model {
         if not is_respelling and model.song_called(title) is some(twin) {
           expect twin_in(reply) == twin
         } else {
-          model.titles[song - 1] = title
+          model.correct(by, song, title)
           expect reply.body == model.song_json(song)
         }
       }
@@ -2282,6 +2303,28 @@ test "the database refuses to change or lose a report of plays" {
     expect not try_by_hand("delete from play_report")
     expect not try_by_hand("truncate play_report")
     expect reports_of(ann, "/songs/1") == ["120|power|null|ann"]
+  })
+}
+
+test "the database refuses to change or lose a correction's record, or to take an unreadable one" {
+  with_night_buses((_, ann) => {
+    _ = retitle(ann, "/songs/1", "Late Bus")
+    expect not try_by_hand("update correction set old_title = 'Day Bus'")
+    expect not try_by_hand("delete from correction")
+    expect not try_by_hand("truncate correction")
+    expect corrections_of(ann, "/songs/1") == ["The Lanterns|Night Bus|The Lanterns|Late Bus|ann"]
+
+    for moment in ["2027-01-05", "20270-01-05", "0001-01-01 BC", "infinity"] {
+      is_taken = try_by_hand("""
+        insert into correction
+        select (jsonb_populate_record(correction, jsonb_build_object(
+          'id', (select max(id) + 1 from correction), 'corrected_at', {moment}::text))).*
+        from correction where id = 1
+        """)
+      expect is_taken == (moment == "2027-01-05")
+    }
+
+    expect corrections_of(ann, "/songs/1").size == 2
   })
 }
 
