@@ -19,6 +19,8 @@
 12. Whatever a report or a log does to a song's plays is recorded with who sent it and when, and that record is never changed or lost.
 13. A correction by itself changes only the song's name. It keeps its id, category, weeks and plays, and gains no move or report.
 14. A correction that's refused changes nothing.
+15. Every correction that changes a name is recorded with who made it and when, and that record is never changed or lost.
+16. A log's row only counts for a song whose name matches it when the log is sent.
 
 ## Other rules that a user would notice
 - A broadcast week begins at midnight at the start of Monday, in the station's time zone.

@@ -265,5 +265,24 @@ pub Migrations is db.Schema {
     ),
     db.step("name_key_may_repeat", "alter table song drop constraint song_name_key_key")
       .ignorable(),
+
+    db.step(
+      "create_correction",
+      """
+        create table correction (
+          id bigserial primary key,
+          song_id bigint not null references song,
+          old_artist text not null,
+          old_title text not null,
+          artist text not null,
+          title text not null,
+          member_id text not null references st_member,
+          corrected_at timestamptz not null
+            check (corrected_at >= '0001-01-01 00:00Z' and corrected_at < '10000-01-01 00:00Z'));
+        create index correction_by_song on correction (song_id, id)
+        """,
+    ),
+    db_rules.on_update("correction_is_never_changed", "correction", "false"),
+    db_rules.on_delete("correction_is_never_deleted", "correction", "false"),
   ]
 }

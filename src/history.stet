@@ -28,6 +28,19 @@ pub data Report is Row {
   reported_at: Moment,
 }
 
+// What a member did to a song's name.
+pub data Correction is Row {
+  old_artist: Text,
+  old_title: Text,
+  artist: Text,
+  title: Text,
+  member_id: Text,
+  corrected_at: Moment,
+}
+
+// These are kept apart from a History, so that a change doesn't have to load all the earlier ones.
+pub type Record = report(Report) | correction(Correction)
+
 // The moves are numbered from 1.
 pub data History { song: Song? = none, moves: Map<Int, Move> = Map() }
 
@@ -146,9 +159,9 @@ pub proof fn return_week_follows_the_last_exit(history: History, song: Song, pol
   }
 }
 
-// Returns the report that has to be saved with the change, if there is one. The claims here cover
+// Returns the record that has to be saved with the change, if there is one. The claims here cover
 // every kind of change, including any that's added later.
-pub fn History.apply(edit self, change: Change, member_id: Str, now: Now) -> Report? {
+pub fn History.apply(edit self, change: Change, member_id: Str, now: Now) -> Record? {
   proved require @is_consistent()
 
   claim if succeeds { @is_consistent() }
@@ -177,7 +190,7 @@ pub fn History.apply(edit self, change: Change, member_id: Str, now: Now) -> Rep
 
   // A correction gives the song the name that was asked for, and changes nothing else.
   claim if change is :rename(name) and old @song is some(before) {
-    succeeds and @song == some(Song { ..before, name }) and @moves == old @moves and result is none
+    succeeds and @song == some(Song { ..before, name }) and @moves == old @moves
   }
 
   // A song stays as it was, or makes one move that the rules allow and that's recorded truly.
@@ -291,7 +304,7 @@ pub fn History.apply(edit self, change: Change, member_id: Str, now: Now) -> Rep
 
   // Every report by hand is recorded, and so is a log that changes the plays. Nothing else is.
   claim if succeeds {
-    (result is not none) == match change {
+    (result is some(:report(_))) == match change {
       :add_plays(_, _, _) => true
       :replace_log(_, _, _) => @song?.standing.plays != (old @song)?.standing.plays
       :add(_) | :rename(_) | :move(_, _) => false
@@ -299,7 +312,7 @@ pub fn History.apply(edit self, change: Change, member_id: Str, now: Now) -> Rep
   }
 
   // The record says what happened to the song's plays, who did it and when.
-  claim if succeeds and result is some(report) {
+  claim if succeeds and result is some(:report(report)) {
     old @song is some(before)
       and @song is some(after)
       and report.count == after.standing.plays - before.standing.plays
@@ -307,6 +320,24 @@ pub fn History.apply(edit self, change: Change, member_id: Str, now: Now) -> Rep
       and report.log_week == if change is :replace_log(week, _, _) { some(week) } else { none }
       and report.member_id == member_id
       and report.reported_at == now.moment
+  }
+
+  // A name never changes without a record, however slightly, and a name that stays gets none.
+  claim if succeeds and old @song is some(before) and @song is some(after) {
+    (result is some(:correction(_)))
+      == (after.name.artist != before.name.artist or after.name.title != before.name.title)
+  }
+
+  // That record has both names, who changed it and when.
+  claim if succeeds and result is some(:correction(correction)) {
+    old @song is some(before)
+      and @song is some(after)
+      and correction.old_artist == before.name.artist
+      and correction.old_title == before.name.title
+      and correction.artist == after.name.artist
+      and correction.title == after.name.title
+      and correction.member_id == member_id
+      and correction.corrected_at == now.moment
   }
 
   match change {
@@ -318,8 +349,16 @@ pub fn History.apply(edit self, change: Change, member_id: Str, now: Now) -> Rep
     }
     :rename(name) => {
       edit song = @song else fail error.not_found()
-      song.name = name
-      none
+      was = replace(edit song.name, name)
+      if (was.artist, was.title) == (name.artist, name.title) { return none }
+      :correction(Correction {
+        old_artist: was.artist,
+        old_title: was.title,
+        artist: name.artist,
+        title: name.title,
+        member_id,
+        corrected_at: now.moment,
+      })
     }
     :move(to, logged) => {
       edit song = @song else fail error.not_found()
@@ -332,7 +371,7 @@ pub fn History.apply(edit self, change: Change, member_id: Str, now: Now) -> Rep
     :add_plays(category, count, logged) => {
       edit song = @song else fail error.not_found()
       song.standing.add_plays(category, count, least: logged)
-      Report { count, category, log_week: none, member_id, reported_at: now.moment }
+      :report(Report { count, category, log_week: none, member_id, reported_at: now.moment })
     }
     :replace_log(week, earlier, later) => {
       edit song = @song else fail error.not_found()
@@ -340,7 +379,7 @@ pub fn History.apply(edit self, change: Change, member_id: Str, now: Now) -> Rep
       count = later.count(play => play >= since) - earlier.count(play => play >= since)
       if count == 0 { return none }
       song.standing.add_plays(category, count, least: 0)
-      Report { count, category, log_week: week, member_id, reported_at: now.moment }
+      :report(Report { count, category, log_week: week, member_id, reported_at: now.moment })
     }
   }
 }

@@ -104,7 +104,9 @@ test "a play is in the category of the last move that isn't after it" {
 fn replace_log(edit history: History, earlier: [Int], later: [Int]) -> Int? {
   if not history.is_consistent() { panic("a change left the history inconsistent") }
   change = Change.replace_log(in_week(0).week, earlier.map(at_hour), later.map(at_hour))
-  history.apply(change, "ann", in_week(1))?.count
+  record = try history.apply(change, "ann", in_week(1))
+  :report(report) = record else panic("a log renames no song")
+  report.count
 }
 
 test "a log counts the plays since the last move, in place of the earlier log's" {

@@ -1,5 +1,5 @@
-// The songs, their moves and their plays in the database. Other modules may read the rows, but
-// every write is here, and goes through `History.apply`.
+// The songs, their moves, plays and corrections in the database. Other modules may read the rows,
+// but every write is here, and goes through `History.apply`.
 import error
 import sql { Row }
 import server/db { Tx }
@@ -8,7 +8,7 @@ import server/http { SignedIn }
 import server/row
 import server/row_ids
 import server/tables
-import ./history { Change, History, Name, Report }
+import ./history { Change, Correction, History, Name, Record, Report }
 import ./rotation { Refusal }
 import ./station { Now }
 import ./weeks { Week }
@@ -29,6 +29,11 @@ Reports is tables.Shared { name = "play_report" }
 
 data SongReport is Row { song_id: Int, report: Report }
 
+pub type Corrections {}
+Corrections is tables.Shared { name = "correction" }
+
+data SongCorrection is Row { song_id: Int, correction: Correction }
+
 type LoggedPlays {}
 LoggedPlays is tables.Shared { name = "logged_play" }
 
@@ -38,6 +43,7 @@ data PlayInWeek is Row { week: Week, play: LoggedPlay }
 pub fn songs() -> sql.Rows<Songs> { Songs.rows().read_only() }
 pub fn moves() -> sql.Rows<Moves> { Moves.rows().read_only() }
 pub fn reports() -> sql.Rows<Reports> { Reports.rows().read_only() }
+pub fn corrections() -> sql.Rows<Corrections> { Corrections.rows().read_only() }
 
 // Returns how many of a song's plays are from logs. The rest were reported by hand. This isn't kept
 // in the song's row, where an earlier release's move would leave it stale.
@@ -76,33 +82,37 @@ pub fn change_song(edit tx: Tx, member: SignedIn<Text>, id: Int, change: Change,
   // It's applied to the song that was asked for.
   claim before db_group.key(values) { values.size == 1 and values[0] == "{id}" }
 
-  // The only writes are one update of the group and its report, and a call that succeeds has made
+  // The only writes are one update of the group and its record, and a call that succeeds has made
   // them.
-  claim never uses db.Db.write except [db_group.update, save_reports]
+  claim never uses db.Db.write except [db_group.update, save_reports, save_correction]
   claim db_group.update.calls.size <= 1
-  claim save_reports.calls.size <= 1
+  claim save_reports.calls.size + save_correction.calls.size <= 1
   claim if succeeds {
-    any db_group.update<History, Report?> returned (made, _) {
-      if made is some(report) {
-        any save_reports(_, saved) returned _ { saved == [SongReport { song_id: id, report }] }
-      } else {
-        save_reports never called
+    any db_group.update<History, Record?> returned (made, _) {
+      match made {
+        some(:report(report)) => any save_reports(_, saved) returned _ {
+          saved == [SongReport { song_id: id, report }]
+        }
+        some(:correction(correction)) => save_correction(_, id, correction) returned _
+        none => (save_reports never called) and (save_correction never called)
       }
     }
   }
 
   key = db_group.key(["{id}"])
-  (reported, _) = db_group.update(
+  (record, _) = db_group.update(
     edit tx,
     key,
     History {},
     history_tables,
     History.is_consistent,
     stored => {
-      // It's given the history that was loaded, and what it leaves is what's saved.
+      // It's given the history that was loaded, and what it leaves and records is what's saved.
       claim before History.apply(given, _, _, _) { identical(given, old stored) }
       claim if succeeds {
-        any History.apply(left, _, _, _) returned _ { identical(left, stored) }
+        any History.apply(left, _, _, _) returned made {
+          identical(left, stored) and result == made
+        }
       }
 
       if not stored.is_consistent() { fail damaged(id) }
@@ -110,7 +120,11 @@ pub fn change_song(edit tx: Tx, member: SignedIn<Text>, id: Int, change: Change,
     },
   )
 
-  if reported is some(report) { save_reports(edit tx, [SongReport { song_id: id, report }]) }
+  match record {
+    some(:report(report)) => save_reports(edit tx, [SongReport { song_id: id, report }])
+    some(:correction(correction)) => save_correction(edit tx, id, correction)
+    none => {}
+  }
 }
 
 // Makes these the week's logged plays, and changes each song that has any of them or had any
@@ -168,8 +182,11 @@ pub fn replace_log(
       claim before History.apply(given, _, _, _) { identical(given, old stored) }
       claim if succeeds {
         any History.apply(left, _, _, _) returned made {
-          identical(left, stored)
-            and result.report == made.map(report => SongReport { song_id: id, report })
+          identical(left, stored) and match made {
+            some(:report(report)) => result.report == SongReport { song_id: id, report }
+            some(:correction(_)) => false
+            none => result.report is none
+          }
         }
       }
 
@@ -186,7 +203,11 @@ pub fn replace_log(
       ChangedSong {
         id,
         history: stored,
-        report: made.map(report => SongReport { song_id: id, report }),
+        report: if made is some(:report(report)) {
+          SongReport { song_id: id, report }
+        } else {
+          none
+        },
       }
     },
   )
@@ -218,6 +239,10 @@ fn save_logged_plays(edit tx: Tx, week: Week, plays: [LoggedPlay]) {
 
 // The songs are locked by now, so each one's reports are saved in the order of their ids.
 fn save_reports(edit tx: Tx, made: [SongReport]) { _ = tx.insert_all(Reports.rows(), made) }
+
+fn save_correction(edit tx: Tx, song_id: Int, correction: Correction) {
+  tx.insert(Corrections.rows(), SongCorrection { song_id, correction })
+}
 
 fn damaged(id: Int) -> error.Error { error.other("song {id} doesn't agree with its moves") }
 

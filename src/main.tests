@@ -1362,6 +1362,7 @@ fn stored_rows() -> List<List<Text?>> {
   test_db.rows("""
     select song::text from song union all select song_key_2::text from song_key_2
     union all select move::text from move union all select play_report::text from play_report
+    union all select correction::text from correction
     order by 1
     """)
 }
@@ -1429,6 +1430,11 @@ test "a correction may be only of capitals and marks, and leaves the part that i
 
     expect try_by_hand("update song set artist = ' Ida  Mae' where id = 2")
     expect name_in(retitle(ann, "/songs/2", "Stop")) == " Ida  Mae|Stop"
+    expect corrections_of(ann, "/songs/2") == [
+      "Ida|don't stop|IDA|Don’t Stop|ann",
+      "IDA|Don’t Stop|Ida|Don’t Stop|ann",
+      " Ida  Mae|Don’t Stop| Ida  Mae|Stop|ann",
+    ]
   })
 }
 

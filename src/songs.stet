@@ -21,6 +21,7 @@ pub fn add_routes(edit router: http.Router<Text>) {
   router.query("GET /songs", list_songs)
   router.query("GET /songs/:id", show_song)
   router.query("GET /songs/:id/plays", list_reports)
+  router.query("GET /songs/:id/corrections", list_corrections)
   router.stream("GET /review", review)
   router.change("POST /songs", add_song)
   router.change("PATCH /songs/:id", correct_song)
@@ -62,6 +63,10 @@ fn SongRow.view(self, now: Now) -> SongView {
 
 fn find_song(edit tx: Tx, id: Int, now: Now) -> SongView {
   error.found(tx.find<SongRow>(ledger.songs(), id)).view(now)
+}
+
+fn check_song_exists(edit tx: Tx, id: Int) {
+  _ = error.found(tx.one<Int>("select id from {ledger.songs()} where id = {id}"))
 }
 
 fn show_song(_: SignedIn<Text>, edit tx: Tx, id: Int) -> SongView {
@@ -138,10 +143,10 @@ fn duplicate_of(twin: Int) -> error.Error {
 
 // ## Correcting
 
-data Correction { artist: Words?, title: Words? }
-Correction is Json { null_is_none = false }
+data NewName { artist: Words?, title: Words? }
+NewName is Json { null_is_none = false }
 
-fn correct_song(member: SignedIn<Text>, edit tx: Tx, id: Int, correction: Correction) -> SongView {
+fn correct_song(member: SignedIn<Text>, edit tx: Tx, id: Int, correction: NewName) -> SongView {
   // The new name is another spelling of the one that was read, or no other song was found with it.
   claim before ledger.change_song(_, _, song_id, change, _) {
     song_id == id
@@ -169,6 +174,36 @@ fn correct_song(member: SignedIn<Text>, edit tx: Tx, id: Int, correction: Correc
   ledger.change_song(edit tx, member, id, :rename(name), now)
   names.save_keys(edit tx, [names.NamedSong { id, artist: name.artist, title: name.title }])
   find_song(edit tx, id, now)
+}
+
+data CorrectionRow is Row { id: Int, view: CorrectionView }
+
+data CorrectionView is Row {
+  old_artist: Text,
+  old_title: Text,
+  artist: Text,
+  title: Text,
+  member_name: Text,
+  corrected_at: Moment,
+}
+
+CorrectionView is Json
+
+fn list_corrections(
+  _: SignedIn<Text>,
+  edit tx: Tx,
+  id: Int,
+  paging: owned.Wanted<200>,
+) -> Page<CorrectionView> {
+  check_song_exists(edit tx, id)
+  rows: sql.Rows<CorrectionRow> = """
+    select correction.id, old_artist, old_title, artist, title, member.name as member_name, corrected_at
+    from {ledger.corrections()}
+    join {members_sql.member_names()} member on member.id = member_id
+    where song_id = {id}
+    """
+  page = tx.page<CorrectionRow>(rows, "id", paging.page())
+  Page { items: page.items.map(row => row.view), next: page.next }
 }
 
 // ## Moving
@@ -229,7 +264,7 @@ fn list_reports(
   id: Int,
   paging: owned.Wanted<200>,
 ) -> Page<ReportView> {
-  _ = error.found(tx.one<Int>("select id from {ledger.songs()} where id = {id}"))
+  check_song_exists(edit tx, id)
   rows: sql.Rows<ReportRow> = """
     select play_report.id, count, category, log_week, member.name as member_name, reported_at
     from {ledger.reports()}
