@@ -77,6 +77,13 @@ pub fn twin_in(reply: Reply) -> Int {
   id.to_int() else panic("the refusal names a song")
 }
 
+// Returns the id of the song that holds the name which was refused.
+pub fn holder_in(reply: Reply) -> Int {
+  expect reply.status() == 409 and reply.text_at("code") == "cooling_down"
+  id = reply.text_at("error").cut_text("held by song ").1?.trim_suffix(".").to_int()
+  id else panic("the refusal names a song")
+}
+
 // Returns the new song's path.
 pub fn add_song(by: TestClient, title: Str) -> Text {
   "/songs/{try_add(by, "The Lanterns", title).int_at("id")}"

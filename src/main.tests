@@ -23,7 +23,7 @@ import ./helpers {
   add_song, move, pass_weeks, report_plays, try_move, try_add, hire, invite, join, log_in,
   password_of, try_login, add_admin, id_of, manage, outcome, start_as, twin_of, lines_of,
   reports_of, send_log, songs_in, unmatched_in, all_plays, set_clock, retitle, name_in, twin_in,
-  corrections_of,
+  corrections_of, holder_in,
 }
 
 with scenarios
@@ -1661,6 +1661,42 @@ test "each correction that changes a name is listed with who made it and when, a
     expect corrections_of(ann, "/songs/1").is_empty()
     expect ann.get("/songs/99/corrections").status() == 404
     expect anonymous().get("/songs/2/corrections").status() == 401
+  })
+}
+
+// ## Names that are held
+
+// Takes a song out of power, on Thursday 2027-01-07 unless the clock has been moved since.
+fn cool(member: TestClient, song: Str) {
+  expect report_plays(member, song, "power", 3).status() == 200
+  expect move(member, song, "current") == "current"
+}
+
+fn correct(member: TestClient, song: Str, titles: [Str]) {
+  for title in titles { expect retitle(member, song, title).status() == 200 }
+}
+
+fn try_title(member: TestClient, title: Str) -> scenarios.Reply {
+  try_add(member, "The Lanterns", title)
+}
+
+test "a song holds its old names until its cooldown ends, though logs don't match them" {
+  with_night_buses((_, ann) => {
+    cool(ann, "/songs/1")
+    correct(ann, "/songs/1", ["Night Bus (old)", "Late Bus"])
+    before = stored_rows()
+    for title in ["NIGHT BUS", "Night Bus (old)"] { expect holder_in(try_title(ann, title)) == 1 }
+    expect holder_in(retitle(ann, "/songs/2", "Night Bus")) == 1
+    expect twin_in(try_title(ann, "Late Bus")) == 1
+    expect stored_rows() == before and corrections_of(ann, "/songs/2").is_empty()
+
+    expect unmatched_in(send_log(ann, first_week, export)) == ["The Lanterns|Night Bus|3"]
+
+    set_clock("2027-02-14 23:59:59")
+    later = log_in("ann")
+    expect holder_in(try_title(later, "Night Bus")) == 1
+    set_clock("2027-02-15 00:00:00")
+    expect try_title(later, "Night Bus").status() == 201
   })
 }
 
