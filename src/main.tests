@@ -1700,6 +1700,105 @@ test "a song holds its old names until its cooldown ends, though logs don't matc
   })
 }
 
+test "a song holds only the names that it has had since it left power, and may take them back" {
+  with_night_buses((_, ann) => {
+    correct(ann, "/songs/1", ["Late Bus"])
+    cool(ann, "/songs/1")
+    expect try_title(ann, "Night Bus").status() == 201
+
+    correct(ann, "/songs/1", ["Last Bus", "Late Bus"])
+    expect holder_in(try_title(ann, "Last Bus")) == 1
+    expect twin_in(try_title(ann, "Late Bus")) == 1
+  })
+}
+
+test "a name is held in any spelling, through recurrent, and for one cooldown of the set length" {
+  with_night_buses((_, ann) => {
+    cool(ann, "/songs/1")
+    expect ann.patch("/songs/1", `{"artist":"Ida"}`).status() == 200
+    _ = report_plays(ann, "/songs/1", "current", 400)
+    expect move(ann, "/songs/1", "recurrent") == "recurrent"
+    expect holder_in(try_title(ann, "NİGHT\u{2800}BUS\u{200b}")) == 1
+    expect try_add(ann, "Bo", "Night Bus").status() == 201
+
+    pass_weeks(1)
+    expect holder_in(try_title(ann, "Night Bus")) == 1
+    start(["COOLDOWN_WEEKS=1"])
+    expect move(ann, "/songs/1", "power") == "power"
+
+    // Its next cooldown holds only the names that it has from then on.
+    start(["COOLDOWN_WEEKS=5200"])
+    cool(ann, "/songs/1")
+    expect try_title(ann, "Night Bus").status() == 201
+  })
+}
+
+test "whether a name is held goes by the order of the changes, and not by their clocks" {
+  with_night_buses((_, ann) => {
+    correct(ann, "/songs/1", ["Late Bus"])
+    set_clock("2027-01-07 11:00:00")
+    cool(ann, "/songs/1")
+    set_clock("2027-01-07 10:00:00")
+    correct(ann, "/songs/1", ["Last Bus"])
+    expect holder_in(try_title(ann, "Late Bus")) == 1
+    expect try_title(ann, "Night Bus").status() == 201
+  })
+}
+
+test "a rename by hand holds no name, and frees none that's held" {
+  with_night_buses((_, ann) => {
+    cool(ann, "/songs/1")
+    correct(ann, "/songs/1", ["Late Bus"])
+    expect try_by_hand("update song set title = 'Skyfall' where id = 1")
+    expect holder_in(try_title(ann, "Night Bus")) == 1
+    expect try_title(ann, "Late Bus").status() == 201
+  })
+}
+
+test "a song that already has a held name may respell it, but can't get it back once it's gone" {
+  with_night_buses((_, ann) => {
+    expect try_by_hand("update song set title = 'Night Bus' where id = 2")
+    for song in ["/songs/1", "/songs/2"] { cool(ann, song) }
+    correct(ann, "/songs/1", ["Late Bus"])
+    correct(ann, "/songs/2", ["NIGHT BUS"])
+    expect twin_in(try_title(ann, "Night Bus")) == 2
+    expect twin_in(retitle(ann, "/songs/1", "Night Bus")) == 2
+
+    // Now both hold it.
+    correct(ann, "/songs/2", ["Last Bus"])
+    expect holder_in(try_title(ann, "Night Bus")) == 1
+    expect holder_in(retitle(ann, "/songs/1", "Night Bus")) == 2
+    expect holder_in(retitle(ann, "/songs/2", "Night Bus")) == 1
+  })
+}
+
+test "however a move and a correction race others for a name, it's only free if it was dropped in power" {
+  set_time_limit(5m)
+  has_cooled = each(true, false)
+  with_server(() => {
+    ann = hire("ann")
+    (song, other) = (add_song(ann, "Night Bus"), add_song(ann, "Night Buss"))
+    _ = report_plays(ann, song, "power", 100)
+    if has_cooled { expect move(ann, song, "current") == "current" }
+    replies = simulate(only: [], () => tasks.map_index(4, i => match i {
+      0 => retitle(ann, song, "Late Bus")
+      1 => try_title(ann, "Night Bus")
+      2 => retitle(ann, other, "Night Bus")
+      else => try_move(ann, song, "current")
+    }))
+
+    expect replies[0].status() == 200
+    if has_cooled or replies[3].text_at("title") == "Night Bus" {
+      expect replies[1].status() == 409 and replies[2].status() == 409
+      expect holder_in(try_title(ann, "Night Bus")) == 1
+    } else {
+      _ = try_title(ann, "Night Bus")
+      expect lines_of(ann.get("/songs"), "items", ["title"]).count(title => title == "Night Bus")
+        == 1
+    }
+  })
+}
+
 // ## Matching names
 
 fn with_night_buses(scene: fn(TestClient, TestClient)) {
@@ -2025,6 +2124,7 @@ type Action =
   | send_log(Who, WeeksAgo, seed: u8)
   | move(Who, SongId, Place)
   | retitle(Who, SongId, TitleNumber, in_capitals: Bool)
+  | add_taken_title(TitleNumber)
   | retitle_by_hand(SongId, TitleNumber)
   | restart(has_long_cooldown: Bool)
 
@@ -2032,7 +2132,7 @@ type Actions = List<Action> where it.size <= 20
 
 data ModelMove { song: Int, from: Place?, to: Place, plays: Int, week: Int, turn: Int, by: Who }
 data ModelPlay { song: Int, turn: Int }
-data ModelCorrection { song: Int, old_title: Text, title: Text, by: Who }
+data ModelCorrection { song: Int, old_title: Text, title: Text, turn: Int, by: Who }
 data ModelRow { title: Text, turn: Int }
 
 data Model {
@@ -2045,6 +2145,7 @@ data Model {
   week: Int = 0,
   turn_weeks: List<Int> = [0],
   cooldown: Int = 3,
+  held_count: Int = 0,  // how many requests were refused for a held title
 }
 
 fn monday(week: Int) -> Text {
@@ -2073,7 +2174,7 @@ fn Model.song_called(self, title: Str) -> Int? {
 fn Model.correct(edit self, by: Who, song: Int, title: Str) {
   old_title = replace(edit @titles[song - 1], title)
   if old_title != title {
-    @corrections.push(ModelCorrection { song, old_title, title, by })
+    @corrections.push(ModelCorrection { song, old_title, title, turn: @turn(), by })
   }
 }
 
@@ -2130,6 +2231,35 @@ fn Model.return_week(self, song: Int) -> Int? {
   if @last_move(song).to == :power { return none }
   exit = try @moves.last_where(made => made.song == song and made.from == :power)
   exit.week + @cooldown
+}
+
+fn Model.holds(self, song: Int, title: Str) -> Bool {
+  exit = @moves.last_where(made => made.song == song and made.from == :power) else return false
+  @return_week(song) is some(first) and @week < first and @corrections.any(made => {
+    made.song == song
+      and made.turn > exit.turn
+      and made.old_title.lower_ascii() == title.lower_ascii()
+  })
+}
+
+// If this song, or a new one, can't be given the title, checks that the request is refused for the
+// right reason, and returns true.
+fn Model.expect_if_taken(
+  edit self,
+  song: Int?,
+  title: Str,
+  request: fn() -> scenarios.Reply,
+) -> Bool {
+  if song is some(id) and @titles[id - 1].lower_ascii() == title.lower_ascii() { return false }
+  if @song_called(title) is some(twin) {
+    expect twin_in(request()) == twin
+    return true
+  }
+
+  holder = [1, 2].first_where(other => other != song and @holds(other, title)) else return false
+  expect holder_in(request()) == holder
+  @held_count += 1
+  true
 }
 
 // Returns the song's new category, or the code of the refusal.
@@ -2257,14 +2387,15 @@ fn compare_with_model(actions: [Action]) -> Model {
       }
       :retitle(by, song, number, in_capitals) => {
         title = if in_capitals { "SONG {number}" } else { "Song {number}" }
-        reply = retitle(staff[Int(by)], "/songs/{song}", title)
-        is_respelling = model.titles[song - 1].lower_ascii() == title.lower_ascii()
-        if not is_respelling and model.song_called(title) is some(twin) {
-          expect twin_in(reply) == twin
-        } else {
+        (member, path) = (staff[Int(by)], "/songs/{song}")
+        if not model.expect_if_taken(song, title, () => retitle(member, path, title)) {
           model.correct(by, song, title)
-          expect reply.body == model.song_json(song)
+          expect retitle(member, path, title).body == model.song_json(song)
         }
+      }
+      :add_taken_title(number) => {
+        title = "Song {number}"
+        _ = model.expect_if_taken(none, title, () => try_title(staff[0], title))
       }
       :retitle_by_hand(song, number) => {
         title = "Song {number}"
@@ -2310,8 +2441,13 @@ test "the server agrees with the model over a long run, which has every kind of 
     actions.insert(rng.below(actions.size), :retitle_by_hand(1 + rng.below(2), 1 + rng.below(3)))
   }
 
+  for _ in 0..60 {
+    actions.insert(rng.below(actions.size), :add_taken_title(1 + rng.below(3)))
+  }
+
   with_server(() => {
-    Model { moves, reports, .. } = compare_with_model(actions)
+    Model { moves, reports, held_count, .. } = compare_with_model(actions)
+    expect held_count > 2
     expect reports.count(((_, line)) => line.starts_with("-") and not line.contains("null")) > 2
     expect Set.of(moves.map(made => (made.from, made.to))).size == 5
     expect moves.count(made => made.song == 1 and made.from == :power) > 2
