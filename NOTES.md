@@ -1,8 +1,7 @@
 # Notes
 
 ## Open questions
-- What should a correction do when another song already has that name, as when "Night Bus" was added beside "Nigth Bus"? The ticket doesn't say. For now it gets 409 `duplicate_song`, as an addition would. Otherwise one song could be in two categories, or in power during its cooldown, and a log would count it for just one of them. Nothing merges two songs.
-- Should a song's old name stay reserved, or a correction be recorded? For now the old name is free at once, since it may be another song's real name, and nothing records who changed it. So a member could rename a song that's cooling down, and add its old name to power as a new song.
+- May a song take its old name back if another song holds it too? That needs two stored songs whose names matched, both renamed while cooling down. For now neither may until the other's cooldown ends, since rule 17 says that no other song gets a held name.
 
 ## Rules that must always hold
 1. A song only moves from power to current, from current to recurrent, or back to power.
@@ -21,6 +20,7 @@
 14. A correction that's refused changes nothing.
 15. Every correction that changes a name is recorded with who made it and when, and that record is never changed or lost.
 16. A log's row only counts for a song whose name matches it when the log is sent.
+17. While a song is cooling down, no request or race of requests gives another song a name that it holds.
 
 ## Other rules that a user would notice
 - A broadcast week begins at midnight at the start of Monday, in the station's time zone.
@@ -30,12 +30,13 @@
 - Every song starts in power, so a back catalog can't be loaded straight into current or recurrent.
 - An artist or a title is 1 to 300 characters, of which one has to be visible, and extra spaces are dropped.
 - Stored songs whose names match all stay, each with its own history, and can be moved like any other. The refusal of one more copy names the lowest of their ids. Each may be corrected to another spelling of that name, and a log's rows still go to the lowest id.
-- A song can't be removed, and a move can't be undone.
+- If several songs hold a name, the refusal names the lowest of their ids. A name that a song lost by a rename by hand isn't held, even if a correction had given it that name.
+- A song can't be removed, nothing merges two songs, and a move can't be undone.
 - In a correction, an `artist` or a `title` that's null gets 400, as when a song is added.
 - Adding a song is recorded as its first move, from no category.
 - A move is always dated now. It's refused if the server's clock shows a week before the song's last move. It fails with 500 if the server's clock is more than a day ahead of the database's, or in a week that's more than a day away by that.
 - The cooldown runs from the move out of power. Moving on to recurrent doesn't start it again.
-- A changed setting applies to every song at once, including one that's already cooling down.
+- A changed setting applies to every song at once, including one that's already cooling down, and to the names that it holds.
 - A report by hand is refused once the song has left the category that it names, so report plays before moving a song. A report of 0 plays is recorded like any other.
 - A week that's written as anything but a Monday's date, from the year 1 on, gets 400 when a log is sent and 404 when one is asked for.
 - A log whose header is bad or missing gets that error, even if it has no rows, and whatever `allow_empty` says. Any value of that but `true` is ignored. A log whose rows are all unmatched isn't empty.

@@ -276,10 +276,13 @@ pub Migrations is db.Schema {
           old_title text not null,
           artist text not null,
           title text not null,
+          old_key text collate "C" not null,
+          left_power date,
           member_id text not null references st_member,
           corrected_at timestamptz not null
             check (corrected_at >= '0001-01-01 00:00Z' and corrected_at < '10000-01-01 00:00Z'));
-        create index correction_by_song on correction (song_id, id)
+        create index correction_by_song on correction (song_id, id);
+        create index correction_by_old_key on correction (old_key)
         """,
     ),
     db_rules.on_update("correction_is_never_changed", "correction", "false"),

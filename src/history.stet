@@ -34,6 +34,7 @@ pub data Correction is Row {
   old_title: Text,
   artist: Text,
   title: Text,
+  left_power: Week?,  // as the song stood then, which tells its cooldowns apart
   member_id: Text,
   corrected_at: Moment,
 }
@@ -328,7 +329,7 @@ pub fn History.apply(edit self, change: Change, member_id: Str, now: Now) -> Rec
       == (after.name.artist != before.name.artist or after.name.title != before.name.title)
   }
 
-  // That record has both names, who changed it and when.
+  // That record has both names, the song's last exit from power, who changed it and when.
   claim if succeeds and result is some(:correction(correction)) {
     old @song is some(before)
       and @song is some(after)
@@ -336,6 +337,7 @@ pub fn History.apply(edit self, change: Change, member_id: Str, now: Now) -> Rec
       and correction.old_title == before.name.title
       and correction.artist == after.name.artist
       and correction.title == after.name.title
+      and correction.left_power == before.standing.left_power
       and correction.member_id == member_id
       and correction.corrected_at == now.moment
   }
@@ -356,6 +358,7 @@ pub fn History.apply(edit self, change: Change, member_id: Str, now: Now) -> Rec
         old_title: was.title,
         artist: name.artist,
         title: name.title,
+        left_power: song.standing.left_power,
         member_id,
         corrected_at: now.moment,
       })

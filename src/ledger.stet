@@ -9,6 +9,7 @@ import server/row
 import server/row_ids
 import server/tables
 import ./history { Change, Correction, History, Name, Record, Report }
+import ./names
 import ./rotation { Refusal }
 import ./station { Now }
 import ./weeks { Week }
@@ -32,7 +33,7 @@ data SongReport is Row { song_id: Int, report: Report }
 pub type Corrections {}
 Corrections is tables.Shared { name = "correction" }
 
-data SongCorrection is Row { song_id: Int, correction: Correction }
+data SongCorrection is Row { song_id: Int, correction: Correction, old_key: Text }
 
 type LoggedPlays {}
 LoggedPlays is tables.Shared { name = "logged_play" }
@@ -241,7 +242,8 @@ fn save_logged_plays(edit tx: Tx, week: Week, plays: [LoggedPlay]) {
 fn save_reports(edit tx: Tx, made: [SongReport]) { _ = tx.insert_all(Reports.rows(), made) }
 
 fn save_correction(edit tx: Tx, song_id: Int, correction: Correction) {
-  tx.insert(Corrections.rows(), SongCorrection { song_id, correction })
+  old_key = names.key_of(correction.old_artist, correction.old_title)
+  tx.insert(Corrections.rows(), SongCorrection { song_id, correction, old_key })
 }
 
 fn damaged(id: Int) -> error.Error { error.other("song {id} doesn't agree with its moves") }

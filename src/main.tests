@@ -2441,8 +2441,11 @@ test "the server agrees with the model over a long run, which has every kind of 
     actions.insert(rng.below(actions.size), :retitle_by_hand(1 + rng.below(2), 1 + rng.below(3)))
   }
 
-  for _ in 0..60 {
-    actions.insert(rng.below(actions.size), :add_taken_title(1 + rng.below(3)))
+  // Each of these corrections is followed by a try at adding every title.
+  for _ in 0..20 {
+    at = rng.below(actions.size)
+    for number in 1..=3 { actions.insert(at, :add_taken_title(number)) }
+    actions.insert(at, :retitle(:ann, 1 + rng.below(2), 1 + rng.below(3), false))
   }
 
   with_server(() => {

@@ -1,4 +1,4 @@
-// Which songs have the same name.
+// Which songs have the same name, and which names are held.
 import codec
 import sha256
 import sql { Row }
@@ -7,6 +7,7 @@ import server/db { Tx }
 import server/row
 import ./history { Name }
 import ./ledger
+import ./station { Now }
 
 // The name keeps its invisible characters, since emoji and some scripts need their joiners. Its
 // `name_key` is only for earlier releases. Never search by it, as a rename by hand leaves it stale.
@@ -29,7 +30,7 @@ pub fn corrected(stored: Name, artist: Str?, title: Str?) -> Name {
 pub fn are_same(a: Name, b: Name) -> Bool { key_of(a.artist, a.title) == key_of(b.artist, b.title) }
 
 // Two songs are the same if they have the same key. If that rule changes, add migrations like
-// "create_song_key_2" and the one after it.
+// "create_song_key_2" and the one after it. Each correction has its old name's key too.
 pub fn key_of(artist: Str, title: Str) -> Text {
   var plain = ""
   for char in with_plain_i(letters_of(artist, title)).chars {
@@ -140,4 +141,18 @@ fn fill_batch(edit tx: Tx, after: Text?) -> Text? {
   page = tx.page<NamedSong>(rows, "id", db.PageRequest { after, limit: 1_000 })
   if not page.items.is_empty() { save_keys(edit tx, page.items) }
   page.next
+}
+
+// ## Held names
+
+// Returns the lowest id of the songs that are cooling down, and were corrected from this name since
+// they last left power. A song never leaves power twice in one week.
+pub fn find_holder(edit tx: Tx, name: Name, now: Now, other_than: Int?) -> Int? {
+  tx.one<Int>("""
+    select song_id from {ledger.corrections()}
+    join {ledger.songs()} on song.id = song_id and song.left_power = correction.left_power
+    where old_key = {key_of(name.artist, name.title)} and song_id is distinct from {other_than}
+      and correction.left_power > {now.week}::date - 7 * {now.policy.cooldown_weeks}::int
+    order by song_id limit 1
+    """)
 }

@@ -124,13 +124,18 @@ data NewSong is Json { artist: Words, title: Words }
 
 // A second copy of a song could be in another category, or get around the first one's cooldown.
 fn add_song(member: SignedIn<Text>, edit tx: Tx, new: NewSong) -> Created<SongView> {
-  // It's only added if no stored song was found with that very name.
-  claim before ledger.change_song(_, _, _, change, _) {
-    change is :add(added) and last names.find(_, added) returned none
+  // It's only added if no stored song was found to have that very name, or to hold it.
+  claim before ledger.change_song(_, _, _, change, now) {
+    change is :add(added)
+      and (last names.find(_, added) returned none)
+      and (last names.find_holder(_, added, now, none) returned none)
   }
 
   (name, now) = (names.new(new.artist, new.title), station.now())
   if names.find(edit tx, name) is some(twin) { fail duplicate_of(twin) }
+  if names.find_holder(edit tx, name, now, other_than: none) is some(holder) {
+    fail held_by(holder)
+  }
 
   id = ledger.add_song(edit tx, member, name, now)
   names.save_keys(edit tx, [names.NamedSong { id, artist: name.artist, title: name.title }])
@@ -141,17 +146,26 @@ fn duplicate_of(twin: Int) -> error.Error {
   error.conflict("That's already in the ledger, as song {twin}.", code: "duplicate_song")
 }
 
+fn held_by(holder: Int) -> error.Error {
+  error.conflict(
+    "Until its cooldown ends, that name is held by song {holder}.",
+    code: "cooling_down",
+  )
+}
+
 // ## Correcting
 
 data NewName { artist: Words?, title: Words? }
 NewName is Json { null_is_none = false }
 
 fn correct_song(member: SignedIn<Text>, edit tx: Tx, id: Int, correction: NewName) -> SongView {
-  // The new name is another spelling of the one that was read, or no other song was found with it.
-  claim before ledger.change_song(_, _, song_id, change, _) {
+  // The new name is another spelling of the one that was read, or no other song was found to have
+  // it or to hold it.
+  claim before ledger.change_song(_, _, song_id, change, now) {
     song_id == id
       and change is :rename(renamed)
-      and ((last names.find_other(_, renamed, id) returned none)
+      and (((last names.find_other(_, renamed, id) returned none)
+          and (last names.find_holder(_, renamed, now, id) returned none))
         or any Tx.one<Name> returned some(was) { names.are_same(renamed, was) })
   }
 
@@ -163,14 +177,16 @@ fn correct_song(member: SignedIn<Text>, edit tx: Tx, id: Int, correction: NewNam
   }
 
   stored = error.found(tx.one<Name>("select * from {ledger.songs()} where id = {id}"))
-  name = names.corrected(stored, correction.artist, correction.title)
+  (name, now) = (names.corrected(stored, correction.artist, correction.title), station.now())
 
   // This mustn't make a second copy of a song. One that's already stored may still be respelled.
-  if not names.are_same(name, stored) and names.find_other(edit tx, name, id) is some(twin) {
-    fail duplicate_of(twin)
+  if not names.are_same(name, stored) {
+    if names.find_other(edit tx, name, id) is some(twin) { fail duplicate_of(twin) }
+    if names.find_holder(edit tx, name, now, other_than: id) is some(holder) {
+      fail held_by(holder)
+    }
   }
 
-  now = station.now()
   ledger.change_song(edit tx, member, id, :rename(name), now)
   names.save_keys(edit tx, [names.NamedSong { id, artist: name.artist, title: name.title }])
   find_song(edit tx, id, now)
