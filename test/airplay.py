@@ -144,6 +144,7 @@ def check_largest_logs():
         ("10,000 long names", [f"{n:04}" + "\ufdfa" * 53 + "xx" for n in range(10_000)]),
         ("10,000 names of controls", [f"{n:04}" + "\x01" * 161 for n in range(10_000)]),
         ("one name of accents", ["e" + "\u0301\u0316" * 499_980]),
+        ("one name of dots on an i", ["i" + "\u0307\u0316" * 499_980]),
     ]:
         log = log_of(week, titles)
         assert 1_990_000 < len(log.encode()) <= 2_000_000

@@ -185,6 +185,34 @@ def check_correcting_in_large_ledger():
     assert statuses == {200: 1, 409: 19}, statuses
 
 
+def check_held_names_in_large_ledger():
+    """A song that has had a great many names is renamed while it cools down, as others ask for its name."""
+    song, path = 1000 + MANY_SONGS, f"/songs/{1000 + MANY_SONGS}"
+    psql(f"""
+        insert into correction (song_id, old_artist, old_title, artist, title, old_key, left_power, member_id, corrected_at)
+        select id, artist, n, artist, title, n, left_power, (select min(id) from st_member), now()
+        from song, generate_series(1, 20000) n where id = {song}
+        """)
+    assert len(get(f"{path}/corrections")["items"]) == 200
+
+    began = time.monotonic()
+    for turn in range(10):
+        name = {"artist": "Ida", "title": f"Held {turn}"}
+        assert call("PATCH", path, name)[0] == 200
+
+        def send(i):
+            if i == turn:
+                return call("PATCH", path, {"title": "Late Bus"}, copy=i)
+            return call("POST", "/songs", name, copy=i) if i % 4 < 2 else call("PATCH", f"/songs/{1200 + i}", name, copy=i)
+
+        with ThreadPoolExecutor(20) as pool:
+            replies = list(pool.map(send, range(20)))
+        assert replies.pop(turn)[0] == 200
+        assert all(status == 409 and body["error"].endswith(f"song {song}.") for status, body in replies), replies
+        assert call("POST", "/songs", name)[1]["code"] == "cooling_down"
+    print(f"10 races for a held name: {time.monotonic() - began:.2f} s")
+
+
 try:
     for port in PORTS:
         start(port)
@@ -195,6 +223,7 @@ try:
     check_admins_added_at_once()
     check_adding_to_large_ledger()
     check_correcting_in_large_ledger()
+    check_held_names_in_large_ledger()
 finally:
     for server in servers:
         server.kill()
