@@ -28,7 +28,7 @@
 - The weeks, the plays and the cooldown are settings, with the defaults in README.md. There's no override for a song that isn't due.
 - A song may return to power from current as well as from recurrent, once its cooldown is over.
 - Every song starts in power, so a back catalog can't be loaded straight into current or recurrent.
-- An artist or a title is 1 to 300 characters, of which one has to be visible, and extra spaces are dropped.
+- An artist or a title is 1 to 300 characters, of which one has to be visible and none may be a NUL, and extra spaces are dropped.
 - Stored songs whose names match all stay, each with its own history, and can be moved like any other. The refusal of one more copy names the lowest of their ids. Each may be corrected to another spelling of that name, and a log's rows still go to the lowest id.
 - If several songs hold a name, the refusal names the lowest of their ids. A name that a song lost by a rename by hand isn't held, even if a correction had given it that name.
 - A song can't be removed, nothing merges two songs, and a move can't be undone.
