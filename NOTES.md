@@ -1,45 +1,32 @@
 # Notes
 
-## Open questions
-- May a song take its old name back if another song holds it too? That needs two stored songs whose names matched, both renamed while cooling down. For now neither may until the other's cooldown ends, since rule 17 says that no other song gets a held name.
-
 ## Rules that must always hold
-1. A song only moves from power to current, from current to recurrent, or back to power.
-2. A song that left power in week w is never back in power before week w plus the cooldown, and may return from then on.
-3. A song moves forward only when it has been in its category long enough, or has played enough there.
-4. Every move is recorded with who made it and when, and that record is never changed or lost.
-5. A song is in exactly one category, which is where its last recorded move put it.
-6. Only a signed-in member of staff can see or change the rotation.
-7. A disabled admin can see and change nothing, and an admin's old password and tokens never work after a reset.
-8. No request, or race of requests, can shut out the newest admin.
-9. A song is never added when one with a matching name is stored, whenever that one was stored. Nor does a correction ever make a song match one that it didn't match before.
-10. A song's `plays` are always exactly those reported by hand since its last move, plus its plays since that move in each week's latest log, whatever is repeated, late or sent at once.
-11. A log is taken whole or not at all, and never moves a song or changes a recorded move.
-12. Whatever a report or a log does to a song's plays is recorded with who sent it and when, and that record is never changed or lost.
-13. A correction by itself changes only the song's name. It keeps its id, category, weeks and plays, and gains no move or report.
-14. A correction that's refused changes nothing.
-15. Every correction that changes a name is recorded with who made it and when, and that record is never changed or lost.
-16. A log's row only counts for a song whose name matches it when the log is sent.
-17. While a song is cooling down, no request or race of requests gives another song a name that it holds.
+1. A song is in exactly one category, which is where its last recorded move put it.
+2. A song only moves from power to current, from current to recurrent, or back to power. It moves forward only when it has been in its category long enough, or has played enough there.
+3. A song that left power in week w is never back in power before week w plus the cooldown, and may return from then on.
+4. Every move, whatever a report or a log does to a song's plays, and every correction that changes a name is recorded with who made it and when. No such record is ever changed or lost.
+5. A song's `plays` are always exactly those reported by hand since its last move, plus its plays since that move in each week's latest log, whatever is repeated, late or sent at once. A log's row only counts for a song whose name matches it when the log is sent.
+6. A log never moves a song. A correction by itself changes only the song's name, so the song keeps its id, category, weeks and plays, and gains no move or report.
+7. A log is taken whole or not at all, and a correction that's refused changes nothing.
+8. No request, or race of requests, gives a song a name that another song has, whenever that one was stored, or that another holds while it's cooling down. A song whose name already matches may be given another spelling of it.
+9. Only a signed-in member of staff can see or change the rotation. A disabled admin can see and change nothing, and an admin's old password and tokens never work after a reset.
+10. No request, or race of requests, can shut out the newest admin.
 
 ## Other rules that a user would notice
 - A broadcast week begins at midnight at the start of Monday, in the station's time zone.
 - Weeks are counted by subtracting one week from another, so a song that enters a category on Sunday has one week there on Monday.
-- The weeks, the plays and the cooldown are settings, with the defaults in README.md. There's no override for a song that isn't due.
-- A song may return to power from current as well as from recurrent, once its cooldown is over.
-- Every song starts in power, so a back catalog can't be loaded straight into current or recurrent.
-- An artist or a title is 1 to 300 characters, of which one has to be visible and none may be a NUL, and extra spaces are dropped.
+- There's no override for a song that isn't due.
+- Every song starts in power, so a back catalog can't be loaded straight into current or recurrent. Adding a song is recorded as its first move, from no category.
+- An artist or a title is 1 to 300 characters, of which one has to be visible and none may be a NUL, and extra spaces are dropped. One that's null gets 400, even in a correction.
 - Stored songs whose names match all stay, each with its own history, and can be moved like any other. The refusal of one more copy names the lowest of their ids. Each may be corrected to another spelling of that name, and a log's rows still go to the lowest id.
 - If several songs hold a name, the refusal names the lowest of their ids. A name that a song lost by a rename by hand isn't held, even if a correction had given it that name.
 - A song can't be removed, nothing merges two songs, and a move can't be undone.
-- In a correction, an `artist` or a `title` that's null gets 400, as when a song is added.
-- Adding a song is recorded as its first move, from no category.
 - A move is always dated now. It's refused if the server's clock shows a week before the song's last move. It fails with 500 if the server's clock is more than a day ahead of the database's, or in a week that's more than a day away by that.
 - The cooldown runs from the move out of power. Moving on to recurrent doesn't start it again.
 - A changed setting applies to every song at once, including one that's already cooling down, and to the names that it holds.
-- A report by hand is refused once the song has left the category that it names, so report plays before moving a song. A report of 0 plays is recorded like any other.
+- A report by hand is refused once the song has left the category that it names, so report plays before moving a song.
 - A week that's written as anything but a Monday's date, from the year 1 on, gets 400 when a log is sent and 404 when one is asked for.
-- A log whose header is bad or missing gets that error, even if it has no rows, and whatever `allow_empty` says. Any value of that but `true` is ignored. A log whose rows are all unmatched isn't empty.
+- A log whose header is bad or missing gets that error, even if it has no rows, and whatever `allow_empty` says. Any value of that but `true` is ignored.
 - A log that would give a song more than 2^56 plays gets 409 `plays_out_of_range`.
 - A log's rows are matched when it's sent. A song that's added or corrected later stays among its `unmatched` until the log is sent again. Plays that were counted under a song's old name stay until then too.
 - If a song moves at the very moment of a play that's already logged, or by a clock that's behind that play, the play counts in its new category. The move still records the `plays` that the song had, and adds no item to its list of plays.
@@ -52,6 +39,6 @@
 - In the export, a name that a spreadsheet would run as a formula, or change as a number, has a ' before it.
 - Every member may move songs and read the whole history. Program directors have no rights of their own.
 - An admin hands over an invitation's or a reset's code, so they could use it themselves and act in that member's name. The member would find that their code or password no longer works.
-- A member is never removed or renamed, so their moves keep their name.
+- A member is never removed or renamed, so their records keep their name.
 - Admins whom an earlier release had stored by the time of the upgrade are ordered by what the server's clock showed when each was added. For later ones, the clock doesn't matter.
 - An invitation's code works once, within a week, and a session lasts 30 days. Disabling a member ends both for good.
