@@ -27,7 +27,7 @@ pub fn join(code: Str, password: Str) -> Reply {
 
 // Adds a member, and signs them in.
 pub fn hire(name: Str) -> TestClient {
-  expect join(invite(log_in("admin"), name).text_at("code"), password_of(name)).status() == 204
+  expect join(invite(log_in("pat"), name).text_at("code"), password_of(name)).status() == 204
   log_in(name)
 }
 

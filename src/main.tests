@@ -31,9 +31,7 @@ with scenarios
 // The test database accepts any client, so its password is empty.
 with Keys, KeyChecks = FakeKeys.with_keys([("DATABASE_URL", "".bytes)])
 
-const test_settings: [Str] = [
-  "ADMIN_NAME=admin",
-  "ADMIN_PASSWORD=secret of admin",
+const short_policy: [Str] = [
   "POWER_WEEKS=2",
   "POWER_PLAYS=100",
   "CURRENT_WEEKS=1",
@@ -41,9 +39,26 @@ const test_settings: [Str] = [
   "COOLDOWN_WEEKS=3",
 ]
 
-// A scene begins on Monday 2027-03-01, just after 09:00 UTC.
-fn with_server(scene: fn()) {
-  test_db.run(main, database.Migrations.steps, settings: test_settings, scene)
+const default_policy: [Str] = []
+const pat_first: [Str] = ["ADMIN_NAME=pat", "ADMIN_PASSWORD=secret of pat"]
+
+// The scene begins on Monday 2027-03-01, just after 09:00 UTC, with pat as the only admin.
+fn with_server(policy: [Str] = short_policy, scene: fn()) {
+  test_db.run(main, database.Migrations.steps, settings: pat_first + policy, scene)
+}
+
+const two_buses: [(Str, Str)] = [("The Lanterns", "Night Bus"), ("The Lanterns", "Day Bus")]
+
+// Pat adds each artist and title on Monday 2027-01-04 at 09:00, so their ids count from 1. The
+// scene is given pat and ann, on Thursday at noon. Three plays make a song due.
+fn with_songs(songs: [(Str, Str)], scene: fn(TestClient, TestClient)) {
+  with_server(["POWER_PLAYS=3"], () => {
+    set_clock("2027-01-04 09:00:00")
+    (pat, ann) = (log_in("pat"), hire("ann"))
+    for at, (artist, title) in songs { expect try_add(pat, artist, title).int_at("id") == at + 1 }
+    set_clock("2027-01-07 12:00:00")
+    scene(pat, ann)
+  })
 }
 
 // Each earlier release had this many of the migrations. The first two gave every admin the same
@@ -69,33 +84,33 @@ fn after_upgrade(from: Release, fill: fn(), scene: fn()) {
 
 test "the first admin signs in with their password, and no other" {
   with_server(() => {
-    expect try_login("admin", "secret of admin").text_at("name") == "admin"
-    expect try_login("admin", "a wrong guess").status() == 401
-    expect try_login("nobody", "secret of admin").status() == 401
+    expect try_login("pat", "secret of pat").text_at("name") == "pat"
+    expect try_login("pat", "a wrong guess").status() == 401
+    expect try_login("nobody", "secret of pat").status() == 401
   })
 }
 
 test "only an admin invites, and a code works once" {
   with_server(() => {
-    code = invite(log_in("admin"), "ann").text_at("code")
+    code = invite(log_in("pat"), "ann").text_at("code")
     expect join("not the code", password_of("ann")).status() == 403
     expect join(code, password_of("ann")).status() == 204
     expect join(code, "a stranger's password").status() == 403
-    expect invite(log_in("admin"), "Ann").status() == 409
+    expect invite(log_in("pat"), "Ann").status() == 409
 
     expect invite(log_in("ann"), "bo").status() == 403
     expect invite(anonymous(), "bo").status() == 401
-    expect log_in("admin").get("/members").int_at("items.size") == 2
+    expect log_in("pat").get("/members").int_at("items.size") == 2
   })
 }
 
 test "the list shows a member just as an invitation, a reset and a login do" {
   with_server(() => {
-    admin = log_in("admin")
+    admin = log_in("pat")
     invited = invite(admin, "ann")
     reset = admin.post("/members/{invited.text_at("id")}/reset", "")
     listed = admin.get("/members")
-    for (at, reply) in [(0, try_login("admin", password_of("admin"))), (1, invited), (1, reset)] {
+    for (at, reply) in [(0, try_login("pat", password_of("pat"))), (1, invited), (1, reset)] {
       // Each of those replies has a token or a code as its last field.
       expect "{reply.body.cut_last(',').0}\}" == listed.json_at("items.{at}")
     }
@@ -120,7 +135,7 @@ test "signing out or changing a password ends a session" {
 
 test "a disabled member is shut out until they're enabled" {
   with_server(() => {
-    (ann, admin) = (hire("ann"), log_in("admin"))
+    (ann, admin) = (hire("ann"), log_in("pat"))
     id = try_login("ann", password_of("ann")).text_at("id")
     expect admin.post("/members/{id}/disable", "").status() == 204
     expect ann.post("/logout", "").status() == 401
@@ -133,7 +148,7 @@ test "a disabled member is shut out until they're enabled" {
 
 test "a member who forgot their password gets a new code, and keeps their account" {
   with_server(() => {
-    (ann, admin) = (hire("ann"), log_in("admin"))
+    (ann, admin) = (hire("ann"), log_in("pat"))
     id = try_login("ann", password_of("ann")).text_at("id")
     code = admin.post("/members/{id}/reset", "").text_at("code")
     expect ann.post("/logout", "").status() == 401
@@ -147,7 +162,7 @@ test "a member who forgot their password gets a new code, and keeps their accoun
 
 test "a member who was disabled for a stolen password comes back without it ever working again" {
   with_server(() => {
-    (_, admin) = (hire("ann"), log_in("admin"))
+    (_, admin) = (hire("ann"), log_in("pat"))
     id = try_login("ann", password_of("ann")).text_at("id")
     expect admin.post("/members/{id}/disable", "").status() == 204
 
@@ -171,7 +186,7 @@ test "after any steps on an account, only its latest password or code works, unl
     :join,
   ]
   with_server(() => {
-    admin = log_in("admin")
+    admin = log_in("pat")
     invited = invite(admin, "ann")
     var codes: List<Text> = [invited.text_at("code")], passwords = List<Text>()
     var has_code = true, has_password = false, is_disabled = false
@@ -217,7 +232,7 @@ test "after any steps on an account, only its latest password or code works, unl
 test "a code lasts a week, whether it's from an invitation or a reset" {
   is_reset = each(false, true)
   with_server(() => {
-    admin = log_in("admin")
+    admin = log_in("pat")
     codes = ["ann", "bo"].map(name => {
       invited = invite(admin, name)
       if not is_reset { return invited.text_at("code") }
@@ -250,15 +265,8 @@ test "a session lasts 30 days, whether or not it's used" {
 
 // ## Handing over to a new admin
 
-const pat_first: [Str] = ["ADMIN_NAME=pat", "ADMIN_PASSWORD=secret of pat"]
-
-// The policy is the default one.
-fn with_pat(scene: fn()) {
-  test_db.run(main, database.Migrations.steps, settings: pat_first, scene)
-}
-
 test "a new admin shuts out one who has left, and starting with the old settings doesn't undo it" {
-  with_pat(() => {
+  with_server(default_policy, () => {
     pat = log_in("pat")
     _ = add_song(pat, "Night Bus")
     sam = add_admin("sam")
@@ -278,7 +286,7 @@ test "a new admin shuts out one who has left, and starting with the old settings
 }
 
 test "an admin manages only those who were added before them" {
-  with_pat(() => {
+  with_server(default_policy, () => {
     (pat, sam, kim) = (log_in("pat"), add_admin("sam"), add_admin("kim"))
     for admin in [pat, sam, kim] {
       expect invite(admin, "friend of {admin.name}").status() == 201
@@ -297,7 +305,7 @@ test "an admin manages only those who were added before them" {
 }
 
 test "an admin who's reset loses their password and tokens, and keeps their place" {
-  with_pat(() => {
+  with_server(default_policy, () => {
     (pat, sam) = (log_in("pat"), add_admin("sam"))
     reset = sam.post("/members/{id_of(sam, "pat")}/reset", "")
     expect reset.status() == 201
@@ -318,9 +326,9 @@ test "an admin who's reset loses their password and tokens, and keeps their plac
 test "the members whom an admin invited stay when that admin is shut out" {
   action = each("disable", "reset")
   with_server(() => {
-    (ann, code) = (hire("ann"), invite(log_in("admin"), "bo").text_at("code"))
+    (ann, code) = (hire("ann"), invite(log_in("pat"), "bo").text_at("code"))
     sam = add_admin("sam")
-    expect manage(sam, action, id_of(sam, "admin")) is "204" | "201"
+    expect manage(sam, action, id_of(sam, "pat")) is "204" | "201"
     expect ann.get("/songs").status() == 200
     expect join(code, password_of("bo")).status() == 204
   })
@@ -420,7 +428,7 @@ test "of any two admins the later has the last word, however and whenever they w
 test "however admins race to shut each other out, the newest wins" {
   set_time_limit(5m)
   action = each("disable", "reset")
-  with_pat(() => {
+  with_server(default_policy, () => {
     (pat, sam) = (log_in("pat"), add_admin("sam"))
     (pat_id, sam_id) = (id_of(sam, "pat"), id_of(sam, "sam"))
     replies = simulate(only: [], () => tasks.map_index(4, i => match i {
@@ -451,9 +459,8 @@ test "however admins race to shut each other out, the newest wins" {
 // ## The station's settings
 
 test "with no settings, the policy is the one in README.md, and weeks go by UTC" {
-  admin_only: [Str] = ["ADMIN_NAME=admin", "ADMIN_PASSWORD=secret of admin"]
-  test_db.run(main, database.Migrations.steps, settings: admin_only, () => {
-    admin = log_in("admin")
+  with_server(default_policy, () => {
+    admin = log_in("pat")
     expect admin.get("/station").json_at("policy")
       == `{"power":{"weeks":8,"plays":500},"current":{"weeks":12,"plays":400},"cooldown_weeks":6}`
 
@@ -466,7 +473,7 @@ test "with no settings, the policy is the one in README.md, and weeks go by UTC"
 
 test "the station shows its policy, and the week by its own clocks" {
   with_server(() => {
-    admin = log_in("admin")
+    admin = log_in("pat")
     expect admin.get("/station").json_at("policy")
       == `{"power":{"weeks":2,"plays":100},"current":{"weeks":1,"plays":50},"cooldown_weeks":3}`
     expect admin.get("/station").text_at("week") == "2027-03-01"
@@ -540,7 +547,7 @@ test "an invisible character doesn't get a song around its cooldown" {
 }
 
 test "a curly apostrophe doesn't get a song around its cooldown" {
-  with_pat(() => {
+  with_server(default_policy, () => {
     pat = log_in("pat")
     song = add_song(pat, "Don't Stop")
     _ = report_plays(pat, song, "power", 500)
@@ -555,7 +562,7 @@ test "a curly apostrophe doesn't get a song around its cooldown" {
 }
 
 test "a name keeps the marks that it was typed with, and differs from one that has none" {
-  with_pat(() => {
+  with_server(default_policy, () => {
     pat = log_in("pat")
     added = try_add(pat, "Ida–Mae", "“Wait…”")
     expect added.status() == 201
@@ -593,7 +600,7 @@ const song_with_old_key: [Sql] = [
 
 test "a song whose stored key has an invisible character still can't be added twice" {
   steps = database.Migrations.steps
-  test_db.run(main, steps, settings: test_settings, inserts: song_with_old_key, () => {
+  test_db.run(main, steps, settings: pat_first + short_policy, inserts: song_with_old_key, () => {
     expect try_add(hire("ann"), "IDA", "hey\u{200b}").text_at("code") == "duplicate_song"
   })
 }
@@ -979,6 +986,8 @@ test "each accepted report is listed with who sent it and when, a page at a time
 
 // ## Airplay logs
 
+const logged_songs: [(Str, Str)] = [("The Lanterns", "Night Bus"), ("Ida", "Don't Stop")]
+
 const log_l: [Text] = [
   "title,played_at,artist,length",
   "Don’t Stop,2027-01-04 08:00:00,IDA,3:10",
@@ -995,24 +1004,6 @@ const first_week = "2027-01-04"
 
 fn night_bus_at(played_at: Str) -> Text { "Night Bus,{played_at},The Lanterns,3:41" }
 
-// Pat adds two songs on Monday at 09:00. The scene is given pat and ann, on Thursday at noon.
-fn with_two_songs(scene: fn(TestClient, TestClient)) {
-  with_names("Night Bus", "Ida", "Don't Stop", scene)
-}
-
-// The first song is by The Lanterns, and the second has this artist and title.
-fn with_names(by_lanterns: Str, artist: Str, title: Str, scene: fn(TestClient, TestClient)) {
-  test_db.run(main, database.Migrations.steps, settings: pat_first + ["POWER_PLAYS=3"], () => {
-    set_clock("2027-01-04 09:00:00")
-    pat = log_in("pat")
-    expect add_song(pat, by_lanterns) == "/songs/1"
-    expect try_add(pat, artist, title).int_at("id") == 2
-    expect join(invite(pat, "ann").text_at("code"), password_of("ann")).status() == 204
-    set_clock("2027-01-07 12:00:00")
-    scene(pat, log_in("ann"))
-  })
-}
-
 fn expect_only_log_l(member: TestClient) {
   expect songs_in(member.get("/airplay/2027-01-04")) == ["1|power|3", "2|null|1", "2|power|1"]
   expect all_plays(member) == [3, 1] and due_titles(member) == ["Night Bus"]
@@ -1021,7 +1012,7 @@ fn expect_only_log_l(member: TestClient) {
 }
 
 test "a log counts each play once, in the category that its song was in" {
-  with_two_songs((_, ann) => {
+  with_songs(logged_songs, (_, ann) => {
     summary = send_log(ann, first_week, log_l)
     expect summary.status() == 200
     expect summary.text_at("sent_at").starts_with("2027-01-07T12:00:00.000")
@@ -1042,7 +1033,7 @@ test "a log counts each play once, in the category that its song was in" {
 }
 
 test "a log replaces the earlier one for its week" {
-  with_two_songs((pat, ann) => {
+  with_songs(logged_songs, (pat, ann) => {
     _ = send_log(ann, first_week, log_l)
     expect send_log(pat, first_week, log_l).text_at("member_name") == "pat"
     expect ann.get("/airplay/2027-01-04").text_at("member_name") == "pat"
@@ -1060,7 +1051,7 @@ test "a log replaces the earlier one for its week" {
 }
 
 test "a late log counts only the plays since a move, and leaves the move as it was recorded" {
-  with_two_songs((_, ann) => {
+  with_songs(logged_songs, (_, ann) => {
     _ = send_log(ann, first_week, log_l)
     set_clock("2027-01-07 12:59:59.999")  // src/history.tests has a move at the very moment.
     expect move(ann, "/songs/1", "current") == "current"
@@ -1081,7 +1072,7 @@ test "a late log counts only the plays since a move, and leaves the move as it w
 }
 
 test "plays from an earlier stay in power don't count toward the next" {
-  with_two_songs((_, ann) => {
+  with_songs(logged_songs, (_, ann) => {
     first = send_log(ann, first_week, log_l)
     set_clock("2027-01-07 13:00:00")
     expect move(ann, "/songs/1", "current") == "current"
@@ -1097,7 +1088,7 @@ test "plays from an earlier stay in power don't count toward the next" {
 }
 
 test "a report by hand adds to the logged plays, and can't take them back" {
-  with_two_songs((pat, ann) => {
+  with_songs(logged_songs, (pat, ann) => {
     _ = send_log(ann, first_week, log_l)
     added = report_plays(pat, "/songs/2", "power", 2)
     expect added.int_at("plays") == 3 and added.json_at("is_due") == "true"
@@ -1112,7 +1103,7 @@ test "a report by hand adds to the logged plays, and can't take them back" {
 }
 
 test "a play at the very moment of a move counts after it, and only a log takes it back" {
-  with_two_songs((_, ann) => {
+  with_songs(logged_songs, (_, ann) => {
     expect try_faded_song_by_hand("2027-01-04", "2027-01-05 10:00Z", plays: 1)
     played = ["09:59:59", "10:00:00"].map(at => "Faded,2027-01-05 {at},Ida,3:00")
     expect songs_in(send_log(ann, first_week, header_alone + played)) == ["3|null|1", "3|current|1"]
@@ -1123,7 +1114,7 @@ test "a play at the very moment of a move counts after it, and only a log takes 
 }
 
 test "a logged play counts after a move that's dated before it by a slower clock" {
-  with_two_songs((_, ann) => {
+  with_songs(logged_songs, (_, ann) => {
     late = ["2027-01-07 11:59:58", "2027-01-07 12:00:00"].map(at => night_bus_at(at))
     _ = send_log(ann, first_week, log_l + late)
     set_clock("2027-01-07 11:59:59")
@@ -1156,16 +1147,23 @@ const songs_with_old_plays: [Sql] = [
 // test/airplay.py sends them to two copies of the server.
 test "plays that an earlier release stored count as reported by hand, beside eight logs at once" {
   steps = database.Migrations.steps[..Release.third.step_count]
-  test_db.run(main, steps, settings: test_settings, inserts: songs_with_old_plays, () => {
-    ann = hire("ann")
-    expect tasks.map_index(8, _ => send_log(ann, first_week, log_l).status()) == List.filled(8, 200)
-    expect all_plays(ann) == [5, 1] and reports_of(ann, "/songs/1") == ["3|power|2027-01-04|ann"]
-    expect report_plays(ann, "/songs/1", "power", -2).int_at("plays") == 3
-  })
+  test_db.run(
+    main,
+    steps,
+    settings: pat_first + short_policy,
+    inserts: songs_with_old_plays,
+    () => {
+      ann = hire("ann")
+      expect tasks.map_index(8, _ => send_log(ann, first_week, log_l).status())
+        == List.filled(8, 200)
+      expect all_plays(ann) == [5, 1] and reports_of(ann, "/songs/1") == ["3|power|2027-01-04|ann"]
+      expect report_plays(ann, "/songs/1", "power", -2).int_at("plays") == 3
+    },
+  )
 }
 
 test "a log that's refused changes nothing" {
-  with_two_songs((pat, ann) => {
+  with_songs(logged_songs, (pat, ann) => {
     summary = send_log(ann, first_week, log_l)
     for played_at in ["2027-01-03 23:59:59", "2027-01-07 12:00:01", "Wednesday"] {
       refusal = send_log(pat, first_week, log_l[..7] + [night_bus_at(played_at)])
@@ -1187,7 +1185,7 @@ test "a log that's refused changes nothing" {
 }
 
 test "a log may have 2 MB, and other bodies still only 64 KiB" {
-  with_two_songs((_, ann) => {
+  with_songs(logged_songs, (_, ann) => {
     header = "played_at,artist,title,"
     expect send_log(ann, first_week, [header.pad_end(1_999_999, 'x')], allow_empty: true).status()
       == 200
@@ -1197,7 +1195,7 @@ test "a log may have 2 MB, and other bodies still only 64 KiB" {
 }
 
 test "a log's times and its week go by the station's clocks" {
-  with_two_songs((_, _) => {
+  with_songs(logged_songs, (_, _) => {
     start(["STATION_ZONE=America/Chicago"])
     set_clock("2027-03-15 17:00:00")
     ann = log_in("ann")
@@ -1214,7 +1212,7 @@ test "a log's times and its week go by the station's clocks" {
 
 test "a log may be for any earlier week" {
   (week, station_zone) = (each("0001-01-01", "1969-12-29"), each("UTC", "Asia/Tokyo"))
-  with_two_songs((_, ann) => {
+  with_songs(logged_songs, (_, ann) => {
     start(["STATION_ZONE={station_zone}"])
     for _ in 0..2 {
       summary = send_log(ann, week, header_alone + [night_bus_at("{week} 00:00:00")])
@@ -1224,7 +1222,7 @@ test "a log may be for any earlier week" {
 }
 
 test "other names are grouped as they'd match, and spelled as in their first rows" {
-  with_two_songs((_, ann) => {
+  with_songs(logged_songs, (_, ann) => {
     long = "x".repeat(301)
     summary = send_log(ann, first_week, [
       "played_at,artist,title",
@@ -1244,7 +1242,7 @@ test "other names are grouped as they'd match, and spelled as in their first row
 }
 
 test "a row belongs to the lowest of the songs that match, even if they have no keys yet" {
-  with_two_songs((_, ann) => {
+  with_songs(logged_songs, (_, ann) => {
     set_clock("2027-03-02 09:00:00")
     store_songs(:second, ["It’s Late", "It's Late"])
     set_clock("2027-03-02 11:00:00")
@@ -1255,7 +1253,7 @@ test "a row belongs to the lowest of the songs that match, even if they have no 
 }
 
 test "a log is refused whole if one of its songs can't take the plays" {
-  with_two_songs((_, ann) => {
+  with_songs(logged_songs, (_, ann) => {
     _ = report_plays(ann, "/songs/2", "power", 1 << 56)
     expect send_log(ann, first_week, log_l).text_at("code") == "plays_out_of_range"
     expect all_plays(ann) == [0, 1 << 56] and reports_of(ann, "/songs/1").is_empty()
@@ -1338,7 +1336,7 @@ test "a log is saved with its records or not at all, whatever fails, and counts 
 }
 
 test "a retry under the same key doesn't undo a later log" {
-  with_two_songs((pat, ann) => {
+  with_songs(logged_songs, (pat, ann) => {
     retrying = ann.with_header("idempotency-key", "k")
     first = send_log(retrying, first_week, log_l)
     _ = send_log(pat, first_week, header_alone, allow_empty: true)
@@ -1349,10 +1347,7 @@ test "a retry under the same key doesn't undo a later log" {
 
 // ## Correcting names
 
-// The scene is given ann.
-fn with_typos(scene: fn(TestClient)) {
-  with_names("Nigth Bus", "Ida", "don't stop", (_, ann) => scene(ann))
-}
+const misspelled_songs: [(Str, Str)] = [("The Lanterns", "Nigth Bus"), ("Ida", "don't stop")]
 
 fn three_plays_of(title: Str) -> List<Text> {
   header_alone + [4, 5, 6].map(date => "{title},2027-01-0{date} 10:00:00,The Lanterns,3:41")
@@ -1368,7 +1363,7 @@ fn stored_rows() -> List<List<Text?>> {
 }
 
 test "a corrected title is shown in the lists, the moves and the export" {
-  with_typos(ann => {
+  with_songs(misspelled_songs, (_, ann) => {
     (other, moves) = (ann.get("/songs/2").body, ann.get("/moves?song_id=1").body)
     corrected = retitle(ann, "/songs/1", "Night Bus")
     expect corrected.status() == 200
@@ -1393,7 +1388,7 @@ test "a corrected title is shown in the lists, the moves and the export" {
 }
 
 test "an earlier log counts for a corrected name only when it's sent again" {
-  with_typos(ann => {
+  with_songs(misspelled_songs, (_, ann) => {
     first = send_log(ann, first_week, three_plays_of("Night Bus"))
     expect songs_in(first).is_empty() and unmatched_in(first) == ["The Lanterns|Night Bus|3"]
 
@@ -1408,7 +1403,7 @@ test "an earlier log counts for a corrected name only when it's sent again" {
 }
 
 test "plays that were logged under the old name stay until that log is sent again" {
-  with_typos(ann => {
+  with_songs(misspelled_songs, (_, ann) => {
     first = send_log(ann, first_week, three_plays_of("Nigth Bus"))
     expect retitle(ann, "/songs/1", "Night Bus").int_at("plays") == 3
     expect ann.get("/airplay/2027-01-04").body == first.body
@@ -1422,7 +1417,7 @@ test "plays that were logged under the old name stay until that log is sent agai
 }
 
 test "a correction may be only of capitals and marks, and leaves the part that isn't sent" {
-  with_typos(ann => {
+  with_songs(misspelled_songs, (_, ann) => {
     both = ann.patch("/songs/2", `{"artist":"  IDA ","title":"Don’t   Stop"}`)
     expect both.status() == 200 and name_in(both) == "IDA|Don’t Stop"
     one = ann.patch("/songs/2", `{"artist":"Ida"}`)
@@ -1439,7 +1434,7 @@ test "a correction may be only of capitals and marks, and leaves the part that i
 }
 
 test "a corrected song keeps its category, its cooldown, its plays and its records" {
-  with_typos(ann => {
+  with_songs(misspelled_songs, (_, ann) => {
     _ = report_plays(ann, "/songs/1", "power", 3)
     expect move(ann, "/songs/1", "current") == "current"
     _ = report_plays(ann, "/songs/1", "current", 2)
@@ -1454,7 +1449,7 @@ test "a corrected song keeps its category, its cooldown, its plays and its recor
 }
 
 test "a correction that's refused changes nothing" {
-  with_typos(ann => {
+  with_songs(misspelled_songs, (_, ann) => {
     before = stored_rows()
     for bad in [`" "`, `""`, `"\u200b"`, `"a\u0000b"`, json.quote("x".repeat(301)), "null", "7"] {
       for (field, other) in [("artist", "title"), ("title", "artist")] {
@@ -1474,7 +1469,7 @@ test "a correction that's refused changes nothing" {
 }
 
 test "a correction can't make a second copy of a song, in any spelling" {
-  with_typos(ann => {
+  with_songs(misspelled_songs, (_, ann) => {
     before = stored_rows()
     for title in ["don't stop", "DON’T\u{200b}  STOP"] {
       body = json.object().put("artist", "Ida").put("title", title).finish()
@@ -1491,7 +1486,7 @@ test "a correction can't make a second copy of a song, in any spelling" {
 }
 
 test "a corrected name can't be added again, and the old one can" {
-  with_typos(ann => {
+  with_songs(misspelled_songs, (_, ann) => {
     for title in ["Nigth bus", "Night’s Bus"] {
       expect retitle(ann, "/songs/1", title).status() == 200
     }
@@ -1524,7 +1519,7 @@ test "stored songs that match can be respelled or parted, and no other can join 
 
 test "a song that was renamed by hand can have its name back, unless another has taken it" {
   is_taken = each(false, true)
-  with_typos(ann => {
+  with_songs(misspelled_songs, (_, ann) => {
     expect try_by_hand("update song set title = 'Go' where id = 2")
     if is_taken { expect twin_of(ann, "Ida", "Don’t Stop") is none }
     reply = retitle(ann, "/songs/2", "Don't Stop")
@@ -1534,7 +1529,7 @@ test "a song that was renamed by hand can have its name back, unless another has
 
 test "an artist and a title that are corrected at once are both kept" {
   set_time_limit(120s)
-  with_typos(ann => {
+  with_songs(misspelled_songs, (_, ann) => {
     bodies = [`{"title":"Night Bus"}`, `{"artist":"Lanterns"}`]
     statuses =
       simulate(only: [], () => tasks.map_index(2, i => ann.patch("/songs/1", bodies[i]).status()))
@@ -1615,7 +1610,7 @@ test "a correction is saved whole or not at all, whatever fails" {
 }
 
 test "a retry under the same key doesn't undo a later correction" {
-  with_typos(ann => {
+  with_songs(misspelled_songs, (_, ann) => {
     retrying = ann.with_header("idempotency-key", "k")
     first = retitle(retrying, "/songs/1", "Night Bsu")
     _ = retitle(ann, "/songs/1", "Night Bus")
@@ -1628,7 +1623,7 @@ test "a retry under the same key doesn't undo a later correction" {
 // ## The record of corrections
 
 test "each correction that changes a name is listed with who made it and when, a page at a time" {
-  with_night_buses((pat, ann) => {
+  with_songs(two_buses, (pat, ann) => {
     for (title, status) in [("Night Train", 200), ("Night Train", 200), (" ", 400)] {
       expect retitle(ann, "/songs/2", title).status() == status
     }
@@ -1637,14 +1632,14 @@ test "each correction that changes a name is listed with who made it and when, a
     expect pat.patch("/songs/2", `{"artist":"THE LANTERNS"}`).status() == 200
 
     expect corrections_of(ann, "/songs/2") == [
-      "The Lanterns|Night Buss|The Lanterns|Night Train|ann",
+      "The Lanterns|Day Bus|The Lanterns|Night Train|ann",
       "The Lanterns|Night Train|THE LANTERNS|Night Train|pat",
     ]
     listed = ann.get("/songs/2/corrections")
     expect lines_of(listed, "items", ["corrected_at"]).map(time => time.cut('.').0)
       == ["2027-01-07T12:00:00", "2027-01-07T12:05:00"]
     expect listed.json_at("items.0").replace(listed.text_at("items.0.corrected_at"), "noon")
-      == `{"old_artist":"The Lanterns","old_title":"Night Buss","artist":"The Lanterns",`
+      == `{"old_artist":"The Lanterns","old_title":"Day Bus","artist":"The Lanterns",`
         + `"title":"Night Train","member_name":"ann","corrected_at":"noon"}`
 
     first = ann.get("/songs/2/corrections?limit=1")
@@ -1681,7 +1676,7 @@ fn try_title(member: TestClient, title: Str) -> scenarios.Reply {
 }
 
 test "a song holds its old names until its cooldown ends, though logs don't match them" {
-  with_night_buses((_, ann) => {
+  with_songs(two_buses, (_, ann) => {
     cool(ann, "/songs/1")
     correct(ann, "/songs/1", ["Night Bus (old)", "Late Bus"])
     before = stored_rows()
@@ -1701,7 +1696,7 @@ test "a song holds its old names until its cooldown ends, though logs don't matc
 }
 
 test "a song holds only the names that it has had since it left power, and may take them back" {
-  with_night_buses((_, ann) => {
+  with_songs(two_buses, (_, ann) => {
     correct(ann, "/songs/1", ["Late Bus"])
     cool(ann, "/songs/1")
     expect try_title(ann, "Night Bus").status() == 201
@@ -1713,7 +1708,7 @@ test "a song holds only the names that it has had since it left power, and may t
 }
 
 test "a name is held in any spelling, through recurrent, and for one cooldown of the set length" {
-  with_night_buses((_, ann) => {
+  with_songs(two_buses, (_, ann) => {
     cool(ann, "/songs/1")
     expect ann.patch("/songs/1", `{"artist":"Ida"}`).status() == 200
     _ = report_plays(ann, "/songs/1", "current", 400)
@@ -1734,7 +1729,7 @@ test "a name is held in any spelling, through recurrent, and for one cooldown of
 }
 
 test "whether a name is held goes by the order of the changes, and not by their clocks" {
-  with_night_buses((_, ann) => {
+  with_songs(two_buses, (_, ann) => {
     correct(ann, "/songs/1", ["Late Bus"])
     set_clock("2027-01-07 11:00:00")
     cool(ann, "/songs/1")
@@ -1746,7 +1741,7 @@ test "whether a name is held goes by the order of the changes, and not by their 
 }
 
 test "a rename by hand holds no name, and frees none that's held" {
-  with_night_buses((_, ann) => {
+  with_songs(two_buses, (_, ann) => {
     cool(ann, "/songs/1")
     correct(ann, "/songs/1", ["Late Bus"])
     expect try_by_hand("update song set title = 'Skyfall' where id = 1")
@@ -1756,7 +1751,7 @@ test "a rename by hand holds no name, and frees none that's held" {
 }
 
 test "a song that already has a held name may respell it, but can't get it back once it's gone" {
-  with_night_buses((_, ann) => {
+  with_songs(two_buses, (_, ann) => {
     expect try_by_hand("update song set title = 'Night Bus' where id = 2")
     for song in ["/songs/1", "/songs/2"] { cool(ann, song) }
     correct(ann, "/songs/1", ["Late Bus"])
@@ -1801,12 +1796,8 @@ test "however a move and a correction race others for a name, it's only free if 
 
 // ## Matching names
 
-fn with_night_buses(scene: fn(TestClient, TestClient)) {
-  with_names("Night Bus", "The Lanterns", "Night Buss", scene)
-}
-
 test "a Turkish name matches itself in capitals, and is shown as it was typed" {
-  with_night_buses((_, ann) => {
+  with_songs(two_buses, (_, ann) => {
     expect ann.patch("/songs/1", `{"artist":"Yıldız Tilbe","title":"Delikanlım"}`).status() == 200
     summary = send_log(ann, first_week, [
       "played_at,artist,title",
@@ -1824,7 +1815,7 @@ test "a Turkish name matches itself in capitals, and is shown as it was typed" {
 }
 
 test "a blank Braille cell is a space in a name, and isn't a name by itself" {
-  with_night_buses((_, ann) => {
+  with_songs(two_buses, (_, ann) => {
     for title in ["Night Bus\u{2800}", "Night\u{2800}Bus"] {
       expect twin_of(ann, "The Lanterns", title) == 1
     }
@@ -1877,7 +1868,7 @@ fn expect_old_name_is_free(member: TestClient, artist: Str, week: Str, log: [Tex
 }
 
 test "a song that was renamed by hand no longer answers to its old name" {
-  with_night_buses((_, ann) => {
+  with_songs(two_buses, (_, ann) => {
     expect try_by_hand("update song set title = 'Skyfall' where id = 1")
     expect_old_name_is_free(ann, "The Lanterns", first_week, three_plays_of("Night Bus"))
   })
@@ -1918,7 +1909,7 @@ fn expect_no_rows(reply: scenarios.Reply) {
 }
 
 test "a log that lost its line breaks, or has no rows, only empties its week if that's asked for" {
-  with_night_buses((_, ann) => {
+  with_songs(two_buses, (_, ann) => {
     expect_no_rows(put_log(ann, export.join("")))
     expect ann.get("/airplay/2027-01-04").status() == 404
 
@@ -1937,7 +1928,7 @@ test "a log that lost its line breaks, or has no rows, only empties its week if 
 }
 
 test "only true allows an empty log, and it allows no other fault" {
-  with_night_buses((_, ann) => {
+  with_songs(two_buses, (_, ann) => {
     retrying = ann.with_header("idempotency-key", "k")
     for query in [
       "", "?allow_empty=false", "?allow_empty=", "?allow_empty=no", "?allow_empty=1",
@@ -1956,7 +1947,7 @@ test "only true allows an empty log, and it allows no other fault" {
 }
 
 test "a log whose rows are all unmatched isn't empty" {
-  with_night_buses((_, ann) => {
+  with_songs(two_buses, (_, ann) => {
     _ = send_log(ann, first_week, export)
     expect send_log(ann, first_week, three_plays_of("Station ID")).status() == 200
     expect all_plays(ann) == [0, 0]
@@ -1965,7 +1956,7 @@ test "a log whose rows are all unmatched isn't empty" {
 
 test "whatever becomes of a log's line breaks, it's counted in full or changes nothing" {
   set_time_limit(120s)
-  with_night_buses((_, ann) => {
+  with_songs(two_buses, (_, ann) => {
     _ = send_log(ann, first_week, export)
     for first in 0..4 {
       // Each column takes a turn at being last.
@@ -2039,7 +2030,7 @@ test "the history says who made each move and when, even after they've left" {
   with_server(() => {
     ann = make_history()
     bo_id = try_login("bo", password_of("bo")).text_at("id")
-    expect log_in("admin").post("/members/{bo_id}/disable", "").status() == 204
+    expect log_in("pat").post("/members/{bo_id}/disable", "").status() == 204
 
     page = ann.get("/moves")
     expect page.json_at("items.0.from_category") == "null"
@@ -2089,7 +2080,7 @@ test "the export has the same moves, and no title in it can run as a formula" {
 test "the export also marks a member's name, and a title that would change as a number" {
   with_server(() => {
     _ = add_song(hire("-ann"), "007")
-    row = csv.rows(log_in("admin").get("/moves.csv").body, ',')[1]
+    row = csv.rows(log_in("pat").get("/moves.csv").body, ',')[1]
     expect row[5] == "'007" and row[10] == "'-ann"
   })
 }
@@ -2488,7 +2479,7 @@ test "the database refuses to change or lose a report of plays" {
 }
 
 test "the database refuses to change or lose a correction's record, or to take an unreadable one" {
-  with_night_buses((_, ann) => {
+  with_songs(two_buses, (_, ann) => {
     _ = retitle(ann, "/songs/1", "Late Bus")
     expect not try_by_hand("update correction set old_title = 'Day Bus'")
     expect not try_by_hand("delete from correction")
@@ -2605,7 +2596,7 @@ test "whatever the database takes can be read, and can return to power a cooldow
     if not is_taken { return }
 
     pass_weeks(3)
-    admin = log_in("admin")
+    admin = log_in("pat")
     played = header_alone + ["Faded,2027-03-01 08:00:00,Ida,3:00"]
     expect send_log(admin, "2027-03-01", played).status() == 200
     for (method, pattern) in scenarios.served_routes() {
@@ -2647,7 +2638,7 @@ const old_rows: [Sql] = [
 
 test "a song that was damaged before the database refused it can't change, and others still can" {
   first_release = database.Migrations.steps[..Release.first.step_count]
-  test_db.run(main, first_release, settings: test_settings, inserts: old_rows, () => {
+  test_db.run(main, first_release, settings: pat_first + short_policy, inserts: old_rows, () => {
     ann = hire("ann")
     before = ann.get("/songs").body
     for id in 1..=4 {
@@ -2677,7 +2668,7 @@ test "strangers and disabled members get nothing, and only an admin manages acco
   with_server(() => {
     (ann, cy) = (make_history(), hire("cy"))
     cy_id = try_login("cy", password_of("cy")).text_at("id")
-    expect log_in("admin").post("/members/{cy_id}/disable", "").status() == 204
+    expect log_in("pat").post("/members/{cy_id}/disable", "").status() == 204
 
     routes = scenarios.served_routes().filter(((_, path)) => path is not "/login" | "/join")
     expect routes.size >= 20
@@ -2690,21 +2681,28 @@ test "strangers and disabled members get nothing, and only an admin manages acco
 }
 
 test "no reply to a stranger or a disabled member depends on the rotation" {
-  two_worlds.run(with_server, worlds => {
-    (ann, cy) = (hire("ann"), hire("cy"))
-    cy_id = try_login("cy", password_of("cy")).text_at("id")
-    expect log_in("admin").post("/members/{cy_id}/disable", "").status() == 204
+  two_worlds.run(
+    scene => with_server(scene),
+    worlds => {
+      (ann, cy) = (hire("ann"), hire("cy"))
+      cy_id = try_login("cy", password_of("cy")).text_at("id")
+      expect log_in("pat").post("/members/{cy_id}/disable", "").status() == 204
 
-    _ = worlds.secretly(owner: ann, outsiders: [anonymous(), cy], () => try_add(ann, "Ida", "Hey"))
-    _ = try_login("cy", password_of("cy"))
-    _ = try_login("nobody", "a wrong guess")
-    _ = join("not the code", "a stranger's password")
-    for outsider in [anonymous(), cy] {
-      _ = try_move(outsider, "/songs/1", "current")
-      _ = retitle(outsider, "/songs/1", "Hey")
-      _ = outsider.get("/airplay/2027-03-01")
-      _ = send_log(outsider, "2027-03-01", header_alone + ["Hey,2027-03-01 08:00:00,Ida,3:00"])
-      for action in ["enable", "reset"] { _ = outsider.post("/members/{cy_id}/{action}", "") }
-    }
-  })
+      _ = worlds.secretly(
+        owner: ann,
+        outsiders: [anonymous(), cy],
+        () => try_add(ann, "Ida", "Hey"),
+      )
+      _ = try_login("cy", password_of("cy"))
+      _ = try_login("nobody", "a wrong guess")
+      _ = join("not the code", "a stranger's password")
+      for outsider in [anonymous(), cy] {
+        _ = try_move(outsider, "/songs/1", "current")
+        _ = retitle(outsider, "/songs/1", "Hey")
+        _ = outsider.get("/airplay/2027-03-01")
+        _ = send_log(outsider, "2027-03-01", header_alone + ["Hey,2027-03-01 08:00:00,Ida,3:00"])
+        for action in ["enable", "reset"] { _ = outsider.post("/members/{cy_id}/{action}", "") }
+      }
+    },
+  )
 }
