@@ -84,10 +84,10 @@ pub fn holder_in(reply: Reply) -> Int {
   id else panic("the refusal names a song")
 }
 
+pub fn try_title(by: TestClient, title: Str) -> Reply { try_add(by, "The Lanterns", title) }
+
 // Returns the new song's path.
-pub fn add_song(by: TestClient, title: Str) -> Text {
-  "/songs/{try_add(by, "The Lanterns", title).int_at("id")}"
-}
+pub fn add_song(by: TestClient, title: Str) -> Text { "/songs/{try_title(by, title).int_at("id")}" }
 
 pub fn retitle(by: TestClient, song: Str, title: Str) -> Reply {
   by.patch(song, json.object().put("title", title).finish())
@@ -131,9 +131,32 @@ pub fn corrections_of(by: TestClient, song: Str) -> List<Text> {
   lines_of(by.get("{song}/corrections"), "items", fields)
 }
 
-pub fn send_log(by: TestClient, week: Str, lines: [Text], allow_empty: Bool = false) -> Reply {
-  path = if allow_empty { "/airplay/{week}?allow_empty=true" } else { "/airplay/{week}" }
-  by.with_header("content-type", "text/csv").put(path, lines.join("\n") + "\n")
+pub const first_week = "2027-01-04"
+pub const header_alone: [Text] = ["title,played_at,artist,length"]
+pub const allow_empty = "?allow_empty=true"
+
+// Returns a row that goes under `header_alone`.
+pub fn play_of(title: Str, played_at: Str, artist: Str = "The Lanterns") -> Text {
+  "{title},{played_at},{artist},3:41"
+}
+
+// Returns a log in which each title is played at 10:00 on the week's first few days.
+pub fn daily_log(week: Str, titles: [Str], days: Int, artist: Str = "The Lanterns") -> List<Text> {
+  monday = time.Date.read(week) else panic("that's a date")
+  dates = List.filled_by(days, at => monday.plus_days(at) else panic("that's a date"))
+  header_alone
+    + titles.flat_map(title => dates.map(date => play_of(title, "{date} 10:00:00", artist)))
+}
+
+pub fn send_log(
+  by: TestClient,
+  week: Str,
+  lines: [Text],
+  query: Str = "",
+  ending: Str = "\n",
+) -> Reply {
+  by.with_header("content-type", "text/csv")
+    .put("/airplay/{week}{query}", lines.join("\n") + ending)
 }
 
 pub fn songs_in(summary: Reply) -> List<Text> {
@@ -146,9 +169,11 @@ pub fn unmatched_in(summary: Reply) -> List<Text> {
 
 // Returns every song's plays, in the order of their ids.
 pub fn all_plays(by: TestClient) -> List<Int> {
-  listed = by.get("/songs")
-  List.filled_by(listed.int_at("items.size"), at => listed.int_at("items.{at}.plays"))
+  lines_of(by.get("/songs"), "items", ["plays"])
+    .map(plays => plays.to_int() else panic("it's a number"))
 }
+
+pub fn due_titles(by: TestClient) -> List<Text> { lines_of(by.get("/review"), "due", ["title"]) }
 
 // Stops the server's clock at this time in UTC, such as 2027-01-07 12:00:00. The simulation adds up
 // to a millisecond to each reading.

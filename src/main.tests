@@ -23,7 +23,8 @@ import ./helpers {
   add_song, move, pass_weeks, report_plays, try_move, try_add, hire, invite, join, log_in,
   password_of, try_login, add_admin, id_of, manage, outcome, start_as, twin_of, lines_of,
   reports_of, send_log, songs_in, unmatched_in, all_plays, set_clock, retitle, name_in, twin_in,
-  corrections_of, holder_in,
+  corrections_of, holder_in, try_title, first_week, header_alone, allow_empty, play_of, daily_log,
+  due_titles,
 }
 
 with scenarios
@@ -685,15 +686,15 @@ test "stored songs that now match all stay, and one more copy is refused for the
     () => {
       pat = log_in("pat")
       listed = pat.get("/songs")
-      expect List.filled_by(listed.int_at("items.size"), at => listed.text_at("items.{at}.title"))
-        == titles
+      expect lines_of(listed, "items", ["title"]) == titles
       expect twin_of(pat, "Ida", "It's Late") == 1
       expect twin_of(pat, "Ida", "We're Here") == 3
 
       expect report_plays(pat, "/songs/2", "power", 500).status() == 200
       expect move(pat, "/songs/2", "current") == "current"
       expect pat.get("/songs/1").body == listed.json_at("items.0")
-      expect move_ids(pat, "song_id=1") == [1] and move_ids(pat, "song_id=2") == [2, 4]
+      expect lines_of(pat.get("/moves?song_id=1"), "items", ["id"]) == ["1"]
+        and lines_of(pat.get("/moves?song_id=2"), "items", ["id"]) == ["2", "4"]
     },
   )
 }
@@ -988,7 +989,9 @@ test "each accepted report is listed with who sent it and when, a page at a time
 
 const logged_songs: [(Str, Str)] = [("The Lanterns", "Night Bus"), ("Ida", "Don't Stop")]
 
-const log_l: [Text] = [
+// "Night Bus" has three plays, of which one is listed twice. "Don't Stop" has two, of which the
+// first is from before it was added. One row isn't a song.
+const usual_log: [Text] = [
   "title,played_at,artist,length",
   "Don’t Stop,2027-01-04 08:00:00,IDA,3:10",
   "Night Bus,2027-01-04 10:00:00,The Lanterns,3:41",
@@ -999,12 +1002,7 @@ const log_l: [Text] = [
   "Night Bus,2027-01-06 10:00:00,The Lanterns,3:41",
 ]
 
-const header_alone: [Text] = log_l[..1]
-const first_week = "2027-01-04"
-
-fn night_bus_at(played_at: Str) -> Text { "Night Bus,{played_at},The Lanterns,3:41" }
-
-fn expect_only_log_l(member: TestClient) {
+fn expect_only_usual_log(member: TestClient) {
   expect songs_in(member.get("/airplay/2027-01-04")) == ["1|power|3", "2|null|1", "2|power|1"]
   expect all_plays(member) == [3, 1] and due_titles(member) == ["Night Bus"]
   expect reports_of(member, "/songs/1") == ["3|power|2027-01-04|ann"]
@@ -1013,7 +1011,7 @@ fn expect_only_log_l(member: TestClient) {
 
 test "a log counts each play once, in the category that its song was in" {
   with_songs(logged_songs, (_, ann) => {
-    summary = send_log(ann, first_week, log_l)
+    summary = send_log(ann, first_week, usual_log)
     expect summary.status() == 200
     expect summary.text_at("sent_at").starts_with("2027-01-07T12:00:00.000")
     expect summary.body.replace(summary.text_at("sent_at"), "noon")
@@ -1022,7 +1020,7 @@ test "a log counts each play once, in the category that its song was in" {
         + `{"song_id":2,"artist":"Ida","title":"Don't Stop","category":null,"count":1},`
         + `{"song_id":2,"artist":"Ida","title":"Don't Stop","category":"power","count":1}],`
         + `"unmatched":[{"artist":"","title":"Station ID","count":1}]}`
-    expect_only_log_l(ann)
+    expect_only_usual_log(ann)
     expect ann.get("/songs/1/plays").text_at("items.0.reported_at") == summary.text_at("sent_at")
 
     expect ann.get("/airplay/2027-01-04").body == summary.body
@@ -1034,16 +1032,16 @@ test "a log counts each play once, in the category that its song was in" {
 
 test "a log replaces the earlier one for its week" {
   with_songs(logged_songs, (pat, ann) => {
-    _ = send_log(ann, first_week, log_l)
-    expect send_log(pat, first_week, log_l).text_at("member_name") == "pat"
+    _ = send_log(ann, first_week, usual_log)
+    expect send_log(pat, first_week, usual_log).text_at("member_name") == "pat"
     expect ann.get("/airplay/2027-01-04").text_at("member_name") == "pat"
-    expect_only_log_l(ann)
+    expect_only_usual_log(ann)
 
-    _ = send_log(ann, first_week, log_l[..7])
+    _ = send_log(ann, first_week, usual_log[..7])
     expect all_plays(ann) == [2, 1] and due_titles(ann).is_empty()
     expect reports_of(ann, "/songs/1") == ["3|power|2027-01-04|ann", "-1|power|2027-01-04|ann"]
 
-    emptied = send_log(ann, first_week, header_alone, allow_empty: true)
+    emptied = send_log(ann, first_week, header_alone, allow_empty)
     expect emptied.json_at("songs") == "[]" and emptied.json_at("unmatched") == "[]"
     expect ann.get("/airplay/2027-01-04").body == emptied.body
     expect all_plays(ann) == [0, 0]
@@ -1052,20 +1050,20 @@ test "a log replaces the earlier one for its week" {
 
 test "a late log counts only the plays since a move, and leaves the move as it was recorded" {
   with_songs(logged_songs, (_, ann) => {
-    _ = send_log(ann, first_week, log_l)
+    _ = send_log(ann, first_week, usual_log)
     set_clock("2027-01-07 12:59:59.999")  // src/history.tests has a move at the very moment.
     expect move(ann, "/songs/1", "current") == "current"
     history = ann.get("/moves")
     expect history.int_at("items.2.plays") == 3
 
     set_clock("2027-01-11 09:00:00")
-    around_move = ["2027-01-07 12:59:59", "2027-01-07 13:00:00"].map(at => night_bus_at(at))
-    expect songs_in(send_log(ann, first_week, log_l + around_move))
+    around_move = ["2027-01-07 12:59:59", "2027-01-07 13:00:00"].map(at => play_of("Night Bus", at))
+    expect songs_in(send_log(ann, first_week, usual_log + around_move))
       == ["1|power|4", "2|null|1", "2|power|1", "1|current|1"]
     expect all_plays(ann) == [1, 1] and ann.get("/moves").body == history.body
     expect reports_of(ann, "/songs/1") == ["3|power|2027-01-04|ann", "1|current|2027-01-04|ann"]
 
-    _ = send_log(ann, first_week, header_alone, allow_empty: true)
+    _ = send_log(ann, first_week, header_alone, allow_empty)
     expect all_plays(ann) == [0, 0] and ann.get("/moves").body == history.body
     expect ann.get("/songs/1").text_at("category") == "current"
   })
@@ -1073,14 +1071,14 @@ test "a late log counts only the plays since a move, and leaves the move as it w
 
 test "plays from an earlier stay in power don't count toward the next" {
   with_songs(logged_songs, (_, ann) => {
-    first = send_log(ann, first_week, log_l)
+    first = send_log(ann, first_week, usual_log)
     set_clock("2027-01-07 13:00:00")
     expect move(ann, "/songs/1", "current") == "current"
     set_clock("2027-02-15 09:00:00")
     back = log_in("ann")
     expect move(back, "/songs/1", "power") == "power"
 
-    again = send_log(back, first_week, log_l)
+    again = send_log(back, first_week, usual_log)
     for list in ["songs", "unmatched"] { expect again.json_at(list) == first.json_at(list) }
     expect all_plays(back) == [0, 1] and due_titles(back).is_empty()
     expect reports_of(back, "/songs/1") == ["3|power|2027-01-04|ann"]
@@ -1089,7 +1087,7 @@ test "plays from an earlier stay in power don't count toward the next" {
 
 test "a report by hand adds to the logged plays, and can't take them back" {
   with_songs(logged_songs, (pat, ann) => {
-    _ = send_log(ann, first_week, log_l)
+    _ = send_log(ann, first_week, usual_log)
     added = report_plays(pat, "/songs/2", "power", 2)
     expect added.int_at("plays") == 3 and added.json_at("is_due") == "true"
     too_many = report_plays(pat, "/songs/2", "power", -3)
@@ -1105,7 +1103,7 @@ test "a report by hand adds to the logged plays, and can't take them back" {
 test "a play at the very moment of a move counts after it, and only a log takes it back" {
   with_songs(logged_songs, (_, ann) => {
     expect try_faded_song_by_hand("2027-01-04", "2027-01-05 10:00Z", plays: 1)
-    played = ["09:59:59", "10:00:00"].map(at => "Faded,2027-01-05 {at},Ida,3:00")
+    played = ["09:59:59", "10:00:00"].map(at => play_of("Faded", "2027-01-05 {at}", "Ida"))
     expect songs_in(send_log(ann, first_week, header_alone + played)) == ["3|null|1", "3|current|1"]
     expect report_plays(ann, "/songs/3", "current", -2).status() == 409
     expect report_plays(ann, "/songs/3", "current", -1).int_at("plays") == 1
@@ -1115,17 +1113,17 @@ test "a play at the very moment of a move counts after it, and only a log takes 
 
 test "a logged play counts after a move that's dated before it by a slower clock" {
   with_songs(logged_songs, (_, ann) => {
-    late = ["2027-01-07 11:59:58", "2027-01-07 12:00:00"].map(at => night_bus_at(at))
-    _ = send_log(ann, first_week, log_l + late)
+    late = ["2027-01-07 11:59:58", "2027-01-07 12:00:00"].map(at => play_of("Night Bus", at))
+    _ = send_log(ann, first_week, usual_log + late)
     set_clock("2027-01-07 11:59:59")
     expect try_move(ann, "/songs/1", "current").int_at("plays") == 1
     expect ann.get("/moves").int_at("items.2.plays") == 5
     expect report_plays(ann, "/songs/1", "current", -1).status() == 409
 
     set_clock("2027-01-07 12:00:00")
-    expect songs_in(send_log(ann, first_week, log_l + late)).has("1|current|1")
+    expect songs_in(send_log(ann, first_week, usual_log + late)).has("1|current|1")
     expect all_plays(ann) == [1, 1]
-    _ = send_log(ann, first_week, header_alone, allow_empty: true)
+    _ = send_log(ann, first_week, header_alone, allow_empty)
     expect all_plays(ann) == [0, 0]
   })
 }
@@ -1154,7 +1152,7 @@ test "plays that an earlier release stored count as reported by hand, beside eig
     inserts: songs_with_old_plays,
     () => {
       ann = hire("ann")
-      expect tasks.map_index(8, _ => send_log(ann, first_week, log_l).status())
+      expect tasks.map_index(8, _ => send_log(ann, first_week, usual_log).status())
         == List.filled(8, 200)
       expect all_plays(ann) == [5, 1] and reports_of(ann, "/songs/1") == ["3|power|2027-01-04|ann"]
       expect report_plays(ann, "/songs/1", "power", -2).int_at("plays") == 3
@@ -1164,31 +1162,30 @@ test "plays that an earlier release stored count as reported by hand, beside eig
 
 test "a log that's refused changes nothing" {
   with_songs(logged_songs, (pat, ann) => {
-    summary = send_log(ann, first_week, log_l)
+    summary = send_log(ann, first_week, usual_log)
     for played_at in ["2027-01-03 23:59:59", "2027-01-07 12:00:01", "Wednesday"] {
-      refusal = send_log(pat, first_week, log_l[..7] + [night_bus_at(played_at)])
+      refusal = send_log(pat, first_week, usual_log[..7] + [play_of("Night Bus", played_at)])
       expect refusal.status() == 400 and refusal.text_at("error").contains("line 8:")
     }
 
     no_artist = send_log(pat, first_week, ["title,played_at,length"])
     expect no_artist.status() == 400 and no_artist.text_at("error").contains("line 1:")
     for week in ["2027-01-05", "2027-01-11", "0000-01-03", "this"] {
-      expect send_log(pat, week, header_alone, allow_empty: true).status() == 400
+      expect send_log(pat, week, header_alone, allow_empty).status() == 400
     }
 
-    too_many = header_alone + List.filled(10_001, night_bus_at("2027-01-06 10:00:00"))
+    too_many = header_alone + List.filled(10_001, play_of("Night Bus", "2027-01-06 10:00:00"))
     expect send_log(pat, first_week, too_many).status() == 413
-    expect send_log(anonymous(), first_week, log_l).status() == 401
+    expect send_log(anonymous(), first_week, usual_log).status() == 401
     expect ann.get("/airplay/2027-01-04").body == summary.body
-    expect_only_log_l(ann)
+    expect_only_usual_log(ann)
   })
 }
 
 test "a log may have 2 MB, and other bodies still only 64 KiB" {
   with_songs(logged_songs, (_, ann) => {
     header = "played_at,artist,title,"
-    expect send_log(ann, first_week, [header.pad_end(1_999_999, 'x')], allow_empty: true).status()
-      == 200
+    expect send_log(ann, first_week, [header.pad_end(1_999_999, 'x')], allow_empty).status() == 200
     expect send_log(ann, first_week, [header.pad_end(2_000_000, 'x')]).status() == 413
     expect ann.post("/songs", " ".repeat(65_537)).status() == 413
   })
@@ -1204,7 +1201,8 @@ test "a log's times and its week go by the station's clocks" {
       ("2027-03-08", "2027-03-14 02:30:00", 400, 1),
       ("2027-03-15", "2027-03-15 00:30:00", 200, 2),
     ] {
-      expect send_log(ann, week, header_alone + [night_bus_at(played_at)]).status() == status
+      expect send_log(ann, week, header_alone + [play_of("Night Bus", played_at)]).status()
+        == status
       expect all_plays(ann) == [plays, 0]
     }
   })
@@ -1215,7 +1213,7 @@ test "a log may be for any earlier week" {
   with_songs(logged_songs, (_, ann) => {
     start(["STATION_ZONE={station_zone}"])
     for _ in 0..2 {
-      summary = send_log(ann, week, header_alone + [night_bus_at("{week} 00:00:00")])
+      summary = send_log(ann, week, header_alone + [play_of("Night Bus", "{week} 00:00:00")])
       expect songs_in(summary) == ["1|null|1"]
     }
   })
@@ -1255,16 +1253,9 @@ test "a row belongs to the lowest of the songs that match, even if they have no 
 test "a log is refused whole if one of its songs can't take the plays" {
   with_songs(logged_songs, (_, ann) => {
     _ = report_plays(ann, "/songs/2", "power", 1 << 56)
-    expect send_log(ann, first_week, log_l).text_at("code") == "plays_out_of_range"
+    expect send_log(ann, first_week, usual_log).text_at("code") == "plays_out_of_range"
     expect all_plays(ann) == [0, 1 << 56] and reports_of(ann, "/songs/1").is_empty()
     expect ann.get("/airplay/2027-01-04").status() == 404
-  })
-}
-
-// Returns a log for the week 2027-03-01, with this many plays of each title on its Tuesday.
-fn tuesday_log(titles: [Str], count: Int) -> List<Text> {
-  header_alone + titles.flat_map(title => {
-    List.filled_by(count, at => "{title},2027-03-02 10:0{at}:00,The Lanterns,3:41")
   })
 }
 
@@ -1274,7 +1265,10 @@ test "however logs race, the plays and their records are those of the log that's
     staff = [hire("ann"), hire("bo")]
     songs = ["One", "Two", "Three"].map(title => add_song(staff[0], title))
     pass_weeks(1)
-    logs = [tuesday_log(["One", "Two"], 1), tuesday_log(["Three", "Two"], 2)]
+    logs = [
+      daily_log("2027-03-01", ["One", "Two"], 1),
+      daily_log("2027-03-01", ["Three", "Two"], 2),
+    ]
     replies =
       simulate(only: [], () => tasks.map_index(2, i => send_log(staff[i], "2027-03-01", logs[i])))
     expect replies.all(reply => reply.status() == 200)
@@ -1299,7 +1293,7 @@ test "a log that races a move and a report is on that move's record, or else cou
     song = add_song(ann, "One")
     pass_weeks(2)
     replies = simulate(only: [], () => tasks.map_index(3, i => match i {
-      0 => send_log(bo, "2027-03-01", tuesday_log(["One"], 3))
+      0 => send_log(bo, "2027-03-01", daily_log("2027-03-01", ["One"], 3))
       1 => try_move(ann, song, "current")
       else => report_plays(bo, song, "power", 10)
     }))
@@ -1309,7 +1303,7 @@ test "a log that races a move and a report is on that move's record, or else cou
     expect counts.has("10") == (replies[2].status() == 200)
     expect ann.get("/moves").int_at("items.1.plays")
       == counts.sum(count => count.to_int() else panic("it's a number"))
-    _ = send_log(bo, "2027-03-01", header_alone, allow_empty: true)
+    _ = send_log(bo, "2027-03-01", header_alone, allow_empty)
     expect all_plays(ann) == [0]
   })
 }
@@ -1320,8 +1314,8 @@ test "a log is saved with its records or not at all, whatever fails, and counts 
     ann = hire("ann")
     (one, two) = (add_song(ann, "One"), add_song(ann, "Two"))
     pass_weeks(1)
-    _ = send_log(ann, "2027-03-01", tuesday_log(["One"], 1))
-    reply = simulate(() => send_log(ann, "2027-03-01", tuesday_log(["Two"], 2)))
+    _ = send_log(ann, "2027-03-01", daily_log("2027-03-01", ["One"], 1))
+    reply = simulate(() => send_log(ann, "2027-03-01", daily_log("2027-03-01", ["Two"], 2)))
     expect becomes_true(1m, () => ann.get(one).end is :status(200))
 
     is_saved = songs_in(ann.get("/airplay/2027-03-01")) == ["2|power|2"]
@@ -1329,7 +1323,7 @@ test "a log is saved with its records or not at all, whatever fails, and counts 
     expect all_plays(ann) == if is_saved { [0, 2] } else { [1, 0] }
     expect reports_of(ann, two).size == if is_saved { 1 } else { 0 }
 
-    _ = send_log(ann, "2027-03-01", tuesday_log(["Two"], 2))
+    _ = send_log(ann, "2027-03-01", daily_log("2027-03-01", ["Two"], 2))
     expect all_plays(ann) == [0, 2] and reports_of(ann, two) == ["2|power|2027-03-01|ann"]
     expect reports_of(ann, one) == ["1|power|2027-03-01|ann", "-1|power|2027-03-01|ann"]
   })
@@ -1338,9 +1332,9 @@ test "a log is saved with its records or not at all, whatever fails, and counts 
 test "a retry under the same key doesn't undo a later log" {
   with_songs(logged_songs, (pat, ann) => {
     retrying = ann.with_header("idempotency-key", "k")
-    first = send_log(retrying, first_week, log_l)
-    _ = send_log(pat, first_week, header_alone, allow_empty: true)
-    expect send_log(retrying, first_week, log_l).body == first.body
+    first = send_log(retrying, first_week, usual_log)
+    _ = send_log(pat, first_week, header_alone, allow_empty)
+    expect send_log(retrying, first_week, usual_log).body == first.body
     expect all_plays(ann) == [0, 0]
   })
 }
@@ -1348,10 +1342,6 @@ test "a retry under the same key doesn't undo a later log" {
 // ## Correcting names
 
 const misspelled_songs: [(Str, Str)] = [("The Lanterns", "Nigth Bus"), ("Ida", "don't stop")]
-
-fn three_plays_of(title: Str) -> List<Text> {
-  header_alone + [4, 5, 6].map(date => "{title},2027-01-0{date} 10:00:00,The Lanterns,3:41")
-}
 
 fn stored_rows() -> List<List<Text?>> {
   test_db.rows("""
@@ -1389,14 +1379,14 @@ test "a corrected title is shown in the lists, the moves and the export" {
 
 test "an earlier log counts for a corrected name only when it's sent again" {
   with_songs(misspelled_songs, (_, ann) => {
-    first = send_log(ann, first_week, three_plays_of("Night Bus"))
+    first = send_log(ann, first_week, daily_log(first_week, ["Night Bus"], 3))
     expect songs_in(first).is_empty() and unmatched_in(first) == ["The Lanterns|Night Bus|3"]
 
     expect retitle(ann, "/songs/1", "Night Bus").int_at("plays") == 0
     expect reports_of(ann, "/songs/1").is_empty()
     expect ann.get("/airplay/2027-01-04").body == first.body
 
-    again = send_log(ann, first_week, three_plays_of("Night Bus"))
+    again = send_log(ann, first_week, daily_log(first_week, ["Night Bus"], 3))
     expect songs_in(again) == ["1|power|3"] and unmatched_in(again).is_empty()
     expect all_plays(ann) == [3, 0] and due_titles(ann) == ["Night Bus"]
   })
@@ -1404,13 +1394,13 @@ test "an earlier log counts for a corrected name only when it's sent again" {
 
 test "plays that were logged under the old name stay until that log is sent again" {
   with_songs(misspelled_songs, (_, ann) => {
-    first = send_log(ann, first_week, three_plays_of("Nigth Bus"))
+    first = send_log(ann, first_week, daily_log(first_week, ["Nigth Bus"], 3))
     expect retitle(ann, "/songs/1", "Night Bus").int_at("plays") == 3
     expect ann.get("/airplay/2027-01-04").body == first.body
 
-    _ = send_log(ann, first_week, three_plays_of("Night Bus"))
+    _ = send_log(ann, first_week, daily_log(first_week, ["Night Bus"], 3))
     expect all_plays(ann) == [3, 0] and reports_of(ann, "/songs/1") == ["3|power|2027-01-04|ann"]
-    expect unmatched_in(send_log(ann, first_week, three_plays_of("Nigth Bus")))
+    expect unmatched_in(send_log(ann, first_week, daily_log(first_week, ["Nigth Bus"], 3)))
       == ["The Lanterns|Nigth Bus|3"]
     expect all_plays(ann) == [0, 0]
   })
@@ -1577,7 +1567,7 @@ test "a correction that races a log and a report loses no plays, and the log has
     ann = hire("ann")
     song = add_song(ann, "Old")
     pass_weeks(1)
-    log = tuesday_log(["Old"], 1) + tuesday_log(["New"], 2)[1..]
+    log = daily_log("2027-03-01", ["Old"], 1) + daily_log("2027-03-01", ["New"], 2)[1..]
     replies = simulate(only: [], () => tasks.map_index(3, i => match i {
       0 => send_log(ann, "2027-03-01", log)
       1 => retitle(ann, song, "New")
@@ -1651,7 +1641,8 @@ test "each correction that changes a name is listed with who made it and when, a
     kill()
     start([])
     expect ann.get("/songs/2/corrections").body == listed.body
-    expect move_ids(ann, "song_id=2") == [2] and reports_of(ann, "/songs/2").is_empty()
+    expect lines_of(ann.get("/moves?song_id=2"), "items", ["id"]) == ["2"]
+      and reports_of(ann, "/songs/2").is_empty()
 
     expect corrections_of(ann, "/songs/1").is_empty()
     expect ann.get("/songs/99/corrections").status() == 404
@@ -1671,10 +1662,6 @@ fn correct(member: TestClient, song: Str, titles: [Str]) {
   for title in titles { expect retitle(member, song, title).status() == 200 }
 }
 
-fn try_title(member: TestClient, title: Str) -> scenarios.Reply {
-  try_add(member, "The Lanterns", title)
-}
-
 test "a song holds its old names until its cooldown ends, though logs don't match them" {
   with_songs(two_buses, (_, ann) => {
     cool(ann, "/songs/1")
@@ -1685,7 +1672,8 @@ test "a song holds its old names until its cooldown ends, though logs don't matc
     expect twin_in(try_title(ann, "Late Bus")) == 1
     expect stored_rows() == before and corrections_of(ann, "/songs/2").is_empty()
 
-    expect unmatched_in(send_log(ann, first_week, export)) == ["The Lanterns|Night Bus|3"]
+    log = daily_log(first_week, ["Night Bus"], 3)
+    expect unmatched_in(send_log(ann, first_week, log)) == ["The Lanterns|Night Bus|3"]
 
     set_clock("2027-02-14 23:59:59")
     later = log_in("ann")
@@ -1830,10 +1818,6 @@ fn expect_bad_title(member: TestClient, title: Str) {
   }
 }
 
-fn idas_night_bus_log() -> List<Text> {
-  tuesday_log(["Night Bus"], 3).map(line => line.replace("The Lanterns", "Ida"))
-}
-
 test "songs that the last release told apart all stay, and can be moved and corrected" {
   titles: [Text] = ["Night Bus", "Night Buss", "NıGHT BUS", "Night Bus\u{2800}", "\u{2800}"]
   after_upgrade(
@@ -1844,7 +1828,8 @@ test "songs that the last release told apart all stay, and can be moved and corr
       pat = log_in("pat")
       expect lines_of(pat.get("/songs"), "items", ["title"]) == titles
 
-      expect songs_in(send_log(pat, "2027-03-01", idas_night_bus_log())) == ["1|power|3"]
+      expect songs_in(send_log(pat, "2027-03-01", daily_log("2027-03-01", ["Night Bus"], 3, "Ida")))
+        == ["1|power|3"]
 
       _ = report_plays(pat, "/songs/4", "power", 500)
       expect move(pat, "/songs/4", "current") == "current"
@@ -1870,7 +1855,12 @@ fn expect_old_name_is_free(member: TestClient, artist: Str, week: Str, log: [Tex
 test "a song that was renamed by hand no longer answers to its old name" {
   with_songs(two_buses, (_, ann) => {
     expect try_by_hand("update song set title = 'Skyfall' where id = 1")
-    expect_old_name_is_free(ann, "The Lanterns", first_week, three_plays_of("Night Bus"))
+    expect_old_name_is_free(
+      ann,
+      "The Lanterns",
+      first_week,
+      daily_log(first_week, ["Night Bus"], 3),
+    )
   })
 }
 
@@ -1885,23 +1875,17 @@ test "nor does one that was renamed by hand before the upgrade, whichever releas
     },
     () => {
       pass_weeks(1)
-      expect_old_name_is_free(log_in("pat"), "Ida", "2027-03-01", idas_night_bus_log())
+      expect_old_name_is_free(
+        log_in("pat"),
+        "Ida",
+        "2027-03-01",
+        daily_log("2027-03-01", ["Night Bus"], 3, "Ida"),
+      )
     },
   )
 }
 
 // ## Logs with no rows
-
-const export: [Text] = [
-  "played_at,artist,title,duration",
-  "2027-01-04 10:00:00,The Lanterns,Night Bus,180",
-  "2027-01-05 10:00:00,The Lanterns,Night Bus,180",
-  "2027-01-06 10:00:00,The Lanterns,Night Bus,180",
-]
-
-fn put_log(by: TestClient, file: Str, query: Str = "") -> scenarios.Reply {
-  by.with_header("content-type", "text/csv").put("/airplay/2027-01-04{query}", file)
-}
 
 fn expect_no_rows(reply: scenarios.Reply) {
   expect reply.status() == 400
@@ -1910,19 +1894,21 @@ fn expect_no_rows(reply: scenarios.Reply) {
 
 test "a log that lost its line breaks, or has no rows, only empties its week if that's asked for" {
   with_songs(two_buses, (_, ann) => {
-    expect_no_rows(put_log(ann, export.join("")))
+    log = daily_log(first_week, ["Night Bus"], 3)
+    expect_no_rows(send_log(ann, first_week, [log.join("")], ending: ""))
     expect ann.get("/airplay/2027-01-04").status() == 404
 
-    summary = send_log(ann, first_week, export)
-    for file in [export.join(""), export[0] + "\n"] { expect_no_rows(put_log(ann, file)) }
+    summary = send_log(ann, first_week, log)
+    expect_no_rows(send_log(ann, first_week, [log.join("")], ending: ""))
+    expect_no_rows(send_log(ann, first_week, header_alone))
     expect all_plays(ann) == [3, 0] and reports_of(ann, "/songs/1") == ["3|power|2027-01-04|ann"]
     expect ann.get("/airplay/2027-01-04").body == summary.body
 
-    expect send_log(ann, first_week, export[..1], allow_empty: true).status() == 200
+    expect send_log(ann, first_week, header_alone, allow_empty).status() == 200
     expect all_plays(ann) == [0, 0]
     expect reports_of(ann, "/songs/1") == ["3|power|2027-01-04|ann", "-3|power|2027-01-04|ann"]
 
-    expect send_log(ann, first_week, export, allow_empty: true).status() == 200
+    expect send_log(ann, first_week, log, allow_empty).status() == 200
     expect all_plays(ann) == [3, 0]
   })
 }
@@ -1934,22 +1920,22 @@ test "only true allows an empty log, and it allows no other fault" {
       "", "?allow_empty=false", "?allow_empty=", "?allow_empty=no", "?allow_empty=1",
       "?allow_empty=on", "?allow_empty",
     ] {
-      expect put_log(retrying, export[0], query).status() == 400
+      expect send_log(retrying, first_week, header_alone, query, ending: "").status() == 400
     }
 
-    for file in ["", "played_at,title", "{export[0]}\nWednesday,Ida,Hey,180"] {
-      expect put_log(ann, file, "?allow_empty=true").status() == 400
+    for file in ["", "played_at,title", "{header_alone[0]}\n{play_of("Hey", "Wednesday")}"] {
+      expect send_log(ann, first_week, [file], allow_empty, ending: "").status() == 400
     }
 
     expect ann.get("/airplay/2027-01-04").status() == 404
-    expect put_log(retrying, export[0], "?allow_empty=true").status() == 200
+    expect send_log(retrying, first_week, header_alone, allow_empty, ending: "").status() == 200
   })
 }
 
 test "a log whose rows are all unmatched isn't empty" {
   with_songs(two_buses, (_, ann) => {
-    _ = send_log(ann, first_week, export)
-    expect send_log(ann, first_week, three_plays_of("Station ID")).status() == 200
+    _ = send_log(ann, first_week, daily_log(first_week, ["Night Bus"], 3))
+    expect send_log(ann, first_week, daily_log(first_week, ["Station ID"], 3)).status() == 200
     expect all_plays(ann) == [0, 0]
   })
 }
@@ -1957,17 +1943,18 @@ test "a log whose rows are all unmatched isn't empty" {
 test "whatever becomes of a log's line breaks, it's counted in full or changes nothing" {
   set_time_limit(120s)
   with_songs(two_buses, (_, ann) => {
-    _ = send_log(ann, first_week, export)
+    log = daily_log(first_week, ["Night Bus"], 3)
+    _ = send_log(ann, first_week, log)
     for first in 0..4 {
       // Each column takes a turn at being last.
-      lines = export.map(line => {
+      lines = log.map(line => {
         cells = line.split(',').list()
         (cells[first..] + cells[..first]).join(",")
       })
 
       for between in ["\n", "\r\n", "\n\n", "", " ", ",", "\r", "\t", `\n`, "%0A", "\u{2028}"] {
         for ending in ["", "\n", "\r\n\r\n"] {
-          reply = put_log(ann, lines.join(between) + ending)
+          reply = send_log(ann, first_week, [lines.join(between)], ending: ending)
           expect reply.status() == if between.has('\n') { 200 } else { 400 }
           expect songs_in(ann.get("/airplay/2027-01-04")) == ["1|power|3"]
         }
@@ -1979,11 +1966,6 @@ test "whatever becomes of a log's line breaks, it's counted in full or changes n
 }
 
 // ## The weekly review
-
-fn due_titles(member: TestClient) -> List<Text> {
-  review = member.get("/review")
-  List.filled_by(review.int_at("due.size"), at => review.text_at("due.{at}.title"))
-}
 
 test "the review has the songs that are due, longest in their category first" {
   with_server(() => {
@@ -2021,11 +2003,6 @@ fn make_history() -> TestClient {
   ann
 }
 
-fn move_ids(member: TestClient, query: Str) -> List<Int> {
-  page = member.get("/moves?{query}")
-  List.filled_by(page.int_at("items.size"), at => page.int_at("items.{at}.id"))
-}
-
 test "the history says who made each move and when, even after they've left" {
   with_server(() => {
     ann = make_history()
@@ -2034,7 +2011,7 @@ test "the history says who made each move and when, even after they've left" {
 
     page = ann.get("/moves")
     expect page.json_at("items.0.from_category") == "null"
-    expect page.text_at("items.0.member_name") == "ann"
+    expect page.int_at("items.0.id") == 1 and page.text_at("items.0.member_name") == "ann"
     expect page.text_at("items.2.moved_at").starts_with("2027-03-08T09:00:")
     fields = ["week", "title", "from_category", "to_category", "plays", "member_id", "member_name"]
     expect fields.map(field => page.text_at("items.2.{field}")).join("|")
@@ -2045,11 +2022,12 @@ test "the history says who made each move and when, even after they've left" {
 test "the history is filtered by song and by week, and read a page at a time" {
   with_server(() => {
     ann = make_history()
-    expect move_ids(ann, "") == [1, 2, 3, 4]
-    expect move_ids(ann, "song_id=1") == [1, 3, 4]
-    expect move_ids(ann, "first_week=2027-03-08") == [3, 4]
-    expect move_ids(ann, "song_id=1&last_week=2027-03-08") == [1, 3]
-    expect move_ids(ann, "after={ann.get("/moves?limit=3").text_at("next")}") == [4]
+    expect lines_of(ann.get("/moves"), "items", ["id"]) == ["1", "2", "3", "4"]
+    expect lines_of(ann.get("/moves?song_id=1"), "items", ["id"]) == ["1", "3", "4"]
+    expect lines_of(ann.get("/moves?first_week=2027-03-08"), "items", ["id"]) == ["3", "4"]
+    expect lines_of(ann.get("/moves?song_id=1&last_week=2027-03-08"), "items", ["id"]) == ["1", "3"]
+    next = ann.get("/moves?limit=3").text_at("next")
+    expect lines_of(ann.get("/moves?after={next}"), "items", ["id"]) == ["4"]
     expect ann.get("/moves?first_week=2027-03-09").status() == 400
   })
 }
@@ -2205,7 +2183,7 @@ fn Model.take_log(edit self, by: Who, week: Int, rows: [ModelRow]) -> List<Text>
 fn log_of(week: Int, rows: [ModelRow]) -> List<Text> {
   nine = time.parse("{monday(week)}T09:00:00Z") else panic("that's a time")
   header_alone + rows.map(row => {
-    "{row.title},{zone.format("%F %T", nine + 10m * row.turn - 1s)},The Lanterns,3:41"
+    play_of(row.title, zone.format("%F %T", nine + 10m * row.turn - 1s))
   })
 }
 
@@ -2365,9 +2343,9 @@ fn compare_with_model(actions: [Action]) -> Model {
       :send_log(by, weeks_ago, seed) => {
         week = model.week - weeks_ago
         rows = model.draw_rows(week, seed)
-        allow_empty = seed % 2 == 0
-        reply = send_log(staff[Int(by)], monday(week), log_of(week, rows), allow_empty)
-        if rows.is_empty() and not allow_empty {
+        query = if seed % 2 == 0 { allow_empty } else { "" }
+        reply = send_log(staff[Int(by)], monday(week), log_of(week, rows), query)
+        if rows.is_empty() and query == "" {
           expect_no_rows(reply)
         } else {
           expect songs_in(reply) == model.take_log(by, week, rows)
@@ -2597,7 +2575,7 @@ test "whatever the database takes can be read, and can return to power a cooldow
 
     pass_weeks(3)
     admin = log_in("pat")
-    played = header_alone + ["Faded,2027-03-01 08:00:00,Ida,3:00"]
+    played = header_alone + [play_of("Faded", "2027-03-01 08:00:00", "Ida")]
     expect send_log(admin, "2027-03-01", played).status() == 200
     for (method, pattern) in scenarios.served_routes() {
       if method == "GET" {
@@ -2648,7 +2626,7 @@ test "a song that was damaged before the database refused it can't change, and o
       expect retitle(ann, "/songs/{id}", "Mended").status() == 500
     }
 
-    played = ["Sound", "Skipped"].map(title => "{title},2027-03-01 08:30:00,Ida,3:00")
+    played = ["Sound", "Skipped"].map(title => play_of(title, "2027-03-01 08:30:00", "Ida"))
     expect send_log(ann, "2027-03-01", header_alone + played).status() == 500
 
     expect ann.get("/songs").body == before
@@ -2700,7 +2678,11 @@ test "no reply to a stranger or a disabled member depends on the rotation" {
         _ = try_move(outsider, "/songs/1", "current")
         _ = retitle(outsider, "/songs/1", "Hey")
         _ = outsider.get("/airplay/2027-03-01")
-        _ = send_log(outsider, "2027-03-01", header_alone + ["Hey,2027-03-01 08:00:00,Ida,3:00"])
+        _ = send_log(
+          outsider,
+          "2027-03-01",
+          header_alone + [play_of("Hey", "2027-03-01 08:00:00", "Ida")],
+        )
         for action in ["enable", "reset"] { _ = outsider.post("/members/{cy_id}/{action}", "") }
       }
     },
