@@ -1,15 +1,11 @@
 // These tests run the real server beside an empty database, on a simulated network and clock.
-import codec
 import csv
 import json
 import keys { FakeKeys }
 import random
-import sha256
 import sim
-import sql
 import tasks
 import time { Date }
-import unicode
 import zone
 import server/db { Schema }
 import server/members
@@ -26,6 +22,8 @@ import ./helpers {
   corrections_of, holder_in, try_title, first_week, header_alone, allow_empty, play_of, daily_log,
   due_titles,
 }
+import ./scenes/by_hand { StoredSong, faded_song, song_in_power, try_by_hand, try_store }
+import ./scenes/releases { Release, store_songs }
 
 with scenarios
 
@@ -41,11 +39,11 @@ const short_policy: [Str] = [
 ]
 
 const default_policy: [Str] = []
-const pat_first: [Str] = ["ADMIN_NAME=pat", "ADMIN_PASSWORD=secret of pat"]
 
 // The scene begins on Monday 2027-03-01, just after 09:00 UTC, with pat as the only admin.
 fn with_server(policy: [Str] = short_policy, scene: fn()) {
-  test_db.run(main, database.Migrations.steps, settings: pat_first + policy, scene)
+  admin: [Str] = ["ADMIN_NAME=pat", "ADMIN_PASSWORD=secret of pat"]
+  test_db.run(main, database.Migrations.steps, settings: admin + policy, scene)
 }
 
 const two_buses: [(Str, Str)] = [("The Lanterns", "Night Bus"), ("The Lanterns", "Day Bus")]
@@ -62,17 +60,7 @@ fn with_songs(songs: [(Str, Str)], scene: fn(TestClient, TestClient)) {
   })
 }
 
-// Each earlier release had this many of the migrations. The first two gave every admin the same
-// role, and compared punctuation as it was typed. The first also compared invisible characters.
-// All of them told a Turkish i from its capital, and U+2800 from a space.
-table Release | step_count: Size {
-  first       | 11
-  second      | 18
-  third       | 21
-  fourth      | 27
-}
-
-// Calls `fill` on that release's database, and then starts this release on it for the scene.
+// Calls `fill` on that release's database, and then starts today's on it, with the default policy.
 fn after_upgrade(from: Release, fill: fn(), scene: fn()) {
   test_db.run(main, database.Migrations.steps[..from.step_count], autostart: false, () => {
     fill()
@@ -355,7 +343,7 @@ fn store_old_admins() {
 
 test "admins whom an earlier release added are in the order that it added them" {
   after_upgrade(
-    :second,
+    :before_admin_ranks,
     () => store_old_admins(),
     () => {
       (pat, sam) = (log_in("pat"), log_in("sam"))
@@ -391,7 +379,7 @@ fn expect_shut_out(session: TestClient) {
 test "of any two admins the later has the last word, however and whenever they were added" {
   set_time_limit(120s)
   after_upgrade(
-    :second,
+    :before_admin_ranks,
     () => store_old_admins(),
     () => {
       start_as("kim")
@@ -586,22 +574,11 @@ test "when a song is added in several spellings at once, one is taken" {
   })
 }
 
-const song_with_old_key: [Sql] = [
-  "insert into st_member (id, name, stamp) values ('old', 'old', '')",
-  """
-    with added as (
-      insert into song (artist, title, name_key, category, since, plays, move_count)
-      values ('Ida', 'Hey\u{200b}', encode(sha256(convert_to('ida\nhey\u{200b}', 'UTF8')), 'hex'),
-        'power', '2027-01-11', 0, 1)
-      returning *)
-    insert into move (song_id, number, to_category, plays, week, moved_at, member_id)
-    select id, 1, 'power', 0, since, now(), 'old' from added
-    """,
-]
-
 test "a song whose stored key has an invisible character still can't be added twice" {
-  steps = database.Migrations.steps
-  test_db.run(main, steps, settings: pat_first + short_policy, inserts: song_with_old_key, () => {
+  with_server(() => {
+    kill()
+    store_songs(:before_history_checks, ["Hey\u{200b}"])
+    start_as("pat")
     expect try_add(hire("ann"), "IDA", "hey\u{200b}").text_at("code") == "duplicate_song"
   })
 }
@@ -638,51 +615,11 @@ test "songs are listed a page at a time" {
 
 // ## Songs that an earlier release stored
 
-// Adds these titles by Ida, with the keys that the release gave them.
-fn store_songs(release: Release, titles: [Text]) {
-  keys = titles.map(title => {
-    compared = if release == :first { title } else { title.replace("\u{200b}", "") }
-    codec.hex(sha256.sha256("ida\n{unicode.name_key(compared)}"))
-  })
-
-  expect try_by_hand(
-    "insert into st_member (id, name, stamp) values ('old', 'old', '') on conflict do nothing"
-  )
-  expect try_by_hand("""
-    with added as (
-      insert into song (artist, title, name_key, category, since, plays, move_count)
-      select 'Ida', title, key, 'power', '2027-03-01', 0, 1
-      from unnest({titles}::text[], {keys}::text[]) old (title, key)
-      returning *)
-    insert into move (song_id, number, to_category, plays, week, moved_at, member_id)
-    select id, 1, 'power', 0, since, now(), 'old' from added
-    """)
-  if release is :third | :fourth { store_song_keys(titles) }
-}
-
-// Those releases also keyed each song with its marks made plain.
-fn store_song_keys(titles: [Text]) {
-  keys = titles.map(title => {
-    var plain = unicode.name_key(unicode.words(title.replace("\u{200b}", "")).join(" "))
-    for (marks, meaning) in [("’ʼ", "'"), ("“”", "\""), ("–−", "-"), ("…", "...")] {
-      for mark in marks.chars { plain = plain.replace("{mark}", meaning) }
-    }
-
-    codec.hex(sha256.sha256("ida\n{plain}"))
-  })
-
-  expect try_by_hand("""
-    with done as (delete from unkeyed_song)
-    insert into song_key
-    select id, key from song join unnest({titles}::text[], {keys}::text[]) old (title, key) using (title)
-    """)
-}
-
 test "stored songs that now match all stay, and one more copy is refused for the lowest id" {
   titles: [Text] = ["It’s Late", "It's Late", "We’re Here"]
   after_upgrade(
-    :second,
-    () => store_songs(:second, titles),
+    :before_admin_ranks,
+    () => store_songs(:before_admin_ranks, titles),
     () => {
       pat = log_in("pat")
       listed = pat.get("/songs")
@@ -699,10 +636,10 @@ test "stored songs that now match all stay, and one more copy is refused for the
   )
 }
 
-test "a song that the first release stored with an invisible character matches its plain name" {
+test "a song that was stored when invisible characters still counted matches its plain name" {
   after_upgrade(
-    :first,
-    () => store_songs(:first, ["Halo\u{200b}"]),
+    :before_history_checks,
+    () => store_songs(:before_history_checks, ["Halo\u{200b}"]),
     () => { expect twin_of(log_in("pat"), "Ida", "Halo") == 1 },
   )
 }
@@ -1102,7 +1039,7 @@ test "a report by hand adds to the logged plays, and can't take them back" {
 
 test "a play at the very moment of a move counts after it, and only a log takes it back" {
   with_songs(logged_songs, (_, ann) => {
-    expect try_faded_song_by_hand("2027-01-04", "2027-01-05 10:00Z", plays: 1)
+    expect try_store([faded_song("Faded", "2027-01-04", "2027-01-05 10:00Z", plays: 1)])
     played = ["09:59:59", "10:00:00"].map(at => play_of("Faded", "2027-01-05 {at}", "Ida"))
     expect songs_in(send_log(ann, first_week, header_alone + played)) == ["3|null|1", "3|current|1"]
     expect report_plays(ann, "/songs/3", "current", -2).status() == 409
@@ -1128,28 +1065,15 @@ test "a logged play counts after a move that's dated before it by a slower clock
   })
 }
 
-const songs_with_old_plays: [Sql] = [
-  "insert into st_member (id, name, stamp) values ('old', 'old', '')",
-  """
-    with added as (
-      insert into song (artist, title, name_key, category, since, plays, move_count)
-      values
-        ('The Lanterns', 'Night Bus', '1', 'power', '2027-01-04', 2, 1),
-        ('Ida', 'Don''t Stop', '2', 'power', '2027-01-04', 0, 1)
-      returning *)
-    insert into move (song_id, number, to_category, plays, week, moved_at, member_id)
-    select id, 1, 'power', 0, since, '2027-01-04 09:00Z', 'old' from added
-    """,
-]
-
 // test/airplay.py sends them to two copies of the server.
 test "plays that an earlier release stored count as reported by hand, beside eight logs at once" {
-  steps = database.Migrations.steps[..Release.third.step_count]
-  test_db.run(
-    main,
-    steps,
-    settings: pat_first + short_policy,
-    inserts: songs_with_old_plays,
+  stored =
+    ["Night Bus", "Don't Stop"].map(title => song_in_power(title, first_week, "2027-01-04 09:00Z"))
+  after_upgrade(
+    :before_airplay_logs,
+    () => {
+      expect try_store([StoredSong { ..stored[0], artist: "The Lanterns", plays: 2 }, stored[1]])
+    },
     () => {
       ann = hire("ann")
       expect tasks.map_index(8, _ => send_log(ann, first_week, usual_log).status())
@@ -1242,7 +1166,7 @@ test "other names are grouped as they'd match, and spelled as in their first row
 test "a row belongs to the lowest of the songs that match, even if they have no keys yet" {
   with_songs(logged_songs, (_, ann) => {
     set_clock("2027-03-02 09:00:00")
-    store_songs(:second, ["It’s Late", "It's Late"])
+    store_songs(:before_admin_ranks, ["It’s Late", "It's Late"])
     set_clock("2027-03-02 11:00:00")
     late: [Text] = ["played_at,artist,title", "2027-03-02 10:00:00,Ida,It's Late"]
     summary = send_log(log_in(ann.name), "2027-03-01", late)
@@ -1818,11 +1742,11 @@ fn expect_bad_title(member: TestClient, title: Str) {
   }
 }
 
-test "songs that the last release told apart all stay, and can be moved and corrected" {
+test "stored songs that differ only by a Turkish i or a blank cell all stay, and can be moved and corrected" {
   titles: [Text] = ["Night Bus", "Night Buss", "NıGHT BUS", "Night Bus\u{2800}", "\u{2800}"]
   after_upgrade(
-    :fourth,
-    () => store_songs(:fourth, titles),
+    :before_correction_records,
+    () => store_songs(:before_correction_records, titles),
     () => {
       pass_weeks(1)
       pat = log_in("pat")
@@ -1864,7 +1788,7 @@ test "a song that was renamed by hand no longer answers to its old name" {
   })
 }
 
-test "nor does one that was renamed by hand before the upgrade, whichever release stored it" {
+test "a song that was renamed by hand before an upgrade doesn't answer to its old name" {
   set_time_limit(120s)
   release = each(Release.all)
   after_upgrade(
@@ -2428,14 +2352,6 @@ test "the server agrees with the model over a long run, which has every kind of 
 
 // ## Going around the routes
 
-fn try_by_hand(statement: sql.Statement) -> Bool {
-  with db.Pool = db.new_pool(), Db = test_db.of_scene() {
-    db.transaction(tx => tx.execute(statement)) catch _ { return false }
-  }
-
-  true
-}
-
 test "the database refuses to rewrite the history, or to move a song without a record" {
   with_server(() => {
     _ = make_history()
@@ -2516,29 +2432,11 @@ test "moves that are added by hand need a Monday, real plays and a song that cou
   })
 }
 
-// Adds a song that entered power and left it in this week.
-fn try_faded_song_by_hand(
-  week: Str,
-  moved_at: Str,
-  plays: Int = 0,
-  plays_in_power: Int = 0,
-) -> Bool {
-  try_by_hand("""
-    with added as (
-      insert into song (artist, title, name_key, category, since, plays, left_power, move_count)
-      values ('Ida', 'Faded', 'faded', 'current', {week}::text::date, {plays}, {week}::text::date, 2)
-      returning *)
-    insert into move (song_id, number, from_category, to_category, plays, week, moved_at, member_id)
-    select id, trip.*, since, {moved_at}::text::timestamptz, (select min(id) from st_member)
-    from added, (values (1, null, 'power', 0), (2, 'power', 'current', {plays_in_power}::bigint)) trip
-    """)
-}
-
 test "a move with a mistyped year can't freeze its song, or stop everyone's reads" {
   with_server(() => {
     ann = make_history()
-    expect not try_faded_song_by_hand("2207-01-05", "2207-01-05 12:00Z")
-    expect not try_faded_song_by_hand("2027-03-15", "20277-03-15 09:00Z")
+    expect not try_store([faded_song("Faded", "2207-01-05", "2207-01-05 12:00Z")])
+    expect not try_store([faded_song("Faded", "2027-03-15", "20277-03-15 09:00Z")])
     expect ann.get("/moves.csv").status() == 200
   })
 }
@@ -2569,7 +2467,7 @@ test "whatever the database takes can be read, and can return to power a cooldow
   (week, moved_at, plays, plays_in_power) = (sound_rows + odd_rows)[at]
   with_server(() => {
     _ = make_history()
-    is_taken = try_faded_song_by_hand(week, moved_at, plays, plays_in_power)
+    is_taken = try_store([faded_song("Faded", week, moved_at, plays, plays_in_power)])
     expect is_taken or at >= sound_rows.size
     if not is_taken { return }
 
@@ -2595,48 +2493,47 @@ test "the database takes a move in the first minute of the week, in the earliest
   })
 }
 
-// The first release's database took each of these songs. Only the last agrees with its moves.
-const old_rows: [Sql] = [
-  "insert into st_member (id, name, stamp) values ('old', 'old', '')",
-  """
-    with added as (
-      insert into song (id, artist, title, name_key, category, since, plays, left_power, move_count)
-      values
-        (1, 'Ida', 'Shortened', '1', 'current', '2027-01-11', 0, '2026-01-05', 2),
-        (2, 'Ida', 'Lengthened', '2', 'current', '2027-01-11', 0, '2028-12-11', 2),
-        (3, 'Ida', 'Skipped', '3', 'recurrent', '2027-01-11', 0, '2027-01-11', 2),
-        (4, 'Ida', 'Misnumbered', '4', 'current', '2027-01-11', 0, '2027-01-11', 7),
-        (5, 'Ida', 'Sound', '5', 'current', '2027-01-11', 0, '2027-01-11', 2)
-      returning *)
-    insert into move (song_id, number, from_category, to_category, plays, week, moved_at, member_id)
-    select id, 1, null, 'power', 0, since - 7, now(), 'old' from added
-    union all select id, move_count, 'power', category, 0, since, now(), 'old' from added
-    """,
-]
+// Each of these left power in the week 2027-01-11. Only the last agrees with its moves.
+fn damaged_songs() -> List<StoredSong> {
+  var songs = ["Shortened", "Lengthened", "Skipped", "Misnumbered", "Sound"].map(
+    title => faded_song(title, "2027-01-11")
+  )
+  for edit song in songs { song.moves[0].week = "2027-01-04" }
+  songs[0].left_power = "2026-01-05"
+  songs[1].left_power = "2028-12-11"
+  songs[2].category = "recurrent"
+  songs[2].moves[1].to_category = "recurrent"
+  songs[3].move_count = 7
+  songs[3].moves[1].number = 7
+  songs
+}
 
 test "a song that was damaged before the database refused it can't change, and others still can" {
-  first_release = database.Migrations.steps[..Release.first.step_count]
-  test_db.run(main, first_release, settings: pat_first + short_policy, inserts: old_rows, () => {
-    ann = hire("ann")
-    before = ann.get("/songs").body
-    for id in 1..=4 {
-      category = ann.get("/songs/{id}").text_at("category")
-      expect try_move(ann, "/songs/{id}", "power").status() == 500
-      expect report_plays(ann, "/songs/{id}", category, 1).status() == 500
-      expect retitle(ann, "/songs/{id}", "Mended").status() == 500
-    }
+  after_upgrade(
+    :before_history_checks,
+    () => { expect try_store(damaged_songs()) },
+    () => {
+      ann = hire("ann")
+      before = ann.get("/songs").body
+      for id in 1..=4 {
+        category = ann.get("/songs/{id}").text_at("category")
+        expect try_move(ann, "/songs/{id}", "power").status() == 500
+        expect report_plays(ann, "/songs/{id}", category, 1).status() == 500
+        expect retitle(ann, "/songs/{id}", "Mended").status() == 500
+      }
 
-    played = ["Sound", "Skipped"].map(title => play_of(title, "2027-03-01 08:30:00", "Ida"))
-    expect send_log(ann, "2027-03-01", header_alone + played).status() == 500
+      played = ["Sound", "Skipped"].map(title => play_of(title, "2027-03-01 08:30:00", "Ida"))
+      expect send_log(ann, "2027-03-01", header_alone + played).status() == 500
 
-    expect ann.get("/songs").body == before
-    expect twin_of(ann, "Ida", "Skipped") == 3
-    expect move(ann, "/songs/5", "power") == "power"
+      expect ann.get("/songs").body == before
+      expect twin_of(ann, "Ida", "Skipped") == 3
+      expect move(ann, "/songs/5", "power") == "power"
 
-    // The song's own row can be put right by hand.
-    expect try_by_hand("update song set left_power = since where id = 2")
-    expect move(ann, "/songs/2", "power") == "power"
-  })
+      // The song's own row can be put right by hand.
+      expect try_by_hand("update song set left_power = since where id = 2")
+      expect move(ann, "/songs/2", "power") == "power"
+    },
+  )
 }
 
 // ## Who may call
