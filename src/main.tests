@@ -3,32 +3,25 @@ import csv
 import json
 import keys { FakeKeys }
 import random
-import sim
 import tasks
 import time { Date }
 import zone
 import server/db { Schema }
-import server/members
-import server/members_sql
-import server/scenarios {
-  TestClient, anonymous, as_user, becomes_true, checkpoint, day, kill, move_clock, start,
-}
+import server/scenarios { TestClient, anonymous, becomes_true, day, kill, move_clock, start }
 import server/test_db
-import server/two_worlds
-import ./helpers {
-  add_song, move, pass_weeks, report_plays, try_move, try_add, hire, invite, join, log_in,
-  password_of, try_login, add_admin, id_of, manage, outcome, start_as, twin_of, lines_of,
-  reports_of, send_log, songs_in, unmatched_in, all_plays, set_clock, retitle, name_in, twin_in,
-  corrections_of, holder_in, try_title, first_week, header_alone, allow_empty, play_of, daily_log,
-  due_titles,
-}
 import ./scenes/by_hand { StoredSong, faded_song, song_in_power, try_by_hand, try_store }
+import ./scenes/helpers {
+  add_song, all_plays, allow_empty, corrections_of, daily_log, due_titles, first_week, header_alone,
+  hire, holder_in, lines_of, log_in, make_history, move, name_in, pass_weeks, password_of, play_of,
+  report_plays, reports_of, retitle, send_log, set_clock, songs_in, start_as, try_add, try_login,
+  try_move, try_title, twin_in, twin_of, unmatched_in,
+}
 import ./scenes/releases { Release, store_songs }
 
-with scenarios
+with scenarios, Keys, KeyChecks = database_key()
 
 // The test database accepts any client, so its password is empty.
-with Keys, KeyChecks = FakeKeys.with_keys([("DATABASE_URL", "".bytes)])
+pub fn database_key() -> FakeKeys { FakeKeys.with_keys([("DATABASE_URL", "".bytes)]) }
 
 const short_policy: [Str] = [
   "POWER_WEEKS=2",
@@ -38,19 +31,19 @@ const short_policy: [Str] = [
   "COOLDOWN_WEEKS=3",
 ]
 
-const default_policy: [Str] = []
+pub const default_policy: [Str] = []
 
 // The scene begins on Monday 2027-03-01, just after 09:00 UTC, with pat as the only admin.
-fn with_server(policy: [Str] = short_policy, scene: fn()) {
+pub fn with_server(policy: [Str] = short_policy, scene: fn()) {
   admin: [Str] = ["ADMIN_NAME=pat", "ADMIN_PASSWORD=secret of pat"]
   test_db.run(main, database.Migrations.steps, settings: admin + policy, scene)
 }
 
-const two_buses: [(Str, Str)] = [("The Lanterns", "Night Bus"), ("The Lanterns", "Day Bus")]
+pub const two_buses: [(Str, Str)] = [("The Lanterns", "Night Bus"), ("The Lanterns", "Day Bus")]
 
 // Pat adds each artist and title on Monday 2027-01-04 at 09:00, so their ids count from 1. The
 // scene is given pat and ann, on Thursday at noon. Three plays make a song due.
-fn with_songs(songs: [(Str, Str)], scene: fn(TestClient, TestClient)) {
+pub fn with_songs(songs: [(Str, Str)], scene: fn(TestClient, TestClient)) {
   with_server(["POWER_PLAYS=3"], () => {
     set_clock("2027-01-04 09:00:00")
     (pat, ann) = (log_in("pat"), hire("ann"))
@@ -61,436 +54,11 @@ fn with_songs(songs: [(Str, Str)], scene: fn(TestClient, TestClient)) {
 }
 
 // Calls `fill` on that release's database, and then starts today's on it, with the default policy.
-fn after_upgrade(from: Release, fill: fn(), scene: fn()) {
+pub fn after_upgrade(from: Release, fill: fn(), scene: fn()) {
   test_db.run(main, database.Migrations.steps[..from.step_count], autostart: false, () => {
     fill()
     start_as("pat")
     scene()
-  })
-}
-
-// ## Accounts
-
-test "the first admin signs in with their password, and no other" {
-  with_server(() => {
-    expect try_login("pat", "secret of pat").text_at("name") == "pat"
-    expect try_login("pat", "a wrong guess").status() == 401
-    expect try_login("nobody", "secret of pat").status() == 401
-  })
-}
-
-test "only an admin invites, and a code works once" {
-  with_server(() => {
-    code = invite(log_in("pat"), "ann").text_at("code")
-    expect join("not the code", password_of("ann")).status() == 403
-    expect join(code, password_of("ann")).status() == 204
-    expect join(code, "a stranger's password").status() == 403
-    expect invite(log_in("pat"), "Ann").status() == 409
-
-    expect invite(log_in("ann"), "bo").status() == 403
-    expect invite(anonymous(), "bo").status() == 401
-    expect log_in("pat").get("/members").int_at("items.size") == 2
-  })
-}
-
-test "the list shows a member just as an invitation, a reset and a login do" {
-  with_server(() => {
-    admin = log_in("pat")
-    invited = invite(admin, "ann")
-    reset = admin.post("/members/{invited.text_at("id")}/reset", "")
-    listed = admin.get("/members")
-    for (at, reply) in [(0, try_login("pat", password_of("pat"))), (1, invited), (1, reset)] {
-      // Each of those replies has a token or a code as its last field.
-      expect "{reply.body.cut_last(',').0}\}" == listed.json_at("items.{at}")
-    }
-  })
-}
-
-test "signing out or changing a password ends a session" {
-  with_server(() => {
-    ann = hire("ann")
-    expect ann.post("/logout", "").status() == 204
-    expect ann.post("/logout", "").status() == 401
-
-    (desk, laptop) = (log_in("ann"), log_in("ann"))
-    changed =
-      desk.post("/password", `{"old_password":"secret of ann","new_password":"a newer secret"}`)
-    expect laptop.post("/logout", "").status() == 401
-    expect as_user("ann").with_login(changed).post("/logout", "").status() == 204
-    expect try_login("ann", password_of("ann")).status() == 401
-    expect try_login("ann", "a newer secret").status() == 200
-  })
-}
-
-test "a disabled member is shut out until they're enabled" {
-  with_server(() => {
-    (ann, admin) = (hire("ann"), log_in("pat"))
-    id = try_login("ann", password_of("ann")).text_at("id")
-    expect admin.post("/members/{id}/disable", "").status() == 204
-    expect ann.post("/logout", "").status() == 401
-    expect try_login("ann", password_of("ann")).status() == 403
-
-    expect admin.post("/members/{id}/enable", "").status() == 204
-    expect try_login("ann", password_of("ann")).status() == 200
-  })
-}
-
-test "a member who forgot their password gets a new code, and keeps their account" {
-  with_server(() => {
-    (ann, admin) = (hire("ann"), log_in("pat"))
-    id = try_login("ann", password_of("ann")).text_at("id")
-    code = admin.post("/members/{id}/reset", "").text_at("code")
-    expect ann.post("/logout", "").status() == 401
-    expect try_login("ann", password_of("ann")).status() == 401
-
-    expect join(code, "a newer secret").status() == 204
-    expect try_login("ann", "a newer secret").text_at("id") == id
-    expect admin.post("/members/nobody/reset", "").status() == 404
-  })
-}
-
-test "a member who was disabled for a stolen password comes back without it ever working again" {
-  with_server(() => {
-    (_, admin) = (hire("ann"), log_in("pat"))
-    id = try_login("ann", password_of("ann")).text_at("id")
-    expect admin.post("/members/{id}/disable", "").status() == 204
-
-    reset = admin.post("/members/{id}/reset", "")
-    expect reset.status() == 201
-    expect try_login("ann", password_of("ann")).status() == 401
-    expect join(reset.text_at("code"), "a newer secret").status() == 204
-    expect try_login("ann", "a newer secret").text_at("id") == id
-  })
-}
-
-type AccountStep = disable | enable | reset | join
-
-test "after any steps on an account, only its latest password or code works, unless it's disabled" {
-  set_time_limit(120s)
-  steps = [
-    AccountStep.join,
-    each(AccountStep.all),
-    each(AccountStep.all),
-    each(AccountStep.all),
-    :join,
-  ]
-  with_server(() => {
-    admin = log_in("pat")
-    invited = invite(admin, "ann")
-    var codes: List<Text> = [invited.text_at("code")], passwords = List<Text>()
-    var has_code = true, has_password = false, is_disabled = false
-    for at, step in steps {
-      path = "/members/{invited.text_at("id")}/{step.name}"
-      match step {
-        :disable | :enable => {
-          expect admin.post(path, "").status() == 204
-          is_disabled = step == :disable
-          if is_disabled { has_code = false }
-        }
-        :reset => {
-          reset = admin.post(path, "")
-          expect reset.status() == 201
-          codes.push(reset.text_at("code"))
-          has_code = true
-          has_password = false
-          is_disabled = false
-        }
-        :join => {
-          password = "secret number {at}"
-          for old_code in codes[..codes.size - 1] {
-            expect join(old_code, password).status() == 403
-          }
-
-          expect join(codes[codes.size - 1], password).status() == if has_code { 204 } else { 403 }
-          if has_code {
-            passwords.push(password)
-            has_password = true
-            has_code = false
-          }
-        }
-      }
-
-      for number, password in passwords {
-        should_work = number == passwords.size - 1 and has_password and not is_disabled
-        expect (try_login("ann", password).status() == 200) == should_work
-      }
-    }
-  })
-}
-
-test "a code lasts a week, whether it's from an invitation or a reset" {
-  is_reset = each(false, true)
-  with_server(() => {
-    admin = log_in("pat")
-    codes = ["ann", "bo"].map(name => {
-      invited = invite(admin, name)
-      if not is_reset { return invited.text_at("code") }
-      admin.post("/members/{invited.text_at("id")}/reset", "").text_at("code")
-    })
-
-    move_clock(day * 7 - 1m)
-    expect join(codes[0], password_of("ann")).status() == 204
-    move_clock(2m)
-    expect join(codes[1], password_of("bo")).status() == 403
-    expect try_login("bo", password_of("bo")).status() == 401
-  })
-}
-
-test "a session lasts 30 days, whether or not it's used" {
-  with_server(() => {
-    (busy, idle) = (hire("ann"), log_in("ann"))
-    for _ in 0..29 {
-      move_clock(day)
-      expect busy.get("/songs").status() == 200
-    }
-
-    move_clock(day - 1m)
-    for session in [busy, idle] { expect session.get("/songs").status() == 200 }
-    move_clock(2m)
-    for session in [busy, idle] { expect session.get("/songs").status() == 401 }
-    expect log_in("ann").get("/songs").status() == 200
-  })
-}
-
-// ## Handing over to a new admin
-
-test "a new admin shuts out one who has left, and starting with the old settings doesn't undo it" {
-  with_server(default_policy, () => {
-    pat = log_in("pat")
-    _ = add_song(pat, "Night Bus")
-    sam = add_admin("sam")
-    expect manage(sam, "disable", id_of(sam, "pat")) == "204"
-    expect pat.get("/songs").status() == 401
-    expect outcome(try_login("pat", password_of("pat"))) == "403 shut_out"
-    expect sam.get("/moves").text_at("items.0.member_name") == "pat"
-
-    listed = sam.get("/members")
-    expect not listed.contains("shut")
-    expect listed.json_at("items.0.disabled") == "true"
-    expect listed.json_at("items.1.disabled") == "false"
-
-    start_as("pat")
-    expect outcome(try_login("pat", password_of("pat"))) == "403 shut_out"
-  })
-}
-
-test "an admin manages only those who were added before them" {
-  with_server(default_policy, () => {
-    (pat, sam, kim) = (log_in("pat"), add_admin("sam"), add_admin("kim"))
-    for admin in [pat, sam, kim] {
-      expect invite(admin, "friend of {admin.name}").status() == 201
-    }
-
-    (pat_id, sam_id, kim_id) = (id_of(kim, "pat"), id_of(kim, "sam"), id_of(kim, "kim"))
-    expect manage(pat, "disable", sam_id) == "403 outranked"
-    expect manage(sam, "reset", kim_id) == "403 outranked"
-    expect manage(kim, "disable", kim_id) == "403 outranked"
-
-    expect manage(sam, "disable", pat_id) == "204"
-    expect manage(kim, "disable", sam_id) == "204"
-    expect manage(kim, "enable", pat_id) == "204"
-    expect manage(log_in("pat"), "enable", sam_id) == "403 outranked"
-  })
-}
-
-test "an admin who's reset loses their password and tokens, and keeps their place" {
-  with_server(default_policy, () => {
-    (pat, sam) = (log_in("pat"), add_admin("sam"))
-    reset = sam.post("/members/{id_of(sam, "pat")}/reset", "")
-    expect reset.status() == 201
-    expect pat.get("/songs").status() == 401
-    expect try_login("pat", password_of("pat")).status() == 401
-
-    expect join(reset.text_at("code"), "a newer secret").status() == 204
-    start_as("pat")
-    expect try_login("pat", password_of("pat")).status() == 401
-    expect pat.get("/songs").status() == 401
-
-    back = as_user("pat").with_login(try_login("pat", "a newer secret"))
-    expect invite(back, "ann").status() == 201
-    expect manage(back, "disable", id_of(sam, "sam")) == "403 outranked"
-  })
-}
-
-test "the members whom an admin invited stay when that admin is shut out" {
-  action = each("disable", "reset")
-  with_server(() => {
-    (ann, code) = (hire("ann"), invite(log_in("pat"), "bo").text_at("code"))
-    sam = add_admin("sam")
-    expect manage(sam, action, id_of(sam, "pat")) is "204" | "201"
-    expect ann.get("/songs").status() == 200
-    expect join(code, password_of("bo")).status() == 204
-  })
-}
-
-// Adds pat and then sam as admins, as an earlier release did, and cy as a member.
-fn store_old_admins() {
-  sim.fast_hashes()
-  stored = members_sql.Accounts {}
-  with db.Pool = db.new_pool(), Db = test_db.of_scene() {
-    for name in ["pat", "cy", "sam"] {
-      password = members.hash_password(password_of(name), stored)
-      _ = db.transaction(tx => members.add_account(edit tx, name, password, stored))
-      move_clock(1m)
-    }
-  }
-
-  // A row moves when it's updated, so this leaves the table in another order.
-  for name in ["sam", "pat"] {
-    expect try_by_hand("update st_member set role = 1 where name = {name}")
-  }
-}
-
-test "admins whom an earlier release added are in the order that it added them" {
-  after_upgrade(
-    :before_admin_ranks,
-    () => store_old_admins(),
-    () => {
-      (pat, sam) = (log_in("pat"), log_in("sam"))
-      expect manage(pat, "disable", id_of(pat, "sam")) == "403 outranked"
-      expect manage(sam, "disable", id_of(pat, "pat")) == "204"
-      expect invite(log_in("cy"), "ann").status() == 403
-    },
-  )
-}
-
-// An invitation is among the tries, since it gives a new code for a member who's waiting for one.
-fn expect_powerless(admins: [Str], target: Str) {
-  for name in admins {
-    admin = log_in(name)
-    before = admin.get("/members").body
-    for action in ["disable", "enable", "reset"] {
-      expect manage(admin, action, id_of(admin, target)) == "403 outranked"
-    }
-
-    expect invite(admin, target).status() is 403 | 409
-    expect admin.get("/members").body == before
-  }
-}
-
-fn expect_shut_out(session: TestClient) {
-  for (method, pattern) in scenarios.served_routes() {
-    if pattern is not "/login" | "/join" {
-      expect session.call(method, pattern.replace(":id", "1"), "").status() == 401
-    }
-  }
-}
-
-test "of any two admins the later has the last word, however and whenever they were added" {
-  set_time_limit(120s)
-  after_upgrade(
-    :before_admin_ranks,
-    () => store_old_admins(),
-    () => {
-      start_as("kim")
-      pass_weeks(-52)
-      start_as("al")
-      start_as("sam")
-
-      // Each is reset before they take their turn at managing others.
-      admins: [Str] = ["pat", "sam", "kim", "al"]
-      for at, target in admins {
-        expect_powerless(admins[..at + 1], target)
-        for later in admins[at + 1..] {
-          (admin, session) = (log_in(later), log_in(target))
-          id = id_of(admin, target)
-          expect manage(admin, "disable", id) == "204"
-          expect_shut_out(session)
-          expect_powerless(admins[..at], target)
-          expect outcome(try_login(target, password_of(target))) == "403 shut_out"
-
-          expect manage(admin, "enable", id) == "204"
-          expect_shut_out(session)
-
-          next_session = log_in(target)
-          code = admin.post("/members/{id}/reset", "").text_at("code")
-          expect_shut_out(next_session)
-          expect_powerless(admins[..at], target)
-          expect try_login(target, password_of(target)).status() == 401
-          expect join(code, password_of(target)).status() == 204
-        }
-      }
-    },
-  )
-}
-
-test "however admins race to shut each other out, the newest wins" {
-  set_time_limit(5m)
-  action = each("disable", "reset")
-  with_server(default_policy, () => {
-    (pat, sam) = (log_in("pat"), add_admin("sam"))
-    (pat_id, sam_id) = (id_of(sam, "pat"), id_of(sam, "sam"))
-    replies = simulate(only: [], () => tasks.map_index(4, i => match i {
-      0 => pat.post("/members/{sam_id}/{action}", "")
-      1 => sam.post("/members/{pat_id}/{action}", "")
-      2 => try_login("pat", password_of("pat"))
-      else =>
-        pat.post("/password", `{"old_password":"secret of pat","new_password":"a thief's secret"}`)
-    }))
-
-    expect outcome(replies[0]) is "403 outranked" | "401"
-    expect replies[1].status() == if action == "reset" { 201 } else { 204 }
-    expect sam.get("/members").status() == 200 and log_in("sam").get("/members").status() == 200
-
-    expect pat.get("/songs").status() == 401
-    for reply in replies[2..] {
-      if reply.status() == 200 {
-        expect as_user("pat").with_login(reply).get("/songs").status() == 401
-      }
-    }
-
-    for password in ["secret of pat", "a thief's secret"] {
-      expect try_login("pat", password).status() is 401 | 403
-    }
-  })
-}
-
-// ## The station's settings
-
-test "with no settings, the policy is the one in README.md, and weeks go by UTC" {
-  with_server(default_policy, () => {
-    admin = log_in("pat")
-    expect admin.get("/station").json_at("policy")
-      == `{"power":{"weeks":8,"plays":500},"current":{"weeks":12,"plays":400},"cooldown_weeks":6}`
-
-    move_clock(day * 6 + 14h + 58m)  // to 23:58 on Sunday
-    expect admin.get("/station").text_at("week") == "2027-03-01"
-    move_clock(2m)
-    expect admin.get("/station").text_at("week") == "2027-03-08"
-  })
-}
-
-test "the station shows its policy, and the week by its own clocks" {
-  with_server(() => {
-    admin = log_in("pat")
-    expect admin.get("/station").json_at("policy")
-      == `{"power":{"weeks":2,"plays":100},"current":{"weeks":1,"plays":50},"cooldown_weeks":3}`
-    expect admin.get("/station").text_at("week") == "2027-03-01"
-
-    kill()
-    start(["STATION_ZONE=Pacific/Honolulu"])  // It's still Sunday there.
-    expect admin.get("/station").text_at("week") == "2027-02-22"
-    move_clock(1h)
-    expect admin.get("/station").text_at("week") == "2027-03-01"
-  })
-}
-
-test "a bad setting stops the server" {
-  setting = each(
-    "COOLDOWN_WEEKS=0",
-    "COOLDOWN_WEEKS=5201",
-    "POWER_WEEKS=0",
-    "POWER_PLAYS=0",
-    "POWER_PLAYS=many",
-    "CURRENT_WEEKS=0",
-    "CURRENT_PLAYS=0",
-    "STATION_ZONE=Mars/Olympus",
-  )
-  with_server(() => {
-    kill()
-    since = checkpoint()
-    start([setting])
-    expect becomes_true(5s, () => since.exit_codes().has(2))
   })
 }
 
@@ -1914,19 +1482,6 @@ test "the review has the songs that are due, longest in their category first" {
 
 // ## The history
 
-// Ann adds two songs in the first week, and Bo moves the first in each of the next two.
-fn make_history() -> TestClient {
-  (ann, bo) = (hire("ann"), hire("bo"))
-  (song, _) = (add_song(ann, "Night Bus"), try_add(ann, "=Ida", `Hey, "You"`))
-  _ = report_plays(ann, song, "power", 120)
-  for to in ["current", "recurrent"] {
-    pass_weeks(1)
-    expect move(bo, song, to) == to
-  }
-
-  ann
-}
-
 test "the history says who made each move and when, even after they've left" {
   with_server(() => {
     ann = make_history()
@@ -2532,56 +2087,6 @@ test "a song that was damaged before the database refused it can't change, and o
       // The song's own row can be put right by hand.
       expect try_by_hand("update song set left_power = since where id = 2")
       expect move(ann, "/songs/2", "power") == "power"
-    },
-  )
-}
-
-// ## Who may call
-
-// This finds the routes by itself, so it covers any that are added.
-test "strangers and disabled members get nothing, and only an admin manages accounts" {
-  with_server(() => {
-    (ann, cy) = (make_history(), hire("cy"))
-    cy_id = try_login("cy", password_of("cy")).text_at("id")
-    expect log_in("pat").post("/members/{cy_id}/disable", "").status() == 204
-
-    routes = scenarios.served_routes().filter(((_, path)) => path is not "/login" | "/join")
-    expect routes.size >= 20
-    for (method, pattern) in routes {
-      path = pattern.replace(":id", "1")
-      for outsider in [anonymous(), cy] { expect outsider.call(method, path, "").status() == 401 }
-      if path.starts_with("/members") { expect ann.call(method, path, "").status() == 403 }
-    }
-  })
-}
-
-test "no reply to a stranger or a disabled member depends on the rotation" {
-  two_worlds.run(
-    scene => with_server(scene),
-    worlds => {
-      (ann, cy) = (hire("ann"), hire("cy"))
-      cy_id = try_login("cy", password_of("cy")).text_at("id")
-      expect log_in("pat").post("/members/{cy_id}/disable", "").status() == 204
-
-      _ = worlds.secretly(
-        owner: ann,
-        outsiders: [anonymous(), cy],
-        () => try_add(ann, "Ida", "Hey"),
-      )
-      _ = try_login("cy", password_of("cy"))
-      _ = try_login("nobody", "a wrong guess")
-      _ = join("not the code", "a stranger's password")
-      for outsider in [anonymous(), cy] {
-        _ = try_move(outsider, "/songs/1", "current")
-        _ = retitle(outsider, "/songs/1", "Hey")
-        _ = outsider.get("/airplay/2027-03-01")
-        _ = send_log(
-          outsider,
-          "2027-03-01",
-          header_alone + [play_of("Hey", "2027-03-01 08:00:00", "Ida")],
-        )
-        for action in ["enable", "reset"] { _ = outsider.post("/members/{cy_id}/{action}", "") }
-      }
     },
   )
 }

@@ -184,3 +184,16 @@ pub fn set_clock(utc: Str) {
 
 // Everyone has to sign in again after 30 days.
 pub fn pass_weeks(count: Int) { move_clock(day * 7 * count) }
+
+// Ann adds two songs in the first week, and Bo moves the first in each of the next two.
+pub fn make_history() -> TestClient {
+  (ann, bo) = (hire("ann"), hire("bo"))
+  (song, _) = (add_song(ann, "Night Bus"), try_add(ann, "=Ida", `Hey, "You"`))
+  _ = report_plays(ann, song, "power", 120)
+  for to in ["current", "recurrent"] {
+    pass_weeks(1)
+    expect move(bo, song, to) == to
+  }
+
+  ann
+}
