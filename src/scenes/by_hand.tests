@@ -102,3 +102,13 @@ pub fn try_store(songs: [StoredSong]) -> Bool {
     order by given.id, number
     """)
 }
+
+// Returns the rows that a refused request has to leave alone.
+pub fn stored_rows() -> List<List<Text?>> {
+  test_db.rows("""
+    select song::text from song union all select song_key_2::text from song_key_2
+    union all select move::text from move union all select play_report::text from play_report
+    union all select correction::text from correction
+    order by 1
+    """)
+}
