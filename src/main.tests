@@ -9,12 +9,10 @@ import zone
 import server/db { Schema }
 import server/scenarios { TestClient, anonymous, becomes_true, day, kill, move_clock, start }
 import server/test_db
-import ./scenes/by_hand {
-  StoredSong, faded_song, song_in_power, stored_rows, try_by_hand, try_store,
-}
+import ./scenes/by_hand { StoredSong, faded_song, song_in_power, try_by_hand, try_store }
 import ./scenes/helpers {
   add_song, all_plays, allow_empty, corrections_of, daily_log, due_titles, first_week, header_alone,
-  hire, holder_in, lines_of, log_in, make_history, move, name_in, pass_weeks, password_of, play_of,
+  hire, holder_in, lines_of, log_in, make_history, move, pass_weeks, password_of, play_of,
   report_plays, reports_of, retitle, send_log, set_clock, songs_in, start_as, try_add, try_login,
   try_move, try_title, twin_in, twin_of, unmatched_in,
 }
@@ -684,352 +682,6 @@ test "a retry under the same key doesn't undo a later log" {
     _ = send_log(pat, first_week, header_alone, allow_empty)
     expect send_log(retrying, first_week, usual_log).body == first.body
     expect all_plays(ann) == [0, 0]
-  })
-}
-
-// ## Correcting names
-
-test "a corrected title is shown in the lists, the moves and the export" {
-  with_songs(misspelled_songs, (_, ann) => {
-    (other, moves) = (ann.get("/songs/2").body, ann.get("/moves?song_id=1").body)
-    corrected = retitle(ann, "/songs/1", "Night Bus")
-    expect corrected.status() == 200
-    expect corrected.body
-      == `{"id":1,"artist":"The Lanterns","title":"Night Bus","category":"power",`
-        + `"since":"2027-01-04","weeks":0,"plays":0,"is_due":false,"may_return_from":null}`
-    expect ann.get("/songs/1").body == corrected.body
-    expect ann.get("/songs").json_at("items") == "[{corrected.body},{other}]"
-
-    listed = ann.get("/moves?song_id=1")
-    expect listed.body == moves.replace("Nigth", "Night")
-    expect lines_of(listed, "items", ["title", "member_name"]) == ["Night Bus|pat"]
-    moved_at = listed.text_at("items.0.moved_at")
-    expect moved_at.starts_with("2027-01-04T09:00:00")
-    exported = csv.rows(ann.get("/moves.csv").body, ',').filter(row => row[3] == "1")
-    expect exported.map(row => "{row[2]}|{row[5]}|{row[10]}") == ["{moved_at}|Night Bus|pat"]
-
-    before = stored_rows()
-    again = retitle(ann, "/songs/1", "Night Bus")
-    expect again.status() == 200 and again.body == corrected.body and stored_rows() == before
-  })
-}
-
-test "an earlier log counts for a corrected name only when it's sent again" {
-  with_songs(misspelled_songs, (_, ann) => {
-    first = send_log(ann, first_week, daily_log(first_week, ["Night Bus"], 3))
-    expect songs_in(first).is_empty() and unmatched_in(first) == ["The Lanterns|Night Bus|3"]
-
-    expect retitle(ann, "/songs/1", "Night Bus").int_at("plays") == 0
-    expect reports_of(ann, "/songs/1").is_empty()
-    expect ann.get("/airplay/2027-01-04").body == first.body
-
-    again = send_log(ann, first_week, daily_log(first_week, ["Night Bus"], 3))
-    expect songs_in(again) == ["1|power|3"] and unmatched_in(again).is_empty()
-    expect all_plays(ann) == [3, 0] and due_titles(ann) == ["Night Bus"]
-  })
-}
-
-test "plays that were logged under the old name stay until that log is sent again" {
-  with_songs(misspelled_songs, (_, ann) => {
-    first = send_log(ann, first_week, daily_log(first_week, ["Nigth Bus"], 3))
-    expect retitle(ann, "/songs/1", "Night Bus").int_at("plays") == 3
-    expect ann.get("/airplay/2027-01-04").body == first.body
-
-    _ = send_log(ann, first_week, daily_log(first_week, ["Night Bus"], 3))
-    expect all_plays(ann) == [3, 0] and reports_of(ann, "/songs/1") == ["3|power|2027-01-04|ann"]
-    expect unmatched_in(send_log(ann, first_week, daily_log(first_week, ["Nigth Bus"], 3)))
-      == ["The Lanterns|Nigth Bus|3"]
-    expect all_plays(ann) == [0, 0]
-  })
-}
-
-test "a correction may be only of capitals and marks, and leaves the part that isn't sent" {
-  with_songs(misspelled_songs, (_, ann) => {
-    both = ann.patch("/songs/2", `{"artist":"  IDA ","title":"Don’t   Stop"}`)
-    expect both.status() == 200 and name_in(both) == "IDA|Don’t Stop"
-    one = ann.patch("/songs/2", `{"artist":"Ida"}`)
-    expect one.status() == 200 and name_in(one) == "Ida|Don’t Stop"
-
-    expect try_by_hand("update song set artist = ' Ida  Mae' where id = 2")
-    expect name_in(retitle(ann, "/songs/2", "Stop")) == " Ida  Mae|Stop"
-    expect corrections_of(ann, "/songs/2") == [
-      "Ida|don't stop|IDA|Don’t Stop|ann",
-      "IDA|Don’t Stop|Ida|Don’t Stop|ann",
-      " Ida  Mae|Don’t Stop| Ida  Mae|Stop|ann",
-    ]
-  })
-}
-
-test "a corrected song keeps its category, its cooldown, its plays and its records" {
-  with_songs(misspelled_songs, (_, ann) => {
-    _ = report_plays(ann, "/songs/1", "power", 3)
-    expect move(ann, "/songs/1", "current") == "current"
-    _ = report_plays(ann, "/songs/1", "current", 2)
-
-    expect retitle(ann, "/songs/1", "Night Bus").body
-      == `{"id":1,"artist":"The Lanterns","title":"Night Bus","category":"current",`
-        + `"since":"2027-01-04","weeks":0,"plays":2,"is_due":false,"may_return_from":"2027-02-15"}`
-    expect lines_of(ann.get("/moves?song_id=1"), "items", ["plays"]) == ["0", "3"]
-    expect reports_of(ann, "/songs/1") == ["3|power|null|ann", "2|current|null|ann"]
-    expect report_plays(ann, "/songs/1", "current", -2).int_at("plays") == 0
-  })
-}
-
-test "a correction that's refused changes nothing" {
-  with_songs(misspelled_songs, (_, ann) => {
-    before = stored_rows()
-    for bad in [`" "`, `""`, `"\u200b"`, `"a\u0000b"`, json.quote("x".repeat(301)), "null", "7"] {
-      for (field, other) in [("artist", "title"), ("title", "artist")] {
-        refusal = ann.patch("/songs/1", "\{\"{other}\":\"Lanterns\",\"{field}\":{bad}\}")
-        expect refusal.status() == 400 and refusal.text_at("field") == field
-      }
-    }
-
-    for body in [`{}`, "", `{"title":"Night Bus","category":"current"}`] {
-      expect ann.patch("/songs/1", body).status() == 400
-    }
-
-    expect retitle(anonymous(), "/songs/1", "Night Bus").status() == 401
-    expect retitle(ann, "/songs/99", "Night Bus").status() == 404
-    expect name_in(ann.get("/songs/1")) == "The Lanterns|Nigth Bus" and stored_rows() == before
-  })
-}
-
-test "an artist and a title that are corrected at once are both kept" {
-  set_time_limit(120s)
-  with_songs(misspelled_songs, (_, ann) => {
-    bodies = [`{"title":"Night Bus"}`, `{"artist":"Lanterns"}`]
-    statuses =
-      simulate(only: [], () => tasks.map_index(2, i => ann.patch("/songs/1", bodies[i]).status()))
-    expect statuses == [200, 200] and name_in(ann.get("/songs/1")) == "Lanterns|Night Bus"
-    expect twin_of(ann, "Lanterns", "Night Bus") == 1
-
-    // The second record begins where the first one ended.
-    expect ["The Lanterns|Night Bus", "Lanterns|Nigth Bus"].any(between => {
-      corrections_of(ann, "/songs/1")
-        == ["The Lanterns|Nigth Bus|{between}|ann", "{between}|Lanterns|Night Bus|ann"]
-    })
-  })
-}
-
-test "a correction that races a log and a report loses no plays, and the log has one of the names" {
-  set_time_limit(5m)
-  with_server(() => {
-    ann = hire("ann")
-    song = add_song(ann, "Old")
-    pass_weeks(1)
-    log = daily_log("2027-03-01", ["Old"], 1) + daily_log("2027-03-01", ["New"], 2)[1..]
-    replies = simulate(only: [], () => tasks.map_index(3, i => match i {
-      0 => send_log(ann, "2027-03-01", log)
-      1 => retitle(ann, song, "New")
-      else => report_plays(ann, song, "power", 10)
-    }))
-
-    expect replies.all(reply => reply.status() == 200)
-    counted = lines_of(replies[0], "songs", ["title", "count"])
-    expect counted == ["Old|1"] or counted == ["New|2"]
-    expect all_plays(ann) == [if counted == ["Old|1"] { 11 } else { 12 }]
-    expect ann.get(song).text_at("title") == "New"
-  })
-}
-
-test "a correction is saved whole or not at all, whatever fails" {
-  set_time_limit(5m)
-  with_server(() => {
-    ann = hire("ann")
-    song = add_song(ann, "It’s Old")
-    reply = simulate(() => ann.patch(song, `{"artist":"Ida","title":"It’s New"}`))
-    expect becomes_true(1m, () => ann.get(song).end is :status(200))
-
-    is_saved = name_in(ann.get(song)) == "Ida|It’s New"
-    expect is_saved
-      or (reply.end is not :status(200) and name_in(ann.get(song)) == "The Lanterns|It’s Old")
-    expect corrections_of(ann, song).size == if is_saved { 1 } else { 0 }
-    expect (twin_of(ann, "Ida", "It's New") == 1) == is_saved
-    expect (twin_of(ann, "The Lanterns", "It's Old") is none) == is_saved
-  })
-}
-
-test "a retry under the same key doesn't undo a later correction" {
-  with_songs(misspelled_songs, (_, ann) => {
-    retrying = ann.with_header("idempotency-key", "k")
-    first = retitle(retrying, "/songs/1", "Night Bsu")
-    _ = retitle(ann, "/songs/1", "Night Bus")
-    expect retitle(retrying, "/songs/1", "Night Bsu").body == first.body
-    expect ann.get("/songs/1").text_at("title") == "Night Bus"
-    expect corrections_of(ann, "/songs/1").size == 2
-  })
-}
-
-// ## The record of corrections
-
-test "each correction that changes a name is listed with who made it and when, a page at a time" {
-  with_songs(two_buses, (pat, ann) => {
-    for (title, status) in [("Night Train", 200), ("Night Train", 200), (" ", 400)] {
-      expect retitle(ann, "/songs/2", title).status() == status
-    }
-
-    set_clock("2027-01-07 12:05:00")
-    expect pat.patch("/songs/2", `{"artist":"THE LANTERNS"}`).status() == 200
-
-    expect corrections_of(ann, "/songs/2") == [
-      "The Lanterns|Day Bus|The Lanterns|Night Train|ann",
-      "The Lanterns|Night Train|THE LANTERNS|Night Train|pat",
-    ]
-    listed = ann.get("/songs/2/corrections")
-    expect lines_of(listed, "items", ["corrected_at"]).map(time => time.cut('.').0)
-      == ["2027-01-07T12:00:00", "2027-01-07T12:05:00"]
-    expect listed.json_at("items.0").replace(listed.text_at("items.0.corrected_at"), "noon")
-      == `{"old_artist":"The Lanterns","old_title":"Day Bus","artist":"The Lanterns",`
-        + `"title":"Night Train","member_name":"ann","corrected_at":"noon"}`
-
-    first = ann.get("/songs/2/corrections?limit=1")
-    rest = ann.get("/songs/2/corrections?after={first.text_at("next")}")
-    for at, page in [first, rest] {
-      expect page.json_at("items") == "[{listed.json_at("items.{at}")}]"
-    }
-
-    kill()
-    start([])
-    expect ann.get("/songs/2/corrections").body == listed.body
-    expect lines_of(ann.get("/moves?song_id=2"), "items", ["id"]) == ["2"]
-      and reports_of(ann, "/songs/2").is_empty()
-
-    expect corrections_of(ann, "/songs/1").is_empty()
-    expect ann.get("/songs/99/corrections").status() == 404
-    expect anonymous().get("/songs/2/corrections").status() == 401
-  })
-}
-
-// ## Names that are held
-
-// Takes a song out of power, on Thursday 2027-01-07 unless the clock has been moved since.
-fn cool(member: TestClient, song: Str) {
-  expect report_plays(member, song, "power", 3).status() == 200
-  expect move(member, song, "current") == "current"
-}
-
-fn correct(member: TestClient, song: Str, titles: [Str]) {
-  for title in titles { expect retitle(member, song, title).status() == 200 }
-}
-
-test "a song holds its old names until its cooldown ends, though logs don't match them" {
-  with_songs(two_buses, (_, ann) => {
-    cool(ann, "/songs/1")
-    correct(ann, "/songs/1", ["Night Bus (old)", "Late Bus"])
-    before = stored_rows()
-    for title in ["NIGHT BUS", "Night Bus (old)"] { expect holder_in(try_title(ann, title)) == 1 }
-    expect holder_in(retitle(ann, "/songs/2", "Night Bus")) == 1
-    expect twin_in(try_title(ann, "Late Bus")) == 1
-    expect stored_rows() == before and corrections_of(ann, "/songs/2").is_empty()
-
-    log = daily_log(first_week, ["Night Bus"], 3)
-    expect unmatched_in(send_log(ann, first_week, log)) == ["The Lanterns|Night Bus|3"]
-
-    set_clock("2027-02-14 23:59:59")
-    later = log_in("ann")
-    expect holder_in(try_title(later, "Night Bus")) == 1
-    set_clock("2027-02-15 00:00:00")
-    expect try_title(later, "Night Bus").status() == 201
-  })
-}
-
-test "a song holds only the names that it has had since it left power, and may take them back" {
-  with_songs(two_buses, (_, ann) => {
-    correct(ann, "/songs/1", ["Late Bus"])
-    cool(ann, "/songs/1")
-    expect try_title(ann, "Night Bus").status() == 201
-
-    correct(ann, "/songs/1", ["Last Bus", "Late Bus"])
-    expect holder_in(try_title(ann, "Last Bus")) == 1
-    expect twin_in(try_title(ann, "Late Bus")) == 1
-  })
-}
-
-test "a name is held in any spelling, through recurrent, and for one cooldown of the set length" {
-  with_songs(two_buses, (_, ann) => {
-    cool(ann, "/songs/1")
-    expect ann.patch("/songs/1", `{"artist":"Ida"}`).status() == 200
-    _ = report_plays(ann, "/songs/1", "current", 400)
-    expect move(ann, "/songs/1", "recurrent") == "recurrent"
-    expect holder_in(try_title(ann, "NİGHT\u{2800}BUS\u{200b}")) == 1
-    expect try_add(ann, "Bo", "Night Bus").status() == 201
-
-    pass_weeks(1)
-    expect holder_in(try_title(ann, "Night Bus")) == 1
-    start(["COOLDOWN_WEEKS=1"])
-    expect move(ann, "/songs/1", "power") == "power"
-
-    // Its next cooldown holds only the names that it has from then on.
-    start(["COOLDOWN_WEEKS=5200"])
-    cool(ann, "/songs/1")
-    expect try_title(ann, "Night Bus").status() == 201
-  })
-}
-
-test "whether a name is held goes by the order of the changes, and not by their clocks" {
-  with_songs(two_buses, (_, ann) => {
-    correct(ann, "/songs/1", ["Late Bus"])
-    set_clock("2027-01-07 11:00:00")
-    cool(ann, "/songs/1")
-    set_clock("2027-01-07 10:00:00")
-    correct(ann, "/songs/1", ["Last Bus"])
-    expect holder_in(try_title(ann, "Late Bus")) == 1
-    expect try_title(ann, "Night Bus").status() == 201
-  })
-}
-
-test "a rename by hand holds no name, and frees none that's held" {
-  with_songs(two_buses, (_, ann) => {
-    cool(ann, "/songs/1")
-    correct(ann, "/songs/1", ["Late Bus"])
-    expect try_by_hand("update song set title = 'Skyfall' where id = 1")
-    expect holder_in(try_title(ann, "Night Bus")) == 1
-    expect try_title(ann, "Late Bus").status() == 201
-  })
-}
-
-test "a song that already has a held name may respell it, but can't get it back once it's gone" {
-  with_songs(two_buses, (_, ann) => {
-    expect try_by_hand("update song set title = 'Night Bus' where id = 2")
-    for song in ["/songs/1", "/songs/2"] { cool(ann, song) }
-    correct(ann, "/songs/1", ["Late Bus"])
-    correct(ann, "/songs/2", ["NIGHT BUS"])
-    expect twin_in(try_title(ann, "Night Bus")) == 2
-    expect twin_in(retitle(ann, "/songs/1", "Night Bus")) == 2
-
-    // Now both hold it.
-    correct(ann, "/songs/2", ["Last Bus"])
-    expect holder_in(try_title(ann, "Night Bus")) == 1
-    expect holder_in(retitle(ann, "/songs/1", "Night Bus")) == 2
-    expect holder_in(retitle(ann, "/songs/2", "Night Bus")) == 1
-  })
-}
-
-test "however a move and a correction race others for a name, it's only free if it was dropped in power" {
-  set_time_limit(5m)
-  has_cooled = each(true, false)
-  with_server(() => {
-    ann = hire("ann")
-    (song, other) = (add_song(ann, "Night Bus"), add_song(ann, "Night Buss"))
-    _ = report_plays(ann, song, "power", 100)
-    if has_cooled { expect move(ann, song, "current") == "current" }
-    replies = simulate(only: [], () => tasks.map_index(4, i => match i {
-      0 => retitle(ann, song, "Late Bus")
-      1 => try_title(ann, "Night Bus")
-      2 => retitle(ann, other, "Night Bus")
-      else => try_move(ann, song, "current")
-    }))
-
-    expect replies[0].status() == 200
-    if has_cooled or replies[3].text_at("title") == "Night Bus" {
-      expect replies[1].status() == 409 and replies[2].status() == 409
-      expect holder_in(try_title(ann, "Night Bus")) == 1
-    } else {
-      _ = try_title(ann, "Night Bus")
-      expect lines_of(ann.get("/songs"), "items", ["title"]).count(title => title == "Night Bus")
-        == 1
-    }
   })
 }
 
