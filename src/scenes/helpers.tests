@@ -159,6 +159,11 @@ pub fn send_log(
     .put("/airplay/{week}{query}", lines.join("\n") + ending)
 }
 
+pub fn expect_no_rows(reply: Reply) {
+  expect reply.status() == 400
+  expect reply.contains("no rows were found") and reply.contains("allow_empty=true")
+}
+
 pub fn songs_in(summary: Reply) -> List<Text> {
   lines_of(summary, "songs", ["song_id", "category", "count"])
 }
