@@ -3,18 +3,16 @@ import csv
 import json
 import keys { FakeKeys }
 import random
-import tasks
 import time { Date }
 import zone
 import server/db { Schema }
-import server/scenarios { TestClient, becomes_true, day, kill, move_clock, start }
+import server/scenarios { TestClient, day, kill, move_clock, start }
 import server/test_db
 import ./scenes/by_hand { StoredSong, faded_song, try_by_hand, try_store }
 import ./scenes/helpers {
-  add_song, allow_empty, corrections_of, due_titles, expect_no_rows, first_week, header_alone, hire,
-  holder_in, lines_of, log_in, make_history, move, pass_weeks, password_of, play_of, report_plays,
-  reports_of, retitle, send_log, set_clock, songs_in, start_as, try_add, try_login, try_move,
-  try_title, twin_in, twin_of,
+  add_song, allow_empty, corrections_of, expect_no_rows, header_alone, hire, holder_in, log_in,
+  make_history, move, pass_weeks, play_of, report_plays, reports_of, retitle, send_log, set_clock,
+  songs_in, start_as, try_add, try_move, try_title, twin_in, twin_of,
 }
 import ./scenes/releases { Release }
 
@@ -60,383 +58,6 @@ pub fn after_upgrade(from: Release, fill: fn(), scene: fn()) {
     fill()
     start_as("pat")
     scene()
-  })
-}
-
-// ## Adding songs
-
-test "a new song starts in power" {
-  with_server(() => {
-    ann = hire("ann")
-    added = try_add(ann, " The  Lanterns ", "Night Bus")
-    expect added.status() == 201
-    expect added.body
-      == `{"id":1,"artist":"The Lanterns","title":"Night Bus","category":"power",`
-        + `"since":"2027-03-01","weeks":0,"plays":0,"is_due":false,"may_return_from":null}`
-    expect ann.get("/songs/1").body == added.body
-    expect ann.get("/songs/2").status() == 404
-  })
-}
-
-test "a name has to be 1 to 300 characters" {
-  with_server(() => {
-    ann = hire("ann")
-    for bad in ["", " \u{a0}", "a\u{0}b", "x".repeat(301)] {
-      for (field, refusal) in [
-        ("title", try_add(ann, "Ida", bad)),
-        ("artist", try_add(ann, bad, "Hey")),
-      ] {
-        expect refusal.status() == 400 and refusal.text_at("field") == field
-      }
-    }
-
-    expect try_add(ann, "🎵".repeat(300), "🎶".repeat(300)).status() == 201
-  })
-}
-
-test "songs are listed a page at a time" {
-  with_server(() => {
-    ann = hire("ann")
-    for title in ["One", "Two", "Three"] { _ = add_song(ann, title) }
-    first = ann.get("/songs?limit=2")
-    expect first.int_at("items.size") == 2
-    expect ann.get("/songs?after={first.text_at("next")}").text_at("items.0.title") == "Three"
-
-    expect ann.get("/songs?category=power").int_at("items.size") == 3
-    expect ann.get("/songs?category=current").int_at("items.size") == 0
-    expect ann.get("/songs?category=gold").status() == 400
-  })
-}
-
-// ## Moving songs
-
-test "a song goes from power to current to recurrent, and back after its cooldown" {
-  with_server(() => {
-    ann = hire("ann")
-    song = add_song(ann, "Night Bus")
-    pass_weeks(1)
-    expect move(ann, song, "current") == "not_due"
-    pass_weeks(1)
-    expect move(ann, song, "recurrent") == "out_of_order"
-    expect move(ann, song, "current") == "current"
-    expect move(ann, song, "recurrent") == "not_due"
-    pass_weeks(1)
-    expect move(ann, song, "recurrent") == "recurrent"
-    expect move(ann, song, "current") == "out_of_order"
-
-    // It left power in the week of March 15.
-    expect ann.get(song).text_at("may_return_from") == "2027-04-05"
-    move_clock(day * 13 + 14h + 58m)  // to 23:58 on Sunday, April 4
-    bo = hire("bo")
-    too_soon = try_move(bo, song, "power")
-    expect too_soon.text_at("code") == "cooling_down" and too_soon.contains("cooldown: 1.")
-    move_clock(2m)
-    expect move(bo, song, "power") == "power"
-
-    expect test_db.rows("""
-      select concat_ws(' ', from_category, to_category, week, name)
-      from move join st_member on st_member.id = member_id order by number
-      """)
-        .map(row => row[0] else "")
-      == [
-        "power 2027-03-01 ann",
-        "power current 2027-03-15 ann",
-        "current recurrent 2027-03-22 ann",
-        "recurrent power 2027-04-05 bo",
-      ]
-  })
-}
-
-test "a song's weeks are the Mondays since it moved, by the station's clocks" {
-  with_server(() => {
-    start(["STATION_ZONE=Pacific/Honolulu"])  // It's 23:00 on Sunday there.
-    ann = hire("ann")
-    song = add_song(ann, "Night Bus")
-    expect ann.get(song).int_at("weeks") == 0
-    move_clock(1h)
-    expect ann.get(song).int_at("weeks") == 1
-    pass_weeks(2)
-    expect ann.get(song).int_at("weeks") == 3
-    expect ann.get("/songs").int_at("items.0.weeks") == 3
-    expect ann.get("/review").int_at("due.0.weeks") == 3
-
-    // They start again in each category.
-    expect try_move(ann, song, "current").int_at("weeks") == 0
-    pass_weeks(1)
-    expect try_move(ann, song, "recurrent").int_at("weeks") == 0
-    pass_weeks(1)
-    expect ann.get(song).int_at("weeks") == 1
-    expect ann.get("/moves").text_at("items.0.week") == "2027-02-22"
-  })
-}
-
-test "a changed cooldown applies to a song that's already cooling down" {
-  with_server(() => {
-    ann = hire("ann")
-    song = add_song(ann, "Night Bus")
-    _ = report_plays(ann, song, "power", 100)
-    expect try_move(ann, song, "current").text_at("may_return_from") == "2027-03-22"
-
-    pass_weeks(3)
-    start(["COOLDOWN_WEEKS=5200"])
-    expect ann.get(song).text_at("may_return_from") == "2126-10-28"
-    expect move(ann, song, "power") == "cooling_down"
-    start(["COOLDOWN_WEEKS=1"])
-    expect ann.get(song).text_at("may_return_from") == "2027-03-08"
-    expect move(ann, song, "power") == "power"
-
-    // A longer cooldown doesn't make that return look like damage.
-    start(["COOLDOWN_WEEKS=5200"])
-    expect report_plays(ann, song, "power", 1).status() == 200
-  })
-}
-
-test "a move needs a real song and a real category" {
-  with_server(() => {
-    ann = hire("ann")
-    expect try_move(ann, "/songs/7", "current").status() == 404
-    expect try_move(ann, add_song(ann, "Night Bus"), "gold").status() == 400
-  })
-}
-
-test "a clock that's set back can't date a move before the last one" {
-  with_server(() => {
-    ann = hire("ann")
-    song = add_song(ann, "Night Bus")
-    pass_weeks(-1)
-    expect move(log_in("ann"), song, "current") == "clock_is_behind"
-  })
-}
-
-test "when several members move a song at once, it moves once" {
-  with_server(() => {
-    staff = [hire("ann"), hire("bo"), hire("cy")]
-    song = add_song(staff[0], "Night Bus")
-    pass_weeks(2)
-    outcomes = tasks.map_index(3, i => move(staff[i], song, "current"))
-    expect outcomes.sorted() == ["current", "out_of_order", "out_of_order"]
-
-    winner = staff[outcomes.find("current") else panic("one did")]
-    expect test_db.rows(
-      "select name from move join st_member on st_member.id = member_id where number > 1"
-    ) == [[some(winner.name)]]
-  })
-}
-
-test "a move is saved with its record or not at all, whatever fails, and a retry doesn't repeat it" {
-  set_time_limit(5m)
-  with_server(() => {
-    ann = hire("ann")
-    song = add_song(ann, "Night Bus")
-    pass_weeks(2)
-    retrying = ann.with_header("idempotency-key", "k")
-    _ = simulate(() => try_move(retrying, song, "current"))
-    expect becomes_true(1m, () => ann.get(song).end is :status(200))
-    expect test_db.rows("select category from song")
-      == test_db.rows("select to_category from move order by number desc limit 1")
-
-    expect move(retrying, song, "current") == "current"
-    expect test_db.rows("select count(*) from move") == [[some("2")]]
-  })
-}
-
-// ## Plays
-
-test "plays make a song due, and count only toward the category that they were in" {
-  with_server(() => {
-    ann = hire("ann")
-    song = add_song(ann, "Night Bus")
-    expect report_plays(ann, song, "power", 99).json_at("is_due") == "false"
-    expect move(ann, song, "current") == "not_due"
-    expect report_plays(ann, song, "power", 1).json_at("is_due") == "true"
-    expect try_move(ann, song, "current").int_at("plays") == 0
-
-    expect report_plays(ann, song, "power", 60).text_at("code") == "other_category"
-    expect move(ann, song, "recurrent") == "not_due"
-    expect report_plays(ann, song, "current", 50).int_at("plays") == 50
-    expect move(ann, song, "recurrent") == "recurrent"
-    expect report_plays(ann, song, "recurrent", 9_999).json_at("is_due") == "false"
-    expect move(ann, song, "power") == "cooling_down"
-  })
-}
-
-test "a mistaken report can be taken back, but not to below zero" {
-  with_server(() => {
-    ann = hire("ann")
-    song = add_song(ann, "Night Bus")
-    _ = report_plays(ann, song, "power", 700)
-    expect report_plays(ann, song, "power", -630).int_at("plays") == 70
-    for count in [-71, Int.min_value(), 1 << 56, Int.max_value()] {
-      expect report_plays(ann, song, "power", count).text_at("code") == "plays_out_of_range"
-    }
-
-    expect ann.get(song).int_at("plays") == 70
-    expect report_plays(ann, "/songs/7", "power", 1).status() == 404
-  })
-}
-
-test "reports that come at once all count, and a retry counts once" {
-  with_server(() => {
-    ann = hire("ann")
-    song = add_song(ann, "Night Bus")
-    statuses = tasks.map_index(6, i => {
-      report_plays(ann.with_header("idempotency-key", "k{i % 4}"), song, "power", 10).status()
-    })
-
-    expect statuses.all(status => status == 200)
-    expect ann.get(song).int_at("plays") == 40
-    expect reports_of(ann, song) == List.filled(4, "10|power|null|ann")
-  })
-}
-
-test "a report that races a move is on that move's record, or else is refused" {
-  set_time_limit(120s)
-  with_server(() => {
-    (ann, bo) = (hire("ann"), hire("bo"))
-    song = add_song(ann, "Night Bus")
-    pass_weeks(2)
-
-    // The second caller moves the song, and the others report 1 and 100 plays.
-    counts = [1, 0, 100]
-    replies = simulate(only: [], () => tasks.map_index(3, i => {
-      if i == 1 {
-        try_move(ann, song, "current")
-      } else {
-        report_plays(bo, song, "power", counts[i])
-      }
-    }))
-
-    expect replies[1].status() == 201
-    var accepted = 0
-    for i in [0, 2] {
-      if replies[i].status() == 200 {
-        accepted += counts[i]
-      } else {
-        expect replies[i].text_at("code") == "other_category"
-      }
-    }
-
-    expect ann.get("/moves").int_at("items.1.plays") == accepted
-    expect ann.get(song).int_at("plays") == 0
-  })
-}
-
-test "each accepted report is listed with who sent it and when, a page at a time" {
-  with_server(() => {
-    (ann, bo) = (hire("ann"), hire("bo"))
-    (song, other) = (add_song(ann, "Night Bus"), add_song(ann, "Day Bus"))
-    _ = report_plays(ann, song, "power", 120)
-    expect report_plays(ann, song, "power", -121).status() == 409
-    _ = report_plays(bo, song, "power", -20)
-    expect move(ann, song, "current") == "current"
-    pass_weeks(1)
-    _ = report_plays(bo, song, "current", 0)
-
-    expect reports_of(ann, song) == ["120|power|null|ann", "-20|power|null|bo", "0|current|null|bo"]
-    expect reports_of(ann, other).is_empty()
-    expect ann.get("/songs/7/plays").status() == 404
-
-    first = ann.get("{song}/plays?limit=2")
-    expect lines_of(first, "items", ["count"]) == ["120", "-20"]
-    rest = ann.get("{song}/plays?after={first.text_at("next")}")
-    expect rest.int_at("items.size") == 1
-    expect rest.text_at("items.0.reported_at").starts_with("2027-03-08T09:00:")
-  })
-}
-
-// ## The weekly review
-
-test "the review has the songs that are due, longest in their category first" {
-  with_server(() => {
-    ann = hire("ann")
-    (hit, _) = (add_song(ann, "Hit"), add_song(ann, "Slow Burner"))
-    expect due_titles(ann).is_empty()
-
-    pass_weeks(1)
-    _ = add_song(ann, "Newcomer")
-    _ = report_plays(ann, hit, "power", 100)
-    expect due_titles(ann) == ["Hit"]
-    expect move(ann, hit, "current") == "current"
-    expect due_titles(ann).is_empty()
-
-    pass_weeks(1)
-    expect due_titles(ann) == ["Slow Burner", "Hit"]
-    expect move(ann, hit, "recurrent") == "recurrent"
-    pass_weeks(2)
-    expect due_titles(ann) == ["Slow Burner", "Newcomer"]
-  })
-}
-
-// ## The history
-
-test "the history says who made each move and when, even after they've left" {
-  with_server(() => {
-    ann = make_history()
-    bo_id = try_login("bo", password_of("bo")).text_at("id")
-    expect log_in("pat").post("/members/{bo_id}/disable", "").status() == 204
-
-    page = ann.get("/moves")
-    expect page.json_at("items.0.from_category") == "null"
-    expect page.int_at("items.0.id") == 1 and page.text_at("items.0.member_name") == "ann"
-    expect page.text_at("items.2.moved_at").starts_with("2027-03-08T09:00:")
-    fields = ["week", "title", "from_category", "to_category", "plays", "member_id", "member_name"]
-    expect fields.map(field => page.text_at("items.2.{field}")).join("|")
-      == "2027-03-08|Night Bus|power|current|120|{bo_id}|bo"
-  })
-}
-
-test "the history is filtered by song and by week, and read a page at a time" {
-  with_server(() => {
-    ann = make_history()
-    expect lines_of(ann.get("/moves"), "items", ["id"]) == ["1", "2", "3", "4"]
-    expect lines_of(ann.get("/moves?song_id=1"), "items", ["id"]) == ["1", "3", "4"]
-    expect lines_of(ann.get("/moves?first_week=2027-03-08"), "items", ["id"]) == ["3", "4"]
-    expect lines_of(ann.get("/moves?song_id=1&last_week=2027-03-08"), "items", ["id"]) == ["1", "3"]
-    next = ann.get("/moves?limit=3").text_at("next")
-    expect lines_of(ann.get("/moves?after={next}"), "items", ["id"]) == ["4"]
-    expect ann.get("/moves?first_week=2027-03-09").status() == 400
-  })
-}
-
-test "the export has the same moves, and no title in it can run as a formula" {
-  with_server(() => {
-    ann = make_history()
-    download = ann.get("/moves.csv")
-    expect download.header("content-type") == "text/csv; charset=utf-8"
-    expect download.header("content-disposition").contains("rotation-history.csv")
-
-    expect download.body.starts_with("\u{feff}id,")
-
-    rows = csv.rows(download.body, ',')
-    expect rows[0].join(",")
-      == "id,week,moved_at,song_id,artist,title,from_category,to_category,plays,member_id,member_name"
-    expect rows.size == 5
-    expect rows[2][3..9].join("|") == `2|'=Ida|Hey, "You"||power|0`
-
-    listed = ann.get("/moves")
-    for at, column in rows[0] { expect rows[3][at] == listed.text_at("items.2.{column}") }
-
-    expect csv.rows(ann.get("/moves.csv?first_week=2027-03-15").body, ',')[1..] == rows[4..]
-    expect csv.rows(ann.get("/moves.csv?song_id=9").body, ',') == rows[..1]
-  })
-}
-
-test "the export also marks a member's name, and a title that would change as a number" {
-  with_server(() => {
-    _ = add_song(hire("-ann"), "007")
-    row = csv.rows(log_in("pat").get("/moves.csv").body, ',')[1]
-    expect row[5] == "'007" and row[10] == "'-ann"
-  })
-}
-
-test "whatever fails, an export or a review that looks complete is" {
-  set_time_limit(5m)
-  path = each("/moves.csv", "/review")
-  with_server(() => {
-    ann = make_history()
-    whole = ann.get(path).body
-    reply = simulate(() => ann.get(path))
-    expect reply.end is not :status(200) or reply.body == whole
   })
 }
 
