@@ -1,11 +1,12 @@
-// Helpers for scenes, which run the real server beside an empty database, on a simulated network
-// and clock.
+// The requests that scenes send, and the ways in which they read the replies.
 import json
 import time
 import server/scenarios {
   Reply, TestClient, anonymous, as_user, becomes_true, checkpoint, day, main_host, move_clock,
   start,
 }
+
+// ## Members
 
 pub fn password_of(name: Str) -> Text { "secret of {name}" }
 
@@ -61,6 +62,8 @@ pub fn manage(by: TestClient, action: Str, id: Str) -> Text {
   outcome(by.post("/members/{id}/{action}", ""))
 }
 
+// ## Songs
+
 pub fn try_add(by: TestClient, artist: Str, title: Str) -> Reply {
   by.post("/songs", json.object().put("artist", artist).put("title", title).finish())
 }
@@ -110,6 +113,21 @@ pub fn report_plays(by: TestClient, song: Str, category: Str, count: Int) -> Rep
   by.post("{song}/plays", json.object().put("category", category).put("count", count).finish())
 }
 
+// Ann adds two songs in the first week, and Bo moves the first in each of the next two.
+pub fn make_history() -> TestClient {
+  (ann, bo) = (hire("ann"), hire("bo"))
+  (song, _) = (add_song(ann, "Night Bus"), try_add(ann, "=Ida", `Hey, "You"`))
+  _ = report_plays(ann, song, "power", 120)
+  for to in ["current", "recurrent"] {
+    pass_weeks(1)
+    expect move(bo, song, to) == to
+  }
+
+  ann
+}
+
+// ## Lists
+
 // Returns these fields of each item in one of the reply's lists, with a | between them.
 pub fn lines_of(reply: Reply, list: Str, fields: [Str]) -> List<Text> {
   List.filled_by(reply.int_at("{list}.size"), at => {
@@ -130,6 +148,16 @@ pub fn corrections_of(by: TestClient, song: Str) -> List<Text> {
   fields: [Str] = ["old_artist", "old_title", "artist", "title", "member_name"]
   lines_of(by.get("{song}/corrections"), "items", fields)
 }
+
+// Returns every song's plays, in the order of their ids.
+pub fn all_plays(by: TestClient) -> List<Int> {
+  lines_of(by.get("/songs"), "items", ["plays"])
+    .map(plays => plays.to_int() else panic("it's a number"))
+}
+
+pub fn due_titles(by: TestClient) -> List<Text> { lines_of(by.get("/review"), "due", ["title"]) }
+
+// ## Logs
 
 pub const first_week = "2027-01-04"
 pub const header_alone: [Text] = ["title,played_at,artist,length"]
@@ -172,13 +200,7 @@ pub fn unmatched_in(summary: Reply) -> List<Text> {
   lines_of(summary, "unmatched", ["artist", "title", "count"])
 }
 
-// Returns every song's plays, in the order of their ids.
-pub fn all_plays(by: TestClient) -> List<Int> {
-  lines_of(by.get("/songs"), "items", ["plays"])
-    .map(plays => plays.to_int() else panic("it's a number"))
-}
-
-pub fn due_titles(by: TestClient) -> List<Text> { lines_of(by.get("/review"), "due", ["title"]) }
+// ## Time
 
 // Stops the server's clock at this time in UTC, such as 2027-01-07 12:00:00. The simulation adds up
 // to a millisecond to each reading.
@@ -189,16 +211,3 @@ pub fn set_clock(utc: Str) {
 
 // Everyone has to sign in again after 30 days.
 pub fn pass_weeks(count: Int) { move_clock(day * 7 * count) }
-
-// Ann adds two songs in the first week, and Bo moves the first in each of the next two.
-pub fn make_history() -> TestClient {
-  (ann, bo) = (hire("ann"), hire("bo"))
-  (song, _) = (add_song(ann, "Night Bus"), try_add(ann, "=Ida", `Hey, "You"`))
-  _ = report_plays(ann, song, "power", 120)
-  for to in ["current", "recurrent"] {
-    pass_weeks(1)
-    expect move(bo, song, to) == to
-  }
-
-  ann
-}
