@@ -1,7 +1,7 @@
 // Joining, signing in, and what ends a code or a session.
 import keys
-import server/scenarios { anonymous, as_user, day, move_clock }
-import /src/main { database_key, with_server }
+import server/scenarios { TestClient, anonymous, as_user, day, move_clock }
+import /src/main { database_key, two_buses, with_server, with_songs }
 import ./helpers { hire, invite, join, log_in, password_of, try_login }
 
 with scenarios, Keys, keys.KeyChecks = database_key()
@@ -184,5 +184,23 @@ test "a session lasts 30 days, whether or not it's used" {
     move_clock(2m)
     for session in [busy, idle] { expect session.get("/songs").status() == 401 }
     expect log_in("ann").get("/songs").status() == 200
+  })
+}
+
+test "a member has up to 20 sessions, and one more ends the first of them" {
+  with_songs(two_buses, (pat, _) => {
+    expect join(invite(pat, "cy").text_at("code"), password_of("cy")).status() == 204
+
+    // The scene's clock is stopped, and would give every session the same time.
+    var sessions = List<TestClient>()
+    for _ in 0..20 {
+      sessions.push(log_in("cy"))
+      move_clock(1s)
+    }
+
+    for session in sessions { expect session.get("/songs").status() == 200 }
+
+    sessions.push(log_in("cy"))
+    expect sessions.map(session => session.get("/songs").status()) == [401] + List.filled(20, 200)
   })
 }

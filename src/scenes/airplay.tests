@@ -240,6 +240,22 @@ test "a row belongs to the lowest of the songs that match, even if they have no 
   })
 }
 
+test "rows for a song that's added later match when they're sent again, but count for nothing" {
+  log = ["played_at,artist,title"]
+    + [4, 5, 6].map(date => "2027-01-0{date} 10:00:00,The Lanterns,Late Bus")
+  with_songs(two_buses, (_, ann) => {
+    first = send_log(ann, first_week, log)
+    expect songs_in(first).is_empty() and unmatched_in(first) == ["The Lanterns|Late Bus|3"]
+    expect add_song(ann, "Late Bus") == "/songs/3"
+    expect ann.get("/airplay/2027-01-04").body == first.body
+
+    again = send_log(ann, first_week, log)
+    expect songs_in(again) == ["3|null|3"] and unmatched_in(again).is_empty()
+    expect all_plays(ann) == [0, 0, 0] and ann.get("/songs/3").json_at("is_due") == "false"
+    expect reports_of(ann, "/songs/3").is_empty()
+  })
+}
+
 // ## Logs that are refused
 
 test "a log that's refused changes nothing" {
@@ -436,5 +452,20 @@ test "a retry under the same key doesn't undo a later log" {
     _ = send_log(pat, first_week, header_alone, allow_empty)
     expect send_log(retrying, first_week, usual_log).body == first.body
     expect all_plays(ann) == [0, 0]
+  })
+}
+
+test "a retry of a log whose reply was too large to keep is told that it's already done" {
+  set_time_limit(120s)
+  log = ["played_at,artist,title"]
+    + List.filled_by(10_000, at => "2027-01-05 10:00:00,X,{(at + 1).zero_pad(5)}{"x".repeat(145)}")
+  with_songs(two_buses, (_, ann) => {
+    retrying = ann.with_header("idempotency-key", "k")
+    first = send_log(retrying, first_week, log)
+    expect first.status() == 200 and first.int_at("unmatched.size") == 10_000
+
+    again = send_log(retrying, first_week, log)
+    expect again.status() == 409 and again.text_at("code") == "already_done"
+    expect ann.get("/airplay/2027-01-04").body == first.body
   })
 }

@@ -87,6 +87,14 @@ test "a correction may be only of capitals and marks, and leaves the part that i
   })
 }
 
+test "a correction that only adds spaces changes nothing, and isn't recorded" {
+  with_songs(two_buses, (_, ann) => {
+    expect retitle(ann, "/songs/2", "  Day \t Bus\n").status() == 200
+    expect ann.get("/songs/2").text_at("title") == "Day Bus"
+    expect corrections_of(ann, "/songs/2").is_empty()
+  })
+}
+
 test "a corrected song keeps its category, its cooldown, its plays and its records" {
   with_songs(misspelled_songs, (_, ann) => {
     _ = report_plays(ann, "/songs/1", "power", 3)
@@ -119,6 +127,15 @@ test "a correction that's refused changes nothing" {
     expect retitle(anonymous(), "/songs/1", "Night Bus").status() == 401
     expect retitle(ann, "/songs/99", "Night Bus").status() == 404
     expect name_in(ann.get("/songs/1")) == "The Lanterns|Nigth Bus" and stored_rows() == before
+  })
+}
+
+test "a bad body is refused before a missing song, and that before a name that's taken" {
+  with_songs(two_buses, (_, ann) => {
+    expect ann.patch("/songs/99", `{}`).status() == 400
+    blank = retitle(ann, "/songs/99", " ")
+    expect blank.status() == 400 and blank.text_at("field") == "title"
+    expect retitle(ann, "/songs/99", "Night Bus").status() == 404
   })
 }
 

@@ -4,7 +4,7 @@ import keys
 import tasks
 import server/scenarios { becomes_true, day, move_clock, start }
 import server/test_db
-import /src/main { database_key, with_server }
+import /src/main { database_key, two_buses, with_server, with_songs }
 import ./helpers {
   add_song, first_week, hire, lines_of, log_in, make_history, move, pass_weeks, password_of,
   report_plays, try_login, try_move,
@@ -172,6 +172,16 @@ test "the history is filtered by song and by week, and read a page at a time" {
     next = ann.get("/moves?limit=3").text_at("next")
     expect lines_of(ann.get("/moves?after={next}"), "items", ["id"]) == ["4"]
     expect ann.get("/moves?first_week=2027-03-09").status() == 400
+  })
+}
+
+test "the history has no moves if its first week is after its last" {
+  with_songs(two_buses, (_, ann) => {
+    query = "?first_week=2027-01-11&last_week=2027-01-04"
+    listed = ann.get("/moves{query}")
+    expect listed.status() == 200 and listed.json_at("items") == "[]"
+    expect csv.rows(ann.get("/moves.csv{query}").body, ',')
+      == csv.rows(ann.get("/moves.csv").body, ',')[..1]
   })
 }
 

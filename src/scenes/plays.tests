@@ -2,7 +2,7 @@
 import keys
 import tasks
 import server/scenarios
-import /src/main { database_key, with_server }
+import /src/main { database_key, two_buses, with_server, with_songs }
 import ./helpers { add_song, hire, lines_of, move, pass_weeks, report_plays, reports_of, try_move }
 
 with scenarios, Keys, keys.KeyChecks = database_key()
@@ -51,6 +51,25 @@ test "reports that come at once all count, and a retry counts once" {
     expect statuses.all(status => status == 200)
     expect ann.get(song).int_at("plays") == 40
     expect reports_of(ann, song) == List.filled(4, "10|power|null|ann")
+  })
+}
+
+test "a key is for one member's one request" {
+  with_songs(two_buses, (pat, ann) => {
+    retrying = ann.with_header("idempotency-key", "k")
+    expect report_plays(retrying, "/songs/1", "power", 1).status() == 200
+    for (song, count) in [("/songs/1", 2), ("/songs/2", 1)] {
+      refusal = report_plays(retrying, song, "power", count)
+      expect refusal.status() == 409 and refusal.text_at("code") == "key_reused"
+    }
+
+    for (member, plays) in [(ann, 1), (pat, 2)] {
+      reply = report_plays(member.with_header("idempotency-key", "k"), "/songs/1", "power", 1)
+      expect reply.status() == 200 and reply.int_at("plays") == plays
+    }
+
+    expect reports_of(ann, "/songs/1") == ["1|power|null|ann", "1|power|null|pat"]
+    expect reports_of(ann, "/songs/2").is_empty()
   })
 }
 

@@ -1,8 +1,8 @@
 // Adding and listing songs.
 import keys
 import server/scenarios
-import /src/main { database_key, with_server }
-import ./helpers { add_song, hire, try_add }
+import /src/main { database_key, two_buses, with_server, with_songs }
+import ./helpers { add_song, hire, try_add, try_title }
 
 with scenarios, Keys, keys.KeyChecks = database_key()
 
@@ -35,6 +35,13 @@ test "a name has to be 1 to 300 characters" {
   })
 }
 
+test "a title's 300 characters include the spaces that are then dropped" {
+  with_songs(two_buses, (_, ann) => {
+    expect try_title(ann, "x".repeat(299) + " ").status() == 201
+    expect try_title(ann, "x".repeat(300) + " ").status() == 400
+  })
+}
+
 test "songs are listed a page at a time" {
   with_server(() => {
     ann = hire("ann")
@@ -46,5 +53,17 @@ test "songs are listed a page at a time" {
     expect ann.get("/songs?category=power").int_at("items.size") == 3
     expect ann.get("/songs?category=current").int_at("items.size") == 0
     expect ann.get("/songs?category=gold").status() == 400
+  })
+}
+
+test "each list that has pages refuses a bad limit or a bad place to begin" {
+  with_songs(two_buses, (_, ann) => {
+    for list in ["/songs", "/moves", "/songs/1/plays", "/songs/1/corrections"] {
+      refusal = ann.get("{list}?limit=0")
+      expect refusal.status() == 400 and refusal.text_at("field") == "limit"
+      expect ann.get("{list}?after=zzz").status() == 400
+      expect ann.get("{list}?limit=200").status() == 200
+      expect ann.get("{list}?limit=201").status() == 400
+    }
   })
 }
