@@ -3,6 +3,7 @@ import json
 import keys
 import tasks
 import server/scenarios { TestClient, kill }
+import server/test_db
 import /src/main {
   after_upgrade, database_key, default_policy, misspelled_songs, two_buses, with_server, with_songs,
 }
@@ -11,7 +12,7 @@ import ./helpers {
   add_song, all_plays, daily_log, first_week, hire, lines_of, log_in, move, name_in, pass_weeks,
   report_plays, retitle, send_log, songs_in, start_as, try_add, twin_in, twin_of, unmatched_in,
 }
-import ./releases { Release, store_songs }
+import ./releases { Release, name_key_of, store_songs }
 
 with scenarios, Keys, keys.KeyChecks = database_key()
 
@@ -353,4 +354,28 @@ test "stored songs that differ only by a Turkish i or a blank cell all stay, and
       expect twin_in(retitle(pat, "/songs/5", "Night Bus\u{2800}")) == 1
     },
   )
+}
+
+test "an addition or a correction saves the key that earlier releases search by, and nothing else does" {
+  with_songs([("Ida", " It’s\u{200b}  LATE")], (_, ann) => {
+    expect_name_key("It’s Late")
+    expect retitle(ann, "/songs/1", "Night–Bus").status() == 200
+    expect_name_key("Night–Bus")
+
+    expect try_by_hand("update song set title = 'Skyfall' where id = 1")
+    expect songs_in(send_log(ann, first_week, daily_log(first_week, ["Skyfall"], 3, "Ida")))
+      == ["1|power|3"]
+    expect report_plays(ann, "/songs/1", "power", 1).status() == 200
+    expect move(ann, "/songs/1", "current") == "current"
+    expect_name_key("Night–Bus")
+
+    // Even a correction that changes nothing brings it up to date.
+    expect retitle(ann, "/songs/1", "Skyfall").status() == 200
+    expect_name_key("Skyfall")
+  })
+}
+
+fn expect_name_key(title: Str) {
+  expect test_db.rows("select name_key from song")
+    == [[some(name_key_of(:before_correction_records, title))]]
 }
