@@ -6,7 +6,7 @@ import ./rotation { Category, Policy, Standing }
 import ./station { Now }
 import ./weeks { Week }
 
-pub data Name is Row { artist: Text, title: Text, name_key: Text }
+pub data Name is Row { artist: Text, title: Text }
 pub data Song is Row { name: Name, standing: Standing, move_count: Size }
 
 // A song's first move is its addition, which is from no category.
@@ -58,6 +58,14 @@ pub type Change =
 
   // These are the times of the song's plays in the week's earlier log, and in the new one.
   | replace_log(week: Week, earlier: List<Moment>, later: List<Moment>)
+
+// Returns the name that the change gives its song, if it's one that does.
+pub fn Change.new_name(self) -> Name? {
+  match self {
+    :add(name) | :rename(name) => name
+    :move(_, _) | :add_plays(_, _, _) | :replace_log(_, _, _) => none
+  }
+}
 
 // Returns whether the moves are an unbroken chain that the rules allow, and the song stands where
 // they put it. The policy may have changed since a move, so this asks only what every policy does.

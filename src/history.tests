@@ -43,7 +43,7 @@ fn try_change(edit history: History, change: Change, week: Int) -> Bool {
 
 test "a song's history agrees with the model" (steps: List<Step>) {
   var history = History {}, stays: List<Stay> = [Stay { category: :power, first_week: 0 }], week = 0
-  expect try_change(edit history, :add(Name { artist: "Ida", title: "Hey", name_key: "" }), week)
+  expect try_change(edit history, :add(Name { artist: "Ida", title: "Hey" }), week)
 
   // Going through the steps several times takes a song around the rotation more than once.
   for step in steps + steps + steps {
@@ -79,7 +79,7 @@ fn at_hour(hour: Int) -> Moment { in_week(0).moment + 1h * hour }
 // The song is added at hour 10, and moves to current at hour 20 with 4 plays.
 fn moved_at_hour_20() -> History {
   var history = History {}
-  name = Name { artist: "Ida", title: "Hey", name_key: "" }
+  name = Name { artist: "Ida", title: "Hey" }
   for (change, hour) in [
     (Change.add(name), 10),
     (:add_plays(:power, 4, 0), 11),
@@ -120,7 +120,7 @@ test "a log counts the plays since the last move, in place of the earlier log's"
 // ## Corrections
 
 test "a correction changes only the name, even by a clock that's behind the last move" {
-  name = Name { artist: "Ida Mae", title: "Hey You", name_key: "new" }
+  name = Name { artist: "Ida Mae", title: "Hey You" }
   var history = moved_at_hour_20()
   _ = replace_log(edit history, [], [21, 22])
   before = history.song else panic("it was added")
@@ -131,11 +131,7 @@ test "a correction changes only the name, even by a clock that's behind the last
 
 test "a correction doesn't create a song" {
   var history = History {}
-  expect not try_change(
-    edit history,
-    :rename(Name { artist: "Ida", title: "Hey", name_key: "" }),
-    0,
-  )
+  expect not try_change(edit history, :rename(Name { artist: "Ida", title: "Hey" }), 0)
   expect history == History {}
 }
 
@@ -162,7 +158,7 @@ fn written(lines: [Line], left_power_in: Int?) -> History {
   (move_count, _, category, since) = lines[lines.size - 1]
   left_power = left_power_in.map(number => in_week(number).week)
   history.song = Song {
-    name: Name { artist: "Ida", title: "Hey", name_key: "" },
+    name: Name { artist: "Ida", title: "Hey" },
     standing: Standing { category, since: in_week(since).week, plays: 0, left_power },
     move_count,
   }

@@ -8,7 +8,8 @@ import server/http { SignedIn }
 import server/row
 import server/row_ids
 import server/tables
-import ./history { Change, Correction, History, Name, Record, Report }
+import ./earlier_releases
+import ./history { Change, Correction, History, Name, Record, Report, Song }
 import ./names
 import ./rotation { Refusal }
 import ./station { Now }
@@ -89,7 +90,7 @@ pub fn change_song(edit tx: Tx, member: SignedIn<Text>, id: Int, change: Change,
   claim db_group.update.calls.size <= 1
   claim save_reports.calls.size + save_correction.calls.size <= 1
   claim if succeeds {
-    any db_group.update<History, Record?> returned (made, _) {
+    any db_group.update<Stored, Record?> returned (made, _) {
       match made {
         some(:report(report)) => any save_reports(_, saved) returned _ {
           saved == [SongReport { song_id: id, report }]
@@ -104,20 +105,21 @@ pub fn change_song(edit tx: Tx, member: SignedIn<Text>, id: Int, change: Change,
   (record, _) = db_group.update(
     edit tx,
     key,
-    History {},
-    history_tables,
-    History.is_consistent,
+    Stored {},
+    Stored.tables,
+    Stored.is_consistent,
     stored => {
       // It's given the history that was loaded, and what it leaves and records is what's saved.
-      claim before History.apply(given, _, _, _) { identical(given, old stored) }
+      claim before History.apply(given, _, _, _) { identical(given, old stored.history) }
       claim if succeeds {
         any History.apply(left, _, _, _) returned made {
-          identical(left, stored) and result == made
+          identical(left, stored.history) and result == made
         }
       }
 
-      if not stored.is_consistent() { fail damaged(id) }
-      stored.apply(change, member.id, now) catch Refusal(reason) { fail explain(reason) }
+      if not stored.history.is_consistent() { fail damaged(id) }
+      if change.new_name() is some(name) { stored.name_key = earlier_releases.name_key(name) }
+      stored.history.apply(change, member.id, now) catch Refusal(reason) { fail explain(reason) }
     },
   )
 
@@ -155,7 +157,7 @@ pub fn replace_log(
   ]
   claim save_reports.calls.size <= 1
   claim if succeeds {
-    any db_group.update_each<Int, History, ChangedSong> returned changed {
+    any db_group.update_each<Int, Stored, ChangedSong> returned changed {
       any save_reports(_, saved) returned _ { saved == changed.filter_map(song => song.report) }
     }
   }
@@ -174,16 +176,16 @@ pub fn replace_log(
   changed = db_group.update_each(
     edit tx,
     times.keys(),
-    History {},
+    Stored {},
     (stored, groups, id) => {
-      groups.add(db_group.key(["{id}"]), edit stored, history_tables, History.is_consistent)
+      groups.add(db_group.key(["{id}"]), edit stored, Stored.tables, Stored.is_consistent)
     },
     (stored, id) => {
       // It's given the history that was loaded, and what it leaves and reports is what's saved.
-      claim before History.apply(given, _, _, _) { identical(given, old stored) }
+      claim before History.apply(given, _, _, _) { identical(given, old stored.history) }
       claim if succeeds {
         any History.apply(left, _, _, _) returned made {
-          identical(left, stored) and match made {
+          identical(left, stored.history) and match made {
             some(:report(report)) => result.report == SongReport { song_id: id, report }
             some(:correction(_)) => false
             none => result.report is none
@@ -191,9 +193,9 @@ pub fn replace_log(
         }
       }
 
-      if not stored.is_consistent() { fail damaged(id) }
+      if not stored.history.is_consistent() { fail damaged(id) }
       (earlier, later) = times[id]
-      made = stored.apply(
+      made = stored.history.apply(
         :replace_log(week, earlier, later),
         member.id,
         now,
@@ -203,7 +205,7 @@ pub fn replace_log(
 
       ChangedSong {
         id,
-        history: stored,
+        history: stored.history,
         report: if made is some(:report(report)) {
           SongReport { song_id: id, report }
         } else {
@@ -273,7 +275,18 @@ fn explain(reason: Refusal) -> error.Error {
   }
 }
 
-fn history_tables(edit stored: History, edit group: db_group.Tables) {
-  group.row("song (id)", edit stored.song)
-  group.rows("move (song_id, number)", edit stored.moves)
+// All that's loaded and saved under a song's lock. The rules never see the `name_key` in its row,
+// which is only for earlier releases.
+data Stored { history: History = History {}, name_key: Text = "" }
+data StoredSong is Row { song: Song, name_key: Text }
+
+fn Stored.is_consistent(self) -> Bool { @history.is_consistent() }
+
+// The library calls this both to load the fields and to save them.
+fn Stored.tables(edit self, edit group: db_group.Tables) {
+  var found = @history.song.map(song => StoredSong { song, name_key: @name_key })
+  group.row("song (id)", edit found)
+  @history.song = found?.song
+  @name_key = found?.name_key else ""
+  group.rows("move (song_id, number)", edit @history.moves)
 }

@@ -9,11 +9,8 @@ import ./history { Name }
 import ./ledger
 import ./station { Now }
 
-// The name keeps its invisible characters, since emoji and some scripts need their joiners. Its
-// `name_key` is only for earlier releases. Never search by it, as a rename by hand leaves it stale.
-pub fn new(artist: Str, title: Str) -> Name {
-  Name { artist: tidy(artist), title: tidy(title), name_key: hash(letters_of(artist, title)) }
-}
+// The name keeps its invisible characters, since emoji and some scripts need their joiners.
+pub fn new(artist: Str, title: Str) -> Name { Name { artist: tidy(artist), title: tidy(title) } }
 
 // A part that's left out stays just as it's stored.
 pub fn corrected(stored: Name, artist: Str?, title: Str?) -> Name {
@@ -23,7 +20,6 @@ pub fn corrected(stored: Name, artist: Str?, title: Str?) -> Name {
   var name = stored
   if artist is some(typed) { name.artist = tidy(typed) }
   if title is some(typed) { name.title = tidy(typed) }
-  name.name_key = hash(letters_of(name.artist, name.title))
   name
 }
 
@@ -63,7 +59,7 @@ fn with_plain_i(small_letters: Str) -> Text {
 }
 
 // Ignores case, extra spaces and invisible characters.
-fn letters_of(artist: Str, title: Str) -> Text {
+pub fn letters_of(artist: Str, title: Str) -> Text {
   "{unicode.name_key(tidy(visible_part(artist)))}\n{unicode.name_key(tidy(visible_part(title)))}"
 }
 
