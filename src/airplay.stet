@@ -9,7 +9,8 @@ import server/row_ids
 import server/verbs { Verbs }
 import ./history { History }
 import ./ledger { LoggedPlay }
-import ./names
+import ./name_index
+import ./names { Name }
 import ./playout { Play }
 import ./rotation { Category }
 import ./station
@@ -114,25 +115,28 @@ fn match_rows(edit tx: Tx, rows: [Play]) -> (List<LoggedPlay>, List<NameCount>) 
   subjects = find_subjects(edit tx, rows)
   var seen = Set<(Subject, Moment)>()
   var plays = List<LoggedPlay>(), unmatched = Map<Text, NameCount>()
-  for Play { artist, title, played_at } in rows {
-    subject = subjects[(artist, title)]
+  for Play { name, played_at } in rows {
+    subject = subjects[name]
     if not seen.add((subject, played_at)) { continue }
     match subject {
       :song(song_id) => plays.push(LoggedPlay { song_id, played_at })
-      :unmatched(key) =>
-        unmatched.get_or_insert(key, NameCount { artist, title, count: 0 }).count += 1
+      :unmatched(key) => unmatched.get_or_insert(key, NameCount {
+        artist: name.artist,
+        title: name.title,
+        count: 0,
+      }).count += 1
     }
   }
 
   (plays, unmatched.values())
 }
 
-// Returns what each artist and title in the file stands for.
-fn find_subjects(edit tx: Tx, rows: [Play]) -> Map<(Text, Text), Subject> {
-  spellings = Set.of(rows.map(play => (play.artist, play.title))).keys()
-  keys = spellings.map(((artist, title)) => names.key_of(artist, title))
-  ids = names.find_each(edit tx, keys)
-  var subjects = Map<(Text, Text), Subject>()
+// Returns what each name in the file stands for.
+fn find_subjects(edit tx: Tx, rows: [Play]) -> Map<Name, Subject> {
+  spellings = Set.of(rows.map(play => play.name)).keys()
+  keys = spellings.map(name => name.key())
+  ids = name_index.find_each(edit tx, keys)
+  var subjects = Map<Name, Subject>()
   for at, spelling in spellings {
     subjects[spelling] = if ids[at] is some(id) { :song(id) } else { :unmatched(keys[at]) }
   }

@@ -2,11 +2,11 @@
 import error
 import sql { Row }
 import time
+import ./names { Name }
 import ./rotation { Category, Policy, Standing }
 import ./station { Now }
 import ./weeks { Week }
 
-pub data Name is Row { artist: Text, title: Text }
 pub data Song is Row { name: Name, standing: Standing, move_count: Size }
 
 // A song's first move is its addition, which is from no category.
@@ -38,6 +38,8 @@ pub data Correction is Row {
   member_id: Text,
   corrected_at: Moment,
 }
+
+pub fn Correction.old_name(self) -> Name { Name { artist: @old_artist, title: @old_title } }
 
 // These are kept apart from a History, so that a change doesn't have to load all the earlier ones.
 pub type Record = report(Report) | correction(Correction)

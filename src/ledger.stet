@@ -9,8 +9,8 @@ import server/row
 import server/row_ids
 import server/tables
 import ./earlier_releases
-import ./history { Change, Correction, History, Name, Record, Report, Song }
-import ./names
+import ./history { Change, Correction, History, Record, Report, Song }
+import ./names { Name }
 import ./rotation { Refusal }
 import ./station { Now }
 import ./weeks { Week }
@@ -244,7 +244,7 @@ fn save_logged_plays(edit tx: Tx, week: Week, plays: [LoggedPlay]) {
 fn save_reports(edit tx: Tx, made: [SongReport]) { _ = tx.insert_all(Reports.rows(), made) }
 
 fn save_correction(edit tx: Tx, song_id: Int, correction: Correction) {
-  old_key = names.key_of(correction.old_artist, correction.old_title)
+  old_key = correction.old_name().key()
   tx.insert(Corrections.rows(), SongCorrection { song_id, correction, old_key })
 }
 

@@ -12,7 +12,7 @@ import ./airplay
 import ./database
 import ./ledger
 import ./moves
-import ./names
+import ./name_index
 import ./songs
 import ./station
 
@@ -23,7 +23,7 @@ import ./station
 claim never uses Db.write except [
   ledger.change_song,
   ledger.replace_log,
-  names.save_keys,
+  name_index.save_keys,
   airplay.save_summary,
 ]
 
@@ -70,7 +70,7 @@ fn main() {
   session.bearer_only()
   with Db = opened, session.Sessions = session_sql.in_db(), settings.Given = given {
     accounts.add_admin_from_settings()
-    names.fill_keys()
+    name_index.fill_keys()
     http.serve(host, port, http_config, accounts.identify, http.json_errors, add_routes)
   }
 }

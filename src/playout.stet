@@ -3,13 +3,14 @@ import csv
 import error
 import time
 import zone { Zone }
+import ./names { Name }
 import ./weeks { Week }
 
 pub const max_bytes = 2_000_000
 const max_rows = 10_000
 
-// The names are spelled as they are in the file.
-pub data Play { artist: Text, title: Text, played_at: Moment }
+// The name is spelled as it is in the file.
+pub data Play { name: Name, played_at: Moment }
 
 data Columns { played_at: Size, artist: Size, title: Size, count: Size }
 
@@ -34,7 +35,8 @@ pub fn read(file: [u8], week: Week, station_zone: Zone, now: Moment) -> List<Pla
 
     played_at = read_time(row[columns.played_at], week, station_zone, line)
     if played_at > now { fail bad_line(line, "played_at is still to come") }
-    plays.push(Play { artist: row[columns.artist], title: row[columns.title], played_at })
+    name = Name { artist: row[columns.artist], title: row[columns.title] }
+    plays.push(Play { name, played_at })
   }
 
   plays

@@ -15,7 +15,7 @@ fn outcome(file: [u8], week: Str = "2027-01-04", zone_name: Str = "UTC") -> Text
     return "{e.status} {place}"
   }
 
-  plays.map(play => "{play.played_at}|{play.artist}|{play.title}").join(";")
+  plays.map(play => "{play.played_at}|{play.name.artist}|{play.name.title}").join(";")
 }
 
 fn outcome_of_time(cell: Str, week: Str = "2027-01-04", zone_name: Str = "UTC") -> Text {

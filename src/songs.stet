@@ -2,7 +2,6 @@
 import error
 import json { Json }
 import sql { Row }
-import unicode
 import server/db { Page, Tx }
 import server/http { Created, SignedIn, Stream }
 import server/members_sql
@@ -10,9 +9,9 @@ import server/owned
 import server/row_ids { Id }
 import server/verbs { Verbs }
 import ./batches
-import ./history { Name }
 import ./ledger { Songs }
-import ./names
+import ./name_index
+import ./names { Name, Words }
 import ./rotation { Category, Standing }
 import ./station { Now }
 import ./weeks { Week }
@@ -114,12 +113,6 @@ fn review(_: SignedIn<Text>, edit out: Stream) {
 
 // ## Adding
 
-// An artist or a title. The database would refuse a NUL too, but without naming the field.
-type Words = Text
-  where it.char_count() <= 300 and not unicode.trim(names.visible_part(it)).is_empty(),
-    "has to be 1 to 300 characters, and not blank",
-    not it.contains("\u{0}"), "can't have a NUL in it"
-
 data NewSong is Json { artist: Words, title: Words }
 
 // A second copy of a song could be in another category, or get around the first one's cooldown.
@@ -127,18 +120,18 @@ fn add_song(member: SignedIn<Text>, edit tx: Tx, new: NewSong) -> Created<SongVi
   // It's only added if no stored song was found to have that very name, or to hold it.
   claim before ledger.change_song(_, _, _, change, now) {
     change is :add(added)
-      and (last names.find(_, added) returned none)
-      and (last names.find_holder(_, added, now, none) returned none)
+      and (last name_index.find(_, added) returned none)
+      and (last name_index.find_holder(_, added, now, none) returned none)
   }
 
   (name, now) = (names.new(new.artist, new.title), station.now())
-  if names.find(edit tx, name) is some(twin) { fail duplicate_of(twin) }
-  if names.find_holder(edit tx, name, now, other_than: none) is some(holder) {
+  if name_index.find(edit tx, name) is some(twin) { fail duplicate_of(twin) }
+  if name_index.find_holder(edit tx, name, now, other_than: none) is some(holder) {
     fail held_by(holder)
   }
 
   id = ledger.add_song(edit tx, member, name, now)
-  names.save_keys(edit tx, [names.NamedSong { id, artist: name.artist, title: name.title }])
+  name_index.save_keys(edit tx, [name_index.NamedSong { id, name }])
   Created(find_song(edit tx, id, now))
 }
 
@@ -164,8 +157,8 @@ fn correct_song(member: SignedIn<Text>, edit tx: Tx, id: Int, correction: NewNam
   claim before ledger.change_song(_, _, song_id, change, now) {
     song_id == id
       and change is :rename(renamed)
-      and (((last names.find_other(_, renamed, id) returned none)
-          and (last names.find_holder(_, renamed, now, id) returned none))
+      and (((last name_index.find_other(_, renamed, id) returned none)
+          and (last name_index.find_holder(_, renamed, now, id) returned none))
         or any Tx.one<Name> returned some(was) { names.are_same(renamed, was) })
   }
 
@@ -181,14 +174,14 @@ fn correct_song(member: SignedIn<Text>, edit tx: Tx, id: Int, correction: NewNam
 
   // This mustn't make a second copy of a song. One that's already stored may still be respelled.
   if not names.are_same(name, stored) {
-    if names.find_other(edit tx, name, id) is some(twin) { fail duplicate_of(twin) }
-    if names.find_holder(edit tx, name, now, other_than: id) is some(holder) {
+    if name_index.find_other(edit tx, name, id) is some(twin) { fail duplicate_of(twin) }
+    if name_index.find_holder(edit tx, name, now, other_than: id) is some(holder) {
       fail held_by(holder)
     }
   }
 
   ledger.change_song(edit tx, member, id, :rename(name), now)
-  names.save_keys(edit tx, [names.NamedSong { id, artist: name.artist, title: name.title }])
+  name_index.save_keys(edit tx, [name_index.NamedSong { id, name }])
   find_song(edit tx, id, now)
 }
 

@@ -1,4 +1,5 @@
-// Which names match, so that a song can't be in the ledger twice.
+// Which names match, so that a song can't be in the ledger twice. src/names.tests tries the rule
+// itself on every character.
 import json
 import keys
 import tasks

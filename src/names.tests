@@ -1,4 +1,5 @@
-// Names are often pasted from other programs, along with characters that nobody can see.
+// Tries the rules for names on every character, since names are often pasted from other programs.
+// scenes/names.tests tries them through the routes.
 
 // Every character that Unicode says has no shape, apart from the spaces and line breaks.
 fn invisible_chars() -> List<Char> {
@@ -17,33 +18,37 @@ fn invisible_chars() -> List<Char> {
 // Whether it's drawn as empty space. Unicode calls the Braille cell with no dots a symbol.
 fn is_blank(char: Char) -> Bool { char.is_space() or char == '\u{2800}' }
 
-fn key_of(artist: Str, title: Str) -> Text { names.key_of(artist, title) }
+fn by_ida(title: Str) -> Name { Name { artist: "Ida", title } }
 
 test "no invisible character makes a name another song's, or keeps it from being blank" {
-  plain = key_of("Ida", "Café Lights")
+  plain = by_ida("Café Lights").key()
   for char in invisible_chars() {
-    expect key_of("{char}Ida{char}", "Café Lights") == plain
-    expect key_of("Ida", "{char} Cafe{char}\u{301} {char} Lig{char}hts") == plain
+    expect Name { artist: "{char}Ida{char}", title: "Café Lights" }.key() == plain
+    expect by_ida("{char} Cafe{char}\u{301} {char} Lig{char}hts").key() == plain
     expect Words.of("{char} {char}") is none
   }
 }
 
 test "every blank character is a space, and doesn't keep a name from being blank" {
-  plain = key_of("Ida Mae", "Café Lights")
+  plain = Name { artist: "Ida Mae", title: "Café Lights" }.key()
   for code in 0..=0x10ffff {
     char = Char.of(u32(code)) else continue
     if not is_blank(char) { continue }
-    expect key_of("{char}Ida{char}Mae{char}", "Café {char}\u{200b}{char}Lights") == plain
+    expect Name {
+      artist: "{char}Ida{char}Mae{char}",
+      title: "Café {char}\u{200b}{char}Lights",
+    }.key() == plain
+
     expect Words.of("{char}") is none and Words.of("{char} \u{200b}{char}") is none
   }
 }
 
 test "any visible character makes a name another song's" {
   hidden = Set.of(invisible_chars())
-  plain = key_of("Ida", "Hey")
+  plain = by_ida("Hey").key()
   for code in 0..=0xffff {
     char = Char.of(u32(code)) else continue
-    if not is_blank(char) and not hidden.has(char) { expect key_of("Ida", "Hey{char}") != plain }
+    if not is_blank(char) and not hidden.has(char) { expect by_ida("Hey{char}").key() != plain }
   }
 }
 
@@ -57,16 +62,18 @@ const marks: List<List<Text>> = [
 
 test "every spelling of a mark is the same, anywhere in an artist or a title" {
   for spellings in marks {
-    keys = spellings.map(mark => key_of("{mark}Ida {mark} Mae", "Hey{mark}{mark}You{mark}"))
+    keys = spellings.map(
+      mark => Name { artist: "{mark}Ida {mark} Mae", title: "Hey{mark}{mark}You{mark}" }.key()
+    )
     expect Set.of(keys).size == 1
   }
 
-  expect key_of("Ida", "Wait….") == key_of("Ida", "Wait.…")
-  expect key_of("Ida", "Wait…") != key_of("Ida", "Wait..")
-  expect key_of("Ida", "Hey—You") != key_of("Ida", "Hey--You")
+  expect by_ida("Wait….").key() == by_ida("Wait.…").key()
+  expect by_ida("Wait…").key() != by_ida("Wait..").key()
+  expect by_ida("Hey—You").key() != by_ida("Hey--You").key()
 
   // Ignoring case spells this letter with one of the apostrophes.
-  expect key_of("Ida", "\u{149} Lied") == key_of("Ida", "\u{2bc}n Lied")
+  expect by_ida("\u{149} Lied").key() == by_ida("\u{2bc}n Lied").key()
 }
 
 test "every character matches its capital and its small letter" {
@@ -74,7 +81,7 @@ test "every character matches its capital and its small letter" {
     char = Char.of(u32(code)) else continue
     typed = "Hey{char}"
     for other in [unicode.upper(typed), unicode.lower(typed), unicode.nfd(typed)] {
-      if other != typed { expect key_of("Ida", other) == key_of("Ida", typed) }
+      if other != typed { expect by_ida(other).key() == by_ida(typed).key() }
     }
   }
 }
@@ -88,31 +95,33 @@ test "every kind of i is one letter, which an accent still makes another" {
   var all_keys = Set<Text>()
   for accent in accents {
     names_typed = kinds_of_i.flat_map(i => ["{i}{accent}", unicode.nfc("{i}{accent}")])
-    keys = names_typed.map(letter => key_of("{letter}da", "H{letter}{letter} {letter}"))
+    keys = names_typed.map(
+      letter => Name { artist: "{letter}da", title: "H{letter}{letter} {letter}" }.key()
+    )
     expect Set.of(keys).size == 1
     all_keys.extend(keys)
   }
 
   expect all_keys.size == accents.size
-  expect key_of("Ida", "Liżbona") != key_of("Ida", "Lizbona")
+  expect by_ida("Liżbona").key() != by_ida("Lizbona").key()
 }
 
 test "no two visible characters are the same, unless they're one letter or one mark" {
   hidden = Set.of(invisible_chars())
   var seen = Map<Text, Text>()
   alike = marks + [kinds_of_i]
-  for spellings in alike { seen[key_of("Ida", "Hey{spellings[0]}")] = spellings[0] }
+  for spellings in alike { seen[by_ida("Hey{spellings[0]}").key()] = spellings[0] }
 
   for code in 0..=0xffff {
     char = Char.of(u32(code)) else continue
     if is_blank(char) or hidden.has(char) { continue }
     listed = alike.first_where(spellings => spellings.has("{char}"))
     meaning = if listed is some(spellings) { spellings[0] } else { unicode.name_key("{char}") }
-    expect seen.get_or_insert(key_of("Ida", "Hey{char}"), meaning) == meaning
+    expect seen.get_or_insert(by_ida("Hey{char}").key(), meaning) == meaning
   }
 }
 
 test "a name keeps its joiners and its blank cells, which change how it's drawn" {
   title: Words = "👩\u{200d}🎤 می\u{200c}روم ⠁\u{2800}⠃"
-  expect names.new("Ida", title).title == title
+  expect new("Ida", title).title == title
 }
