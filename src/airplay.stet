@@ -135,7 +135,7 @@ fn match_rows(edit tx: Tx, rows: [Play]) -> (List<LoggedPlay>, List<NameCount>) 
 fn find_subjects(edit tx: Tx, rows: [Play]) -> Map<Name, Subject> {
   spellings = Set.of(rows.map(play => play.name)).keys()
   keys = spellings.map(name => name.key())
-  ids = name_index.find_each(edit tx, keys)
+  ids = name_index.find_each(edit tx, keys, other_than: none)
   var subjects = Map<Name, Subject>()
   for at, spelling in spellings {
     subjects[spelling] = if ids[at] is some(id) { :song(id) } else { :unmatched(keys[at]) }

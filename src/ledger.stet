@@ -10,6 +10,7 @@ import server/row_ids
 import server/tables
 import ./earlier_releases
 import ./history { Change, Correction, History, Record, Report, Song }
+import ./name_index { NamedSong }
 import ./names { Name }
 import ./rotation { Refusal }
 import ./station { Now }
@@ -84,9 +85,14 @@ pub fn change_song(edit tx: Tx, member: SignedIn<Text>, id: Int, change: Change,
   // It's applied to the song that was asked for.
   claim before db_group.key(values) { values.size == 1 and values[0] == "{id}" }
 
-  // The only writes are one update of the group and its record, and a call that succeeds has made
-  // them.
-  claim never uses db.Db.write except [db_group.update, save_reports, save_correction]
+  // The only writes are one update of the group, its record and a new name's key, and a call that
+  // succeeds has made them.
+  claim never uses db.Db.write except [
+    db_group.update,
+    save_reports,
+    save_correction,
+    name_index.save_keys,
+  ]
   claim db_group.update.calls.size <= 1
   claim save_reports.calls.size + save_correction.calls.size <= 1
   claim if succeeds {
@@ -100,6 +106,12 @@ pub fn change_song(edit tx: Tx, member: SignedIn<Text>, id: Int, change: Change,
       }
     }
   }
+
+  claim before name_index.save_keys(_, keyed) {
+    (change is :add(name) | :rename(name)) and keyed == [NamedSong { id, name }]
+  }
+
+  claim if succeeds and (change is :add(_) | :rename(_)) { name_index.save_keys returned _ }
 
   key = db_group.key(["{id}"])
   (record, _) = db_group.update(
@@ -128,6 +140,8 @@ pub fn change_song(edit tx: Tx, member: SignedIn<Text>, id: Int, change: Change,
     some(:correction(correction)) => save_correction(edit tx, id, correction)
     none => {}
   }
+
+  if change.new_name() is some(name) { name_index.save_keys(edit tx, [NamedSong { id, name }]) }
 }
 
 // Makes these the week's logged plays, and changes each song that has any of them or had any

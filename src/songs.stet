@@ -115,35 +115,18 @@ fn review(_: SignedIn<Text>, edit out: Stream) {
 
 data NewSong is Json { artist: Words, title: Words }
 
-// A second copy of a song could be in another category, or get around the first one's cooldown.
 fn add_song(member: SignedIn<Text>, edit tx: Tx, new: NewSong) -> Created<SongView> {
   // It's only added if no stored song was found to have that very name, or to hold it.
   claim before ledger.change_song(_, _, _, change, now) {
     change is :add(added)
-      and (last name_index.find(_, added) returned none)
+      and (last name_index.find_twin(_, added, none) returned none)
       and (last name_index.find_holder(_, added, now, none) returned none)
   }
 
   (name, now) = (names.new(new.artist, new.title), station.now())
-  if name_index.find(edit tx, name) is some(twin) { fail duplicate_of(twin) }
-  if name_index.find_holder(edit tx, name, now, other_than: none) is some(holder) {
-    fail held_by(holder)
-  }
-
+  name_index.check_is_free(edit tx, name, now, other_than: none)
   id = ledger.add_song(edit tx, member, name, now)
-  name_index.save_keys(edit tx, [name_index.NamedSong { id, name }])
   Created(find_song(edit tx, id, now))
-}
-
-fn duplicate_of(twin: Int) -> error.Error {
-  error.conflict("That's already in the ledger, as song {twin}.", code: "duplicate_song")
-}
-
-fn held_by(holder: Int) -> error.Error {
-  error.conflict(
-    "Until its cooldown ends, that name is held by song {holder}.",
-    code: "cooling_down",
-  )
 }
 
 // ## Correcting
@@ -157,7 +140,7 @@ fn correct_song(member: SignedIn<Text>, edit tx: Tx, id: Int, correction: NewNam
   claim before ledger.change_song(_, _, song_id, change, now) {
     song_id == id
       and change is :rename(renamed)
-      and (((last name_index.find_other(_, renamed, id) returned none)
+      and (((last name_index.find_twin(_, renamed, id) returned none)
           and (last name_index.find_holder(_, renamed, now, id) returned none))
         or any Tx.one<Name> returned some(was) { names.are_same(renamed, was) })
   }
@@ -174,14 +157,10 @@ fn correct_song(member: SignedIn<Text>, edit tx: Tx, id: Int, correction: NewNam
 
   // This mustn't make a second copy of a song. One that's already stored may still be respelled.
   if not names.are_same(name, stored) {
-    if name_index.find_other(edit tx, name, id) is some(twin) { fail duplicate_of(twin) }
-    if name_index.find_holder(edit tx, name, now, other_than: id) is some(holder) {
-      fail held_by(holder)
-    }
+    name_index.check_is_free(edit tx, name, now, other_than: id)
   }
 
   ledger.change_song(edit tx, member, id, :rename(name), now)
-  name_index.save_keys(edit tx, [name_index.NamedSong { id, name }])
   find_song(edit tx, id, now)
 }
 
