@@ -64,10 +64,6 @@ fn find_song(edit tx: Tx, id: Int, now: Now) -> SongView {
   error.found(tx.find<SongRow>(ledger.songs(), id)).view(now)
 }
 
-fn check_song_exists(edit tx: Tx, id: Int) {
-  _ = error.found(tx.one<Int>("select id from {ledger.songs()} where id = {id}"))
-}
-
 fn show_song(_: SignedIn<Text>, edit tx: Tx, id: Int) -> SongView {
   find_song(edit tx, id, station.now())
 }
@@ -84,6 +80,22 @@ fn list_songs(
   if filter.category is some(category) { rows = rows.where("category = {category}") }
   (page, now) = (tx.page<SongRow>(rows, "id", paging.page()), station.now())
   Page { items: page.items.map(song => song.view(now)), next: page.next }
+}
+
+// One of a song's reports or corrections, with the id that puts it in order but isn't shown.
+data Numbered<V> { id: Int, view: V }
+Numbered<V: Row> is Row
+
+// Fails with 404 if there's no such song.
+inline fn page_of_records<V: Row + Owned + Copy>(
+  edit tx: Tx,
+  song_id: Int,
+  rows: sql.Rows<Numbered<V>>,
+  wanted: db.PageRequest,
+) -> Page<V> {
+  _ = error.found(tx.one<Int>("select id from {ledger.songs()} where id = {song_id}"))
+  page = tx.page<Numbered<V>>(rows, "id", wanted)
+  Page { items: page.items.map(row => row.view), next: page.next }
 }
 
 // This asks the rule that a move asks, and not a copy of it in SQL, so the two can't disagree.
@@ -164,8 +176,6 @@ fn correct_song(member: SignedIn<Text>, edit tx: Tx, id: Int, correction: NewNam
   find_song(edit tx, id, now)
 }
 
-data CorrectionRow is Row { id: Int, view: CorrectionView }
-
 data CorrectionView is Row {
   old_artist: Text,
   old_title: Text,
@@ -183,15 +193,13 @@ fn list_corrections(
   id: Int,
   paging: owned.Wanted<200>,
 ) -> Page<CorrectionView> {
-  check_song_exists(edit tx, id)
-  rows: sql.Rows<CorrectionRow> = """
+  rows: sql.Rows<Numbered<CorrectionView>> = """
     select correction.id, old_artist, old_title, artist, title, member.name as member_name, corrected_at
     from {ledger.corrections()}
     join {members_sql.member_names()} member on member.id = member_id
     where song_id = {id}
     """
-  page = tx.page<CorrectionRow>(rows, "id", paging.page())
-  Page { items: page.items.map(row => row.view), next: page.next }
+  page_of_records(edit tx, id, rows, paging.page())
 }
 
 // ## Moving
@@ -234,8 +242,6 @@ fn report_plays(member: SignedIn<Text>, edit tx: Tx, id: Int, report: PlayReport
   find_song(edit tx, id, now)
 }
 
-data ReportRow is Row { id: Int, view: ReportView }
-
 data ReportView is Row {
   count: Int,
   category: Category,
@@ -252,13 +258,11 @@ fn list_reports(
   id: Int,
   paging: owned.Wanted<200>,
 ) -> Page<ReportView> {
-  check_song_exists(edit tx, id)
-  rows: sql.Rows<ReportRow> = """
+  rows: sql.Rows<Numbered<ReportView>> = """
     select play_report.id, count, category, log_week, member.name as member_name, reported_at
     from {ledger.reports()}
     join {members_sql.member_names()} member on member.id = member_id
     where song_id = {id}
     """
-  page = tx.page<ReportRow>(rows, "id", paging.page())
-  Page { items: page.items.map(row => row.view), next: page.next }
+  page_of_records(edit tx, id, rows, paging.page())
 }
