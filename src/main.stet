@@ -9,17 +9,20 @@ import server/session
 import server/session_sql
 import ./accounts
 import ./airplay
+import ./corrections
 import ./database
 import ./ledger
 import ./moves
 import ./name_index
+import ./plays
+import ./review
 import ./songs
 import ./station
 
-// Apart from the library's own writes, such as those to accounts, the keys of songs' names and the
-// replies to logs, everything that's saved goes through `change_song` or `replace_log`. A statement
-// outside src/ledger.stet can't write to a song, a move or a play, so the claims on `History.apply`
-// cover every route.
+// Every write to a song, a move, a play, a report or a correction goes through `change_song` or
+// `replace_log`. A statement outside src/ledger.stet can't write to those tables, so the claims on
+// `History.apply` cover every route. The only other writes are the keys of songs' names, the
+// replies to logs, and the library's own, such as those to accounts.
 claim never uses Db.write except [
   ledger.change_song,
   ledger.replace_log,
@@ -30,9 +33,9 @@ claim never uses Db.write except [
 // Only these handlers ask for a change, and their claims say which one.
 claim never uses ledger.change_song except [
   songs.add_song,
-  songs.correct_song,
-  songs.move_song,
-  songs.report_plays,
+  corrections.correct_song,
+  moves.move_song,
+  plays.report_plays,
 ]
 
 claim never uses ledger.replace_log except [airplay.send_log]
@@ -49,8 +52,11 @@ fn add_routes(edit router: http.Router<Text>) {
 
   accounts.add_routes(edit router)
   airplay.add_routes(edit router)
-  moves.add_routes(edit router)
   songs.add_routes(edit router)
+  corrections.add_routes(edit router)
+  moves.add_routes(edit router)
+  plays.add_routes(edit router)
+  review.add_routes(edit router)
   station.add_routes(edit router)
 }
 

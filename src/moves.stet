@@ -1,9 +1,9 @@
-// The routes that show how the rotation changed.
+// The routes that move a song, and show how the rotation changed.
 import csv
 import json { Json }
 import sql { Row }
-import server/db { Page }
-import server/http { SignedIn, Stream }
+import server/db { Page, Tx }
+import server/http { Created, SignedIn, Stream }
 import server/members_sql
 import server/owned
 import server/sheets
@@ -11,12 +11,37 @@ import server/verbs { Verbs }
 import ./batches
 import ./ledger
 import ./rotation { Category }
+import ./songs { SongView }
+import ./station
 import ./weeks { Week }
 
 pub fn add_routes(edit router: http.Router<Text>) {
   router.read("GET /moves", list_moves)
   router.stream("GET /moves.csv", export_moves)
+  router.change("POST /songs/:id/moves", move_song)
 }
+
+// ## Moving a song
+
+data NewMove is Json { to: Category }
+
+fn move_song(member: SignedIn<Text>, edit tx: Tx, id: Int, move: NewMove) -> Created<SongView> {
+  claim before ledger.change_song(_, _, song_id, change, now) {
+    song_id == id
+      and last ledger.logged_since(_, id, now.moment) returned logged
+      and change == :move(move.to, logged)
+  }
+
+  claim ledger.change_song.calls.size <= 1
+  claim if succeeds { ledger.change_song returned _ }
+
+  now = station.now()
+  logged = ledger.logged_since(edit tx, id, now.moment)
+  ledger.change_song(edit tx, member, id, :move(move.to, logged), now)
+  Created(songs.find_song(edit tx, id, now))
+}
+
+// ## The history
 
 data Entry is Row {
   id: Int,
