@@ -43,6 +43,8 @@ LoggedPlays is tables.Shared { name = "logged_play" }
 pub data LoggedPlay is Row { song_id: Int, played_at: Moment }
 data PlayInWeek is Row { week: Week, play: LoggedPlay }
 
+// ## Reading
+
 pub fn songs() -> sql.Rows<Songs> { Songs.rows().read_only() }
 pub fn moves() -> sql.Rows<Moves> { Moves.rows().read_only() }
 pub fn reports() -> sql.Rows<Reports> { Reports.rows().read_only() }
@@ -67,6 +69,8 @@ pub fn logged_since(edit tx: Tx, id: Int, since: Moment) -> Size {
     )
   )
 }
+
+// ## Changing one song
 
 // Returns the new song's id.
 pub fn add_song(edit tx: Tx, member: SignedIn<Text>, name: Name, now: Now) -> Int {
@@ -129,9 +133,7 @@ pub fn change_song(edit tx: Tx, member: SignedIn<Text>, id: Int, change: Change,
         }
       }
 
-      if not stored.history.is_consistent() { fail damaged(id) }
-      if change.new_name() is some(name) { stored.name_key = earlier_releases.name_key(name) }
-      stored.history.apply(change, member.id, now) catch Refusal(reason) { fail explain(reason) }
+      stored.apply(id, change, member.id, now)
     },
   )
 
@@ -143,6 +145,13 @@ pub fn change_song(edit tx: Tx, member: SignedIn<Text>, id: Int, change: Change,
 
   if change.new_name() is some(name) { name_index.save_keys(edit tx, [NamedSong { id, name }]) }
 }
+
+fn save_correction(edit tx: Tx, song_id: Int, correction: Correction) {
+  old_key = correction.old_name().key()
+  tx.insert(Corrections.rows(), SongCorrection { song_id, correction, old_key })
+}
+
+// ## Replacing a week's log
 
 // Makes these the week's logged plays, and changes each song that has any of them or had any
 // before. Returns those songs' histories, by id.
@@ -177,17 +186,40 @@ pub fn replace_log(
   }
 
   plan_simply(edit tx)
-  replaced = take_logged_plays(edit tx, week)
-  var times = Map<Int, (List<Moment>, List<Moment>)>()
-  for play in replaced {
-    times.get_or_insert(play.song_id, ([], [])).0.push(play.played_at)
+  times = times_by_song(take_logged_plays(edit tx, week), plays)
+  changed = recount_songs(edit tx, member.id, week, times, now)
+  save_logged_plays(edit tx, week, plays)
+  save_reports(edit tx, changed.filter_map(song => song.report))
+  Map.of(changed, song => (song.id, song.history))
+}
+
+// When a song played, by the week's earlier log and by the one that replaces it.
+data PlayTimes { earlier: List<Moment> = [], later: List<Moment> = [] }
+
+fn times_by_song(earlier: [LoggedPlay], later: [LoggedPlay]) -> Map<Int, PlayTimes> {
+  var times = Map<Int, PlayTimes>()
+  for play in earlier {
+    times.get_or_insert(play.song_id, PlayTimes {}).earlier.push(play.played_at)
   }
 
-  for play in plays {
-    times.get_or_insert(play.song_id, ([], [])).1.push(play.played_at)
+  for play in later {
+    times.get_or_insert(play.song_id, PlayTimes {}).later.push(play.played_at)
   }
 
-  changed = db_group.update_each(
+  times
+}
+
+data ChangedSong { id: Int, history: History, report: SongReport? }
+
+// Locks these songs, and counts each one's later plays in place of its earlier ones.
+fn recount_songs(
+  edit tx: Tx,
+  member_id: Str,
+  week: Week,
+  times: Map<Int, PlayTimes>,
+  now: Now,
+) -> List<ChangedSong> {
+  db_group.update_each(
     edit tx,
     times.keys(),
     Stored {},
@@ -207,34 +239,18 @@ pub fn replace_log(
         }
       }
 
-      if not stored.history.is_consistent() { fail damaged(id) }
-      (earlier, later) = times[id]
-      made = stored.history.apply(
-        :replace_log(week, earlier, later),
-        member.id,
-        now,
-      ) catch Refusal(reason) {
-        fail explain(reason)
+      PlayTimes { earlier, later } = times[id]
+      made = stored.apply(id, :replace_log(week, earlier, later), member_id, now)
+      report = if made is some(:report(found)) {
+        some(SongReport { song_id: id, report: found })
+      } else {
+        none
       }
 
-      ChangedSong {
-        id,
-        history: stored.history,
-        report: if made is some(:report(report)) {
-          SongReport { song_id: id, report }
-        } else {
-          none
-        },
-      }
+      ChangedSong { id, history: stored.history, report }
     },
   )
-
-  save_logged_plays(edit tx, week, plays)
-  save_reports(edit tx, changed.filter_map(song => song.report))
-  Map.of(changed, song => (song.id, song.history))
 }
-
-data ChangedSong { id: Int, history: History, report: SongReport? }
 
 // Songs are loaded by one long statement for each batch. Until Postgres has analyzed a large
 // ledger, it would spend seconds compiling those and starting workers for them.
@@ -254,15 +270,30 @@ fn save_logged_plays(edit tx: Tx, week: Week, plays: [LoggedPlay]) {
   _ = tx.insert_all(LoggedPlays.rows(), plays.map(play => PlayInWeek { week, play }))
 }
 
-// The songs are locked by now, so each one's reports are saved in the order of their ids.
-fn save_reports(edit tx: Tx, made: [SongReport]) { _ = tx.insert_all(Reports.rows(), made) }
+// ## What both kinds of write share
 
-fn save_correction(edit tx: Tx, song_id: Int, correction: Correction) {
-  old_key = correction.old_name().key()
-  tx.insert(Corrections.rows(), SongCorrection { song_id, correction, old_key })
+// All that's loaded and saved under a song's lock. The rules never see the `name_key` in its row,
+// which is only for earlier releases.
+data Stored { history: History = History {}, name_key: Text = "" }
+data StoredSong is Row { song: Song, name_key: Text }
+
+fn Stored.is_consistent(self) -> Bool { @history.is_consistent() }
+
+// The library calls this both to load the fields and to save them.
+fn Stored.tables(edit self, edit group: db_group.Tables) {
+  var found = @history.song.map(song => StoredSong { song, name_key: @name_key })
+  group.row("song (id)", edit found)
+  @history.song = found?.song
+  @name_key = found?.name_key else ""
+  group.rows("move (song_id, number)", edit @history.moves)
 }
 
-fn damaged(id: Int) -> error.Error { error.other("song {id} doesn't agree with its moves") }
+// Fails with 500 if the song's history is damaged, and with 409 if a rule refuses the change.
+fn Stored.apply(edit self, id: Int, change: Change, member_id: Str, now: Now) -> Record? {
+  if not @history.is_consistent() { fail error.other("song {id} doesn't agree with its moves") }
+  if change.new_name() is some(name) { @name_key = earlier_releases.name_key(name) }
+  @history.apply(change, member_id, now) catch Refusal(reason) { fail explain(reason) }
+}
 
 fn explain(reason: Refusal) -> error.Error {
   match reason {
@@ -289,18 +320,5 @@ fn explain(reason: Refusal) -> error.Error {
   }
 }
 
-// All that's loaded and saved under a song's lock. The rules never see the `name_key` in its row,
-// which is only for earlier releases.
-data Stored { history: History = History {}, name_key: Text = "" }
-data StoredSong is Row { song: Song, name_key: Text }
-
-fn Stored.is_consistent(self) -> Bool { @history.is_consistent() }
-
-// The library calls this both to load the fields and to save them.
-fn Stored.tables(edit self, edit group: db_group.Tables) {
-  var found = @history.song.map(song => StoredSong { song, name_key: @name_key })
-  group.row("song (id)", edit found)
-  @history.song = found?.song
-  @name_key = found?.name_key else ""
-  group.rows("move (song_id, number)", edit @history.moves)
-}
+// The songs are locked by now, so each one's reports are saved in the order of their ids.
+fn save_reports(edit tx: Tx, made: [SongReport]) { _ = tx.insert_all(Reports.rows(), made) }
