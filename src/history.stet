@@ -19,55 +19,31 @@ pub data Move is Row {
   member_id: Text,
 }
 
-// What a member did to a song's plays.
-pub data Report is Row {
-  count: Int,
-  category: Category,
-  log_week: Week?,  // none for a report by hand
-  member_id: Text,
-  reported_at: Moment,
-}
-
-// What a member did to a song's name.
-pub data Correction is Row {
-  old_artist: Text,
-  old_title: Text,
-  artist: Text,
-  title: Text,
-  left_power: Week?,  // as the song stood then, which tells its cooldowns apart
-  member_id: Text,
-  corrected_at: Moment,
-}
-
-pub fn Correction.old_name(self) -> Name { Name { artist: @old_artist, title: @old_title } }
-
-// These are kept apart from a History, so that a change doesn't have to load all the earlier ones.
-pub type Record = report(Report) | correction(Correction)
-
 // The moves are numbered from 1.
 pub data History { song: Song? = none, moves: Map<Int, Move> = Map() }
 
-pub type Change =
-  | add(Name)
-  | rename(Name)
-
-  // `logged` is how many plays are already logged for this moment or later, as when the clock is
-  // behind the one that took their log. They count in the new category.
-  | move(to: Category, logged: Size)
-
-  // `logged` is how many of the song's plays are from logs, which a report can't take back.
-  | add_plays(category: Category, count: Int, logged: Size)
-
-  // These are the times of the song's plays in the week's earlier log, and in the new one.
-  | replace_log(week: Week, earlier: List<Moment>, later: List<Moment>)
-
-// Returns the name that the change gives its song, if it's one that does.
-pub fn Change.new_name(self) -> Name? {
-  match self {
-    :add(name) | :rename(name) => name
-    :move(_, _) | :add_plays(_, _, _) | :replace_log(_, _, _) => none
+// Returns none for a moment before the song was added. The very moment of a move comes after it.
+pub fn History.category_at(self, moment: Moment) -> Category? {
+  claim if @is_consistent() {
+    if result is some(category) {
+      any number, move in @moves {
+        move.to_category == category
+          and move.moved_at <= moment
+          and every later, next in @moves { later <= number or moment < next.moved_at }
+      }
+    } else {
+      every _, move in @moves { moment < move.moved_at }
+    }
   }
+
+  for number in reverse 1..@moves.size + 1 {
+    if @moves[number].moved_at <= moment { return @moves[number].to_category }
+  }
+
+  none
 }
+
+// ## Checking a stored history
 
 // Returns whether the moves are an unbroken chain that the rules allow, and the song stands where
 // they put it. The policy may have changed since a move, so this asks only what every policy does.
@@ -116,27 +92,6 @@ fn History.left_power_as_of(self, number: Int) -> Week? {
   }
 }
 
-// Returns none for a moment before the song was added. The very moment of a move comes after it.
-pub fn History.category_at(self, moment: Moment) -> Category? {
-  claim if @is_consistent() {
-    if result is some(category) {
-      any number, move in @moves {
-        move.to_category == category
-          and move.moved_at <= moment
-          and every later, next in @moves { later <= number or moment < next.moved_at }
-      }
-    } else {
-      every _, move in @moves { moment < move.moved_at }
-    }
-  }
-
-  for number in reverse 1..@moves.size + 1 {
-    if @moves[number].moved_at <= moment { return @moves[number].to_category }
-  }
-
-  none
-}
-
 // What `is_consistent` has to mean, so that a slip which lets a bad history through fails a proof.
 pub proof fn consistent_moves_follow_the_rules(history: History, number: Int) {
   require history.is_consistent()
@@ -170,9 +125,58 @@ pub proof fn return_week_follows_the_last_exit(history: History, song: Song, pol
   }
 }
 
+// ## Changing a history
+
+pub type Change =
+  | add(Name)
+  | rename(Name)
+
+  // `logged` is how many plays are already logged for this moment or later, as when the clock is
+  // behind the one that took their log. They count in the new category.
+  | move(to: Category, logged: Size)
+
+  // `logged` is how many of the song's plays are from logs, which a report can't take back.
+  | add_plays(category: Category, count: Int, logged: Size)
+
+  // These are the times of the song's plays in the week's earlier log, and in the new one.
+  | replace_log(week: Week, earlier: List<Moment>, later: List<Moment>)
+
+// Returns the name that the change gives its song, if it's one that does.
+pub fn Change.new_name(self) -> Name? {
+  match self {
+    :add(name) | :rename(name) => name
+    :move(_, _) | :add_plays(_, _, _) | :replace_log(_, _, _) => none
+  }
+}
+
+// What a member did to a song's plays.
+pub data Report is Row {
+  count: Int,
+  category: Category,
+  log_week: Week?,  // none for a report by hand
+  member_id: Text,
+  reported_at: Moment,
+}
+
+// What a member did to a song's name.
+pub data Correction is Row {
+  old_artist: Text,
+  old_title: Text,
+  artist: Text,
+  title: Text,
+  left_power: Week?,  // as the song stood then, which tells its cooldowns apart
+  member_id: Text,
+  corrected_at: Moment,
+}
+
+pub fn Correction.old_name(self) -> Name { Name { artist: @old_artist, title: @old_title } }
+
+// These are kept apart from a History, so that a change doesn't have to load all the earlier ones.
+pub type ReportOrCorrection = report(Report) | correction(Correction)
+
 // Returns the record that has to be saved with the change, if there is one. The claims here cover
 // every kind of change, including any that's added later.
-pub fn History.apply(edit self, change: Change, member_id: Str, now: Now) -> Record? {
+pub fn History.apply(edit self, change: Change, member_id: Str, now: Now) -> ReportOrCorrection? {
   proved require @is_consistent()
 
   claim if succeeds { @is_consistent() }
@@ -180,6 +184,23 @@ pub fn History.apply(edit self, change: Change, member_id: Str, now: Now) -> Rec
 
   // The other claims are about calls that return, so this keeps a panic from refusing a change.
   claim never panics except [id_is_taken, weeks.after]
+
+  // ### Adding
+
+  // A new song starts in power, and that's recorded too.
+  claim if succeeds and old @song is none and @song is some(song) {
+    song.standing.category == :power and has_recorded_move(old self, self, member_id, now)
+  }
+
+  // An addition under a new id is never refused, and gives the song the name that was asked for.
+  claim if change is :add(name) and old @song is none {
+    succeeds and @song is some(song) and song.name == name
+  }
+
+  // Nothing else creates a song.
+  claim if change is not :add(_) and old @song is none { fails }
+
+  // ### Moves
 
   // A song is in the category of its last move.
   claim if succeeds {
@@ -194,14 +215,11 @@ pub fn History.apply(edit self, change: Change, member_id: Str, now: Now) -> Rec
     if succeeds and (old @moves).get(number) is some(move) { @moves.get(number) == some(move) }
   }
 
-  // A song keeps its name, unless a member corrects it.
-  claim if succeeds and change is not :rename(_) and old @song is some(before) {
-    @song is some(after) and after.name == before.name
-  }
-
-  // A correction gives the song the name that was asked for, and changes nothing else.
-  claim if change is :rename(name) and old @song is some(before) {
-    succeeds and @song == some(Song { ..before, name }) and @moves == old @moves
+  // A song only moves when a member asks it to, so a report, a log or a correction never moves it.
+  claim if change is not :move(_, _) and old @song is some(before) {
+    @moves == old @moves
+      and @song is some(after)
+      and after.standing.category == before.standing.category
   }
 
   // A song stays as it was, or makes one move that the rules allow and that's recorded truly.
@@ -212,14 +230,20 @@ pub fn History.apply(edit self, change: Change, member_id: Str, now: Now) -> Rec
         and after.standing.left_power == before.standing.left_power
     } else {
       rotation.is_allowed(before.standing, after.standing.category, now.week, now.policy)
-        and records(old self, self, member_id, now)
+        and has_recorded_move(old self, self, member_id, now)
     }
   }
 
-  // A new song starts in power, and that's recorded too.
-  claim if succeeds and old @song is none and @song is some(song) {
-    song.standing.category == :power and records(old self, self, member_id, now)
+  // A move that the rules allow is never refused, and goes where it was asked to.
+  claim if change is :move(to, _) and old @song is some(before) {
+    if rotation.is_allowed(before.standing, to, now.week, now.policy) {
+      succeeds and @song is some(after) and after.standing.category == to
+    } else {
+      fails
+    }
   }
+
+  // ### The cooldown
 
   // Going only by the recorded moves, listeners get a whole cooldown's rest from a song.
   claim every number: Int {
@@ -244,54 +268,7 @@ pub fn History.apply(edit self, change: Change, member_id: Str, now: Now) -> Rec
     succeeds and @song is some(after) and after.standing.category == :power
   }
 
-  // A move that the rules allow is never refused, and goes where it was asked to.
-  claim if change is :move(to, _) and old @song is some(before) {
-    if rotation.is_allowed(before.standing, to, now.week, now.policy) {
-      succeeds and @song is some(after) and after.standing.category == to
-    } else {
-      fails
-    }
-  }
-
-  // An addition under a new id is never refused, and gives the song the name that was asked for.
-  claim if change is :add(name) and old @song is none {
-    succeeds and @song is some(song) and song.name == name
-  }
-
-  // Nothing else creates a song.
-  claim if change is not :add(_) and old @song is none { fails }
-
-  // A report of plays is accepted if it's for the song's category, and leaves a total from its
-  // logged plays to 2^56.
-  claim if change is :add_plays(category, count, logged) and old @song is some(before) {
-    succeeds
-      == (category == before.standing.category
-        and logged <= before.standing.plays + count <= 1 << 56)
-  }
-
-  // A song only moves when a member asks it to, so a report, a log or a correction never moves it.
-  claim if change is not :move(_, _) and old @song is some(before) {
-    @moves == old @moves
-      and @song is some(after)
-      and after.standing.category == before.standing.category
-  }
-
-  // A log is accepted unless it would make the total negative, or more than 2^56.
-  claim if change is :replace_log(_, earlier, later) and old @song is some(before) {
-    succeeds
-      == (0
-        <= before.standing.plays
-          + since_last_move(old self, later)
-          - since_last_move(old self, earlier)
-        <= 1 << 56)
-  }
-
-  // A log that's sent again is accepted, and counts nothing twice.
-  claim if change is :replace_log(_, earlier, later)
-      and earlier == later
-      and old @song is not none {
-    succeeds and @song == old @song and result is none
-  }
+  // ### Plays
 
   // A song enters a category with no plays but those logged from then on, and they change only by
   // what's reported or logged for it there.
@@ -311,6 +288,31 @@ pub fn History.apply(edit self, change: Change, member_id: Str, now: Now) -> Rec
     } else {
       after.standing.plays == 0
     }
+  }
+
+  // A report of plays is accepted if it's for the song's category, and leaves a total from its
+  // logged plays to 2^56.
+  claim if change is :add_plays(category, count, logged) and old @song is some(before) {
+    succeeds
+      == (category == before.standing.category
+        and logged <= before.standing.plays + count <= 1 << 56)
+  }
+
+  // A log is accepted unless it would make the total negative, or more than 2^56.
+  claim if change is :replace_log(_, earlier, later) and old @song is some(before) {
+    succeeds
+      == (0
+        <= before.standing.plays
+          + since_last_move(old self, later)
+          - since_last_move(old self, earlier)
+        <= 1 << 56)
+  }
+
+  // A log that's sent again is accepted, and counts nothing twice.
+  claim if change is :replace_log(_, earlier, later)
+      and earlier == later
+      and old @song is not none {
+    succeeds and @song == old @song and result is none
   }
 
   // Every report by hand is recorded, and so is a log that changes the plays. Nothing else is.
@@ -333,6 +335,18 @@ pub fn History.apply(edit self, change: Change, member_id: Str, now: Now) -> Rec
       and report.reported_at == now.moment
   }
 
+  // ### Names
+
+  // A song keeps its name, unless a member corrects it.
+  claim if succeeds and change is not :rename(_) and old @song is some(before) {
+    @song is some(after) and after.name == before.name
+  }
+
+  // A correction gives the song the name that was asked for, and changes nothing else.
+  claim if change is :rename(name) and old @song is some(before) {
+    succeeds and @song == some(Song { ..before, name }) and @moves == old @moves
+  }
+
   // A name never changes without a record, however slightly, and a name that stays gets none.
   claim if succeeds and old @song is some(before) and @song is some(after) {
     (result is some(:correction(_)))
@@ -351,6 +365,8 @@ pub fn History.apply(edit self, change: Change, member_id: Str, now: Now) -> Rec
       and correction.member_id == member_id
       and correction.corrected_at == now.moment
   }
+
+  // ### The change itself
 
   match change {
     :add(name) => {
@@ -410,6 +426,9 @@ fn Move.new(from: Standing?, to: Category, member_id: Str, now: Now) -> Move {
   }
 }
 
+// ## The claims' words
+// These share nothing with the code above, so a slip there fails a proof.
+
 // How many of these plays came at or after the song's last move.
 spec fn since_last_move(history: History, plays: [Moment]) -> Int {
   last = history.moves.get(history.moves.size) else return 0
@@ -425,7 +444,7 @@ spec fn has_rested(history: History, week: Week, policy: Policy) -> Bool {
 
 // Whether `after` has just one more move than `before`, which this member made now. It's from the
 // category that the song was in, with the plays that it had there.
-spec fn records(before: History, after: History, member_id: Str, now: Now) -> Bool {
+spec fn has_recorded_move(before: History, after: History, member_id: Str, now: Now) -> Bool {
   after.moves.size == before.moves.size + 1
     and after.song is some(song)
     and not before.moves.has(song.move_count)

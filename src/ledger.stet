@@ -9,7 +9,7 @@ import server/row
 import server/row_ids
 import server/tables
 import ./earlier_releases
-import ./history { Change, Correction, History, Record, Report, Song }
+import ./history { Change, Correction, History, Report, ReportOrCorrection, Song }
 import ./name_index { NamedSong }
 import ./names { Name }
 import ./rotation { Refusal }
@@ -100,7 +100,7 @@ pub fn change_song(edit tx: Tx, member: SignedIn<Text>, id: Int, change: Change,
   claim db_group.update.calls.size <= 1
   claim save_reports.calls.size + save_correction.calls.size <= 1
   claim if succeeds {
-    any db_group.update<Stored, Record?> returned (made, _) {
+    any db_group.update<Stored, ReportOrCorrection?> returned (made, _) {
       match made {
         some(:report(report)) => any save_reports(_, saved) returned _ {
           saved == [SongReport { song_id: id, report }]
@@ -289,7 +289,13 @@ fn Stored.tables(edit self, edit group: db_group.Tables) {
 }
 
 // Fails with 500 if the song's history is damaged, and with 409 if a rule refuses the change.
-fn Stored.apply(edit self, id: Int, change: Change, member_id: Str, now: Now) -> Record? {
+fn Stored.apply(
+  edit self,
+  id: Int,
+  change: Change,
+  member_id: Str,
+  now: Now,
+) -> ReportOrCorrection? {
   if not @history.is_consistent() { fail error.other("song {id} doesn't agree with its moves") }
   if change.new_name() is some(name) { @name_key = earlier_releases.name_key(name) }
   @history.apply(change, member_id, now) catch Refusal(reason) { fail explain(reason) }
