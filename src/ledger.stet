@@ -281,6 +281,15 @@ fn Stored.is_consistent(self) -> Bool { @history.is_consistent() }
 
 // The library calls this both to load the fields and to save them.
 fn Stored.tables(edit self, edit group: db_group.Tables) {
+  // The row that's saved has the song and its key, and they're then what the loaded row has.
+  claim before db_group.Tables.row<StoredSong>(_, _, given) {
+    given?.song == old @history.song and (given is none or given?.name_key == old @name_key)
+  }
+
+  claim any db_group.Tables.row<StoredSong>(_, _, left) returned _ {
+    left?.song == @history.song and (left is none or left?.name_key == @name_key)
+  }
+
   var found = @history.song.map(song => StoredSong { song, name_key: @name_key })
   group.row("song (id)", edit found)
   @history.song = found?.song
@@ -296,6 +305,8 @@ fn Stored.apply(
   member_id: Str,
   now: Now,
 ) -> ReportOrCorrection? {
+  claim if change is not :add(_) | :rename(_) { @name_key == old @name_key }
+
   if not @history.is_consistent() { fail error.other("song {id} doesn't agree with its moves") }
   if change.new_name() is some(name) { @name_key = earlier_releases.name_key(name) }
   @history.apply(change, member_id, now) catch Refusal(reason) { fail explain(reason) }
