@@ -18,7 +18,6 @@
 - There's no override for a song that isn't due.
 - Every song starts in power, so a back catalog can't be loaded straight into current or recurrent. Adding a song is recorded as its first move, from no category.
 - An artist or a title is 1 to 300 characters, of which one has to be visible and none may be a NUL, and extra spaces are dropped. One that's null gets 400, even in a correction.
-- Stored songs whose names match all stay, each with its own history, and can be moved like any other. The refusal of one more copy names the lowest of their ids. Each may be corrected to another spelling of that name, and a log's rows still go to the lowest id.
 - If several songs hold a name, the refusal names the lowest of their ids. A name that a song lost by a rename by hand isn't held, even if a correction had given it that name.
 - A song can't be removed, nothing merges two songs, and a move can't be undone.
 - A move is always dated now. It's refused if the server's clock shows a week before the song's last move. It fails with 500 if the server's clock is more than a day ahead of the database's, or in a week that's more than a day away by that.
@@ -28,7 +27,6 @@
 - A week that's written as anything but a Monday's date, from the year 1 on, gets 400 when a log is sent and 404 when one is asked for.
 - A log whose header is bad or missing gets that error, even if it has no rows, and whatever `allow_empty` says. Any value of that but `true` is ignored.
 - A log that would give a song more than 2^56 plays gets 409 `plays_out_of_range`.
-- A log's rows are matched when it's sent. A song that's added or corrected later stays among its `unmatched` until the log is sent again. Plays that were counted under a song's old name stay until then too.
 - If a song moves at the very moment of a play that's already logged, or by a clock that's behind that play, the play counts in its new category. The move still records the `plays` that the song had, and adds no item to its list of plays.
 - In a log, the three column names have to be spelled exactly and come once each, a time has no spaces around it, and every row has as many cells as the header. Blank lines are skipped, and aren't rows.
 - A log's error counts lines as an editor does, and names the one on which the bad row starts. A log with a bad line among its first 10,000 rows gets 400, even if it has too many rows.
@@ -41,4 +39,4 @@
 - An admin hands over an invitation's or a reset's code, so they could use it themselves and act in that member's name. The member would find that their code or password no longer works.
 - A member is never removed or renamed, so their records keep their name.
 - Admins whom an earlier release had stored by the time of the upgrade are ordered by what the server's clock showed when each was added. For later ones, the clock doesn't matter.
-- An invitation's code works once, within a week, and a session lasts 30 days. Disabling a member ends both for good.
+- An invitation's code works once, within a week. Disabling a member ends their code and their sessions for good.
