@@ -150,7 +150,7 @@ pub Migrations is db.Schema {
     ).ignorable(),
 
     // A song that's stored without a key, by an earlier release or by hand, waits in unkeyed_song
-    // for src/names.stet. The keys aren't unique, since songs that match may already be stored.
+    // for the server. The keys aren't unique, since songs that match may already be stored.
     // They aren't in the song's own row, since the rules above refuse any update of a damaged song.
     db.step(
       "create_song_key",
